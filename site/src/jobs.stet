@@ -68,3 +68,14 @@ pub proof fn progress_carries_over(job: [u8], done: Int, first: [u8], second: [u
     progress_carries_over(job, done, first, second[..second.size - 1])
   }
 }
+
+pub spec fn letters_of(phrase: [Text]) -> [u8] { phrase.flat_map(word => word.bytes) }
+
+// Spaces are free, so a phrase is measured by its letters alone.
+pub spec fn length_of(phrase: [Text]) -> Int { phrase.sum(word => word.size) }
+
+// The rule of the game: every word is in the list, and together they spell all three jobs.
+pub spec fn serves(phrase: [Text], order: Order, list: [Text]) -> Bool {
+  (every word in phrase { list.has(word) })
+    and (every job in order { spells(letters_of(phrase), job) })
+}

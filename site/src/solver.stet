@@ -1,0 +1,91 @@
+// Finds the shortest phrase for a car. The three attendants' progress is one state, and a word can
+// only move it forward. So the search starts from the finished state and works backward, choosing
+// the best first word for each state from the plans that it has already made for later ones.
+import ./jobs { Order, length_of, letters_of, reached, serves }
+
+part proofs/solver
+
+// A state has one digit for each attendant, so in state 203 they have had 2, 0 and 3 letters.
+const state_count = 1000
+
+// A phrase that finishes every job from some state.
+type Plan { words: List<Text>, letters: Int }
+
+// moves[done][i] is where word i of the list takes an attendant who has had `done` letters.
+type Moves = List<List<Size>>
+
+// Returns a phrase with the fewest letters that serves the order, or none if no phrase does. Among
+// those, it prefers the fewest words.
+pub fn shortest_phrase(order: Order, list: [Text]) -> List<Text>? {
+  claim if result is some(best) { serves(best, order, list) }
+  claim every rival: List<Text> {
+    if serves(rival, order, list) { result is some(best) and length_of(best) <= length_of(rival) }
+  }
+
+  plans = plan_every_state(order, list)
+  proof first_plan_is_shortest(order, list, plans)
+  plans[0]?.words
+}
+
+fn plan_every_state(order: Order, list: [Text]) -> List<Plan?> {
+  claim are_best_from(0, order, list, result)
+
+  moves = [moves_for(order[0], list), moves_for(order[1], list), moves_for(order[2], list)]
+  last = finished_state(order)
+  var plans = List<Plan?>.filled(state_count, none)
+  plans[last] = Plan { words: [], letters: 0 }
+  for state in reverse 0..last {
+    invariant are_best_from(state, order, list, plans)
+    invariant every earlier in 0..state { plans[earlier] is none }
+
+    if not is_possible(order, state) { continue }
+    plans[state] = best_plan(order, state, list, moves, plans)
+  }
+
+  plans
+}
+
+fn finished_state(order: Order) -> Int { order[0].size * 100 + order[1].size * 10 + order[2].size }
+
+fn is_possible(order: Order, state: Int) -> Bool {
+  state >= 0
+    and state / 100 <= order[0].size
+    and state / 10 % 10 <= order[1].size
+    and state % 10 <= order[2].size
+}
+
+fn moves_for(job: [u8], list: [Text]) -> Moves {
+  claim are_moves_for(job, list, result)
+
+  List.filled_by(job.size + 1, done => list.map(word => jobs.advance_through(job, done, word)))
+}
+
+// Tries every word as the first one. A word that helps nobody leads back to this state, which has
+// no plan yet, so it's passed over.
+fn best_plan(order: Order, state: Int, list: [Text], moves: [Moves; 3], plans: [Plan?]) -> Plan? {
+  proved require is_possible(order, state) and plans.size == state_count
+  proved require every who in 0..3 { are_moves_for(order[who], list, moves[who]) }
+  proved require every next, plan in plans { is_sound(order, next, list, plan) }
+  claim is_sound(order, state, list, result)
+  claim beats_every_start(order, state, list, plans, result)
+
+  first = moves[0][state / 100]
+  second = moves[1][state / 10 % 10]
+  third = moves[2][state % 10]
+  var best: Plan? = none
+  for i, word in list {
+    invariant is_sound(order, state, list, best)
+    invariant beats_every_start(order, state, list[..i], plans, best)
+
+    rest = plans[first[i] * 100 + second[i] * 10 + third[i]] else continue
+    letters = word.size + rest.letters
+    if best is some(plan) and not is_better(letters, rest.words.size + 1, plan) { continue }
+    best = Plan { words: [copy word] + rest.words, letters }
+  }
+
+  best
+}
+
+fn is_better(letters: Int, word_count: Int, plan: Plan) -> Bool {
+  letters < plan.letters or (letters == plan.letters and word_count < plan.words.size)
+}
