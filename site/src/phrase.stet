@@ -1,0 +1,95 @@
+// What the player has typed for the car at the pump. It only ever changes at its end, since a
+// letter that was put in the middle could move an attendant several letters at once.
+import ./dictionary { begins_word, is_word }
+import ./jobs { letters_of, reached }
+
+// This is as many letters as the counter can show, and more than any order needs.
+pub const most_letters = 24
+
+pub type Letter = Ascii where 'a' <= it <= 'z'
+pub type Key = letter(Letter) | space | backspace | clear
+
+// Why a key did nothing.
+pub type Refusal = dead_end(attempt: Text) | not_a_word(attempt: Text) | too_long
+
+pub type Phrase { pub readonly finished: List<Text> = [], pub readonly current: Text = "" }
+  claim every word in @finished { dictionary.words.has(word) }
+
+pub fn Phrase.new() -> Phrase { Phrase {} }
+
+// The last of these may not be a whole word yet.
+pub fn Phrase.words(self) -> List<Text> {
+  claim letters_of(result) == @typed()
+
+  if @current.is_empty() { @finished } else { @finished + [@current] }
+}
+
+pub spec fn Phrase.typed(self) -> [u8] { letters_of(@finished) + @current.bytes }
+
+pub fn Phrase.letters(self) -> List<u8> {
+  claim result == @typed()
+
+  @finished.flat_map(word => word.bytes.list()) + @current.bytes.list()
+}
+
+pub fn Phrase.progress(self, job: Str) -> Size {
+  claim result == reached(job, 0, @typed())
+
+  jobs.advance_through(job, 0, @letters())
+}
+
+pub fn Phrase.ends_in_a_word(self) -> Bool { @current.is_empty() or is_word(@current) }
+
+// Returns the reason if the key is refused.
+pub fn Phrase.press(edit self, key: Key) -> Refusal? {
+  claim if result is not none { identical(self, old self) }
+
+  // One keystroke advances each attendant by at most one letter.
+  claim every job: Text {
+    reached(job, 0, @typed()) <= reached(job, 0, old @typed()) + 1
+  }
+
+  // A letter that's accepted advances everyone who needs it next, and nobody else.
+  claim if key is :letter(letter) and result is none {
+    every job: Text {
+      spec before = reached(job, 0, old @typed())
+      reached(job, 0, @typed()) == before + (if job.bytes.get(before) == letter { 1 } else { 0 })
+    }
+  }
+
+  match key {
+    :letter(letter) => return @add_letter(letter)
+    :space => return @end_word()
+    :backspace => @erase()
+    :clear => self = Phrase {}
+  }
+
+  none
+}
+
+fn Phrase.add_letter(edit self, letter: Letter) -> Refusal? {
+  claim if result is none { @typed() == old @typed() + [letter] } else { identical(self, old self) }
+
+  if @letters().size >= most_letters { return :too_long }
+  var attempt = copy @current
+  attempt.push(letter)
+  if not begins_word(attempt) { return :dead_end(attempt) }
+  @current = attempt
+  none
+}
+
+fn Phrase.end_word(edit self) -> Refusal? {
+  claim @typed() == old @typed()
+
+  if not @ends_in_a_word() { return :not_a_word(@current) }
+  @finished = @words()
+  @current = ""
+  none
+}
+
+// Takes back the last letter, or the space after the last word.
+fn Phrase.erase(edit self) {
+  claim (old @typed()).starts_with(@typed())
+
+  if @current.is_empty() { @current = @finished.pop() else "" } else { _ = @current.pop() }
+}
