@@ -79,3 +79,15 @@ pub spec fn serves(phrase: [Text], order: Order, list: [Text]) -> Bool {
   (every word in phrase { list.has(word) })
     and (every job in order { spells(letters_of(phrase), job) })
 }
+
+pub spec fn is_shortest(phrase: [Text], order: Order, list: [Text]) -> Bool {
+  serves(phrase, order, list) and every rival: List<Text> {
+    if serves(rival, order, list) { length_of(phrase) <= length_of(rival) }
+  }
+}
+
+pub fn letter_count(phrase: [Text]) -> Int {
+  claim result == length_of(phrase)
+
+  phrase.sum(word => word.size)
+}

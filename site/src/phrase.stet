@@ -1,7 +1,7 @@
 // What the player has typed for the car at the pump. It only ever changes at its end, since a
 // letter that was put in the middle could move an attendant several letters at once.
 import ./dictionary { begins_word, is_word }
-import ./jobs { letters_of, reached }
+import ./jobs { letters_of, reached, spells }
 
 // This is as many letters as the counter can show, and more than any order needs.
 pub const most_letters = 24
@@ -18,13 +18,19 @@ pub type Phrase { pub readonly finished: List<Text> = [], pub readonly current: 
 pub fn Phrase.new() -> Phrase { Phrase {} }
 
 // The last of these may not be a whole word yet.
-pub fn Phrase.words(self) -> List<Text> {
+pub spec fn Phrase.typed_words(self) -> [Text] {
   claim letters_of(result) == @typed()
 
   if @current.is_empty() { @finished } else { @finished + [@current] }
 }
 
 pub spec fn Phrase.typed(self) -> [u8] { letters_of(@finished) + @current.bytes }
+
+pub fn Phrase.words(self) -> List<Text> {
+  claim result == @typed_words()
+
+  if @current.is_empty() { @finished } else { @finished + [@current] }
+}
 
 pub fn Phrase.letters(self) -> List<u8> {
   claim result == @typed()
@@ -38,7 +44,18 @@ pub fn Phrase.progress(self, job: Str) -> Size {
   jobs.advance_through(job, 0, @letters())
 }
 
-pub fn Phrase.ends_in_a_word(self) -> Bool { @current.is_empty() or is_word(@current) }
+pub fn Phrase.completes(self, job: Str) -> Bool {
+  claim result == spells(@typed(), job)
+
+  proof jobs.progress_is_what_is_spelled(job, @typed(), job.size)
+  @progress(job) == job.size
+}
+
+pub fn Phrase.ends_in_a_word(self) -> Bool {
+  claim result == every word in @typed_words() { dictionary.words.has(word) }
+
+  @current.is_empty() or is_word(@current)
+}
 
 // Returns the reason if the key is refused.
 pub fn Phrase.press(edit self, key: Key) -> Refusal? {

@@ -1,0 +1,39 @@
+import ./helpers { keys_for }
+
+fn sedan_after(text: Str) -> Visit {
+  var visit = Visit(cars.car_at(1, 0, 3))
+  for key in keys_for(text) { expect visit.press(key) is none }
+  visit
+}
+
+fn receipt_for(text: Str) -> Receipt { sedan_after(text).ring_up() else panic("the car stayed") }
+
+test "a car stays while any one job is unfinished" {
+  text = each("", "waiter", "oil water", "oil air", "oil air watt")
+  expect sedan_after(text).ring_up() is none
+}
+
+test "a car stays if its jobs are done but the last word isn't" {
+  visit = sedan_after("oil waiter th")
+  expect visit.are_jobs_done()
+  expect visit.ring_up() is none
+}
+
+test "a receipt has the player's phrase and the shortest one" {
+  receipt = receipt_for("waiter oil ")
+  expect receipt.phrase == ["waiter", "oil"] and receipt.benchmark == ["ow", "a", "tiler"]
+}
+
+test "the tip falls with each spare letter" {
+  for (text, spare, cents) in [
+    ("ow a tiler", 0, 100),
+    ("waiter oil", 1, 75),
+    ("waiter boil", 2, 50),
+    ("oil air water", 3, 25),
+    ("boil air water", 4, 10),
+    ("boil fair waters", 6, 10),
+  ] {
+    receipt = receipt_for(text)
+    expect (receipt.spare_letters(), receipt.tip_cents()) == (spare, cents)
+  }
+}
