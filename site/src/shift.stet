@@ -1,0 +1,96 @@
+// A shift at the station: one car at the pump, the line behind it, and the receipts so far.
+import ./cars { Look, ShiftNumber }
+import ./dictionary
+import ./jobs { serves }
+import ./phrase { Key, Refusal }
+import ./visit { Receipt, Visit }
+
+// One more car than this blocks the street, which ends the shift.
+pub const room_in_line = 5
+const opening_line = 2
+
+// A rush hour has no last car.
+pub table Mode | title: Str  | cars: Int? | cars_per_level: Int {
+  day          | "Day shift" | 8          | 3
+  rush         | "Rush hour" | none       | 6
+}
+
+// While a car is paying, its receipt is showing and the next car hasn't pulled in.
+pub type Stage = serving | paying | over
+
+pub type Shift {
+  pub readonly mode: Mode,
+  pub readonly number: ShiftNumber,
+  pub readonly visit: Visit,
+  pub readonly receipts: List<Receipt> = [],
+  pub readonly line: Int = opening_line,
+  pub readonly stage: Stage = :serving,
+}
+  // No car leaves the pump without its own receipt, and none pays twice.
+  claim every place, receipt in @receipts { receipt.car.place == place }
+  claim if @stage == :serving { @visit.car.place == @receipts.size }
+  claim if @stage == :paying { @visit.car.place == @receipts.size - 1 }
+
+  // Nobody is served while the street is blocked.
+  claim @line >= 0 and (@stage != :serving or @line <= room_in_line)
+
+pub fn Shift.new(mode: Mode, number: ShiftNumber) -> Shift {
+  Shift { mode, number, visit: Visit(cars.car_at(number, 0, mode.cars_per_level)) }
+}
+
+// The line forgives one spare letter, and each one after that lets another car join it.
+pub fn cars_drawn_by(spare_letters: Int) -> Int { max(spare_letters - 1, 0) }
+
+pub fn Shift.press(edit self, key: Key) -> Refusal? {
+  if @stage != :serving { return none }
+  @visit.press(key)
+}
+
+// Sends the car at the pump on its way. Returns false if it isn't ready to go.
+pub fn Shift.ring_up(edit self) -> Bool {
+  spec typed = (old @visit).phrase.typed_words()
+  claim result == (old @stage == :serving and serves(typed, @visit.car.order, dictionary.words))
+  claim if result { @receipts.size == old @receipts.size + 1 } else { identical(self, old self) }
+
+  // The best that a player can do never makes the line grow.
+  claim if jobs.is_shortest(typed, @visit.car.order, dictionary.words) { @line == old @line }
+
+  if @stage != :serving { return false }
+  receipt = @visit.ring_up() else return false
+  @line += cars_drawn_by(receipt.spare_letters())
+  @receipts.push(receipt)
+  @stage = :paying
+  true
+}
+
+// Puts the receipt away. The next car pulls in, straight off the street if nobody is waiting.
+pub fn Shift.move_on(edit self) {
+  claim @receipts == old @receipts
+
+  if @stage != :paying { return }
+  if @is_ending() {
+    @stage = :over
+    return
+  }
+
+  @visit = Visit(cars.car_at(@number, @receipts.size, @mode.cars_per_level))
+  @line = max(@line - 1, 0)
+  @stage = :serving
+}
+
+pub fn Shift.is_gridlocked(self) -> Bool { @line > room_in_line }
+
+pub fn Shift.is_ending(self) -> Bool { @is_gridlocked() or @mode.cars == @receipts.size }
+
+// How many cars the phrase would add to the line, if the car were rung up with no more letters.
+pub fn Shift.cars_at_stake(self) -> Int {
+  if @stage != :serving { return 0 }
+  cars_drawn_by(@visit.phrase.letters().size - jobs.letter_count(@visit.benchmark))
+}
+
+pub fn Shift.tip_cents(self) -> Int { @receipts.sum(receipt => receipt.tip_cents()) }
+
+// What the car that's this many places behind the pump looks like.
+pub fn Shift.look_behind(self, places: Size) -> Look {
+  cars.look_at(@number, @visit.car.place + places)
+}

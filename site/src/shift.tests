@@ -1,0 +1,67 @@
+import ./helpers { keys_for, perfect_day }
+
+fn enter(edit shift: Shift, text: Str) {
+  for key in keys_for(text) { expect shift.press(key) is none }
+}
+
+fn serve(edit shift: Shift, text: Str) {
+  enter(edit shift, text)
+  expect shift.ring_up()
+  shift.move_on()
+}
+
+fn plainly(shift: Shift) -> Text { shift.visit.car.order.join(" ") }
+
+test "each spare letter after the first brings a car" {
+  (text, line) =
+    each(("ow a tiler", 2), ("waiter oil", 2), ("waiter boil", 3), ("oil air water", 4))
+  var shift = Shift(:day, 1)
+  enter(edit shift, text)
+  expect shift.line == 2 and shift.cars_at_stake() == line - 2
+  expect shift.ring_up()
+  expect shift.line == line and shift.cars_at_stake() == 0
+  shift.move_on()
+  expect shift.line == line - 1
+}
+
+test "a perfect day empties the line, and ends after eight cars" {
+  var shift = Shift(:day, 1)
+  for text in perfect_day {
+    expect shift.stage == :serving
+    serve(edit shift, text)
+  }
+
+  expect shift.stage == :over and not shift.is_gridlocked()
+  expect shift.line == 0 and shift.tip_cents() == 800
+}
+
+test "five cars fit in the line, and a sixth ends the shift" {
+  var shift = Shift(:day, 1)
+  serve(edit shift, "oil air waters")
+  expect shift.stage == :serving and shift.line == 4
+  serve(edit shift, "tune rim rinse")
+  expect shift.stage == :over and shift.is_gridlocked() and shift.line == 6
+}
+
+test "typing the jobs out never gets through a day" {
+  var shift = Shift(:day, each(1, 2, 999_999))
+  while shift.stage == :serving { serve(edit shift, plainly(shift)) }
+  expect shift.is_gridlocked() and shift.receipts.size <= 3
+}
+
+test "a car can't be skipped, rung up twice or typed at once it has paid" {
+  var shift = Shift(:day, 1)
+  shift.move_on()
+  expect not shift.ring_up() and shift == Shift(:day, 1)
+  enter(edit shift, "waiter oil")
+  expect shift.ring_up()
+  paid = copy shift
+  expect not shift.ring_up() and shift.press(:clear) is none and shift == paid
+}
+
+test "the car at the front of the line is the one that pulls in" {
+  var shift = Shift(:day, 1)
+  next = shift.look_behind(1)
+  serve(edit shift, "waiter oil")
+  expect shift.visit.car.look == next
+}
