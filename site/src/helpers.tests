@@ -1,3 +1,4 @@
+import test_tabs { BrowserTab, css }
 import ./phrase { Key, Letter }
 
 pub fn keys_for(text: Str) -> List<Key> {
@@ -9,3 +10,19 @@ pub const perfect_day: List<Text> = [
   "ow a tiler", "trim unset", "wig brakes", "shrimp nose", "patch faint", "wait choker",
   "widen treads", "cool seat runts",
 ]
+
+// Types on a real keyboard.
+pub fn type_keys(tab: BrowserTab, text: Str) {
+  for letter in text.chars {
+    tab.press(if letter == ' ' { "space" } else { "{letter}" })
+  }
+}
+
+pub fn advice(tab: BrowserTab) -> Text { tab.texts(css(".advice")).join("|") }
+
+pub fn typed(tab: BrowserTab) -> Text { tab.texts(css(".slot.typed")).join("") }
+
+// The letters that each attendant has had, as in "O/AI/WA".
+pub fn progress(tab: BrowserTab) -> Text {
+  ["mo", "dot", "gus"].map(name => tab.texts(css(".job.crew-{name} .done")).join("")).join("/")
+}

@@ -85,7 +85,7 @@ pub fn Shift.is_ending(self) -> Bool { @is_gridlocked() or @mode.cars == @receip
 // How many cars the phrase would add to the line, if the car were rung up with no more letters.
 pub fn Shift.cars_at_stake(self) -> Int {
   if @stage != :serving { return 0 }
-  cars_drawn_by(@visit.phrase.letters().size - jobs.letter_count(@visit.benchmark))
+  cars_drawn_by(@visit.spare_letters())
 }
 
 pub fn Shift.tip_cents(self) -> Int { @receipts.sum(receipt => receipt.tip_cents()) }

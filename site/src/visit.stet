@@ -44,6 +44,9 @@ pub fn Visit.can_leave(self) -> Bool {
   @are_jobs_done() and @phrase.ends_in_a_word()
 }
 
+// This is negative while the phrase is still shorter than the benchmark.
+pub fn Visit.spare_letters(self) -> Int { @phrase.letters().size - letter_count(@benchmark) }
+
 // Returns none unless all three jobs are complete and the last word is in the list.
 pub fn Visit.ring_up(self) -> Receipt? {
   claim (result is not none) == serves(@phrase.typed_words(), @car.order, dictionary.words)

@@ -1,0 +1,110 @@
+.counter { display: grid; gap: 12px; }
+
+.jobs {
+  display: grid;
+  grid-template-columns: repeat(3, minmax(0, 1fr));
+  gap: 12px;
+  margin: 0;
+  padding: 0;
+  list-style: none;
+}
+
+.job {
+  position: relative;
+  margin: 0;
+  padding: 20px 10px 12px;
+  border: 2px solid color-mix(in srgb, var(--crew) 45%, var(--panel));
+  border-radius: 14px;
+  background: var(--panel);
+}
+
+.job.finished {
+  border-color: var(--crew);
+  box-shadow: 0 0 22px -6px var(--crew);
+}
+
+.patch {
+  position: absolute;
+  top: -13px;
+  left: 50%;
+  translate: -50%;
+  padding: 0 14px;
+  border-radius: 50px;
+  background: var(--crew);
+  color: var(--ink);
+  font: italic 700 15px/24px var(--font-heading);
+}
+
+.tiles { display: flex; justify-content: center; gap: 4px; }
+
+.tile {
+  flex: 0 1 38px;
+  min-width: 0;
+  border-radius: 7px;
+  background: var(--well);
+  font: 800 25px/44px var(--font-sans);
+  text-align: center;
+}
+
+.tile.next { color: var(--crew); box-shadow: inset 0 0 0 2px var(--crew); }
+.tile.done { background: var(--crew); color: var(--ink); animation: pop 0.22s ease-out; }
+
+.tray {
+  display: flex;
+  align-items: center;
+  gap: 12px;
+  padding: 10px 14px;
+  border-radius: 14px;
+  background: var(--cream);
+  color: var(--ink);
+}
+
+.tally { flex: 0 0 62px; margin: 0; font-size: 13px; text-align: center; }
+.tally b { display: block; font: 800 26px/1.1 var(--font-sans); }
+
+.slots { display: flex; flex: 1; justify-content: center; min-width: 0; container-type: inline-size; }
+
+.slot {
+  position: relative;
+  flex: 0 1 44px;
+  min-width: 0;
+  height: 58px;
+  margin: 0 2px;
+  border-radius: 8px;
+  background: rgb(29 43 58 / 0.11);
+  font: 800 min(28px, 5.6cqw)/44px var(--font-sans);
+  text-align: center;
+}
+
+.slot.spare { background: none; box-shadow: inset 0 0 0 2px rgb(29 43 58 / 0.11); }
+.slot.typed { background: var(--ink); color: var(--cream); animation: pop 0.18s ease-out; }
+.slot.typed.spare { background: #6b5a3c; }
+.slot.typed.costly { background: #96261f; }
+.slot.starts-word:not(:first-child), .caret.apart { margin-left: min(20px, 2.6cqw); }
+
+.pips { position: absolute; inset: auto 2px 7px; display: flex; justify-content: center; gap: 2px; }
+.pips i { flex: 0 1 8px; height: 8px; border-radius: 4px; background: var(--crew); }
+
+.caret { flex: none; width: 3px; margin: 6px 0; background: var(--red); animation: blink 1.1s steps(1) infinite; }
+
+.advice { min-height: 24px; margin: 0; color: var(--soft); text-align: center; }
+.advice.ready { color: var(--green); font-weight: 600; }
+.advice.complaint { color: var(--alarm); font-weight: 600; }
+
+@keyframes pop { from { scale: 1.25; } }
+@keyframes blink { 50% { opacity: 0; } }
+
+@media (max-width: 680px) {
+  .counter { gap: 8px; }
+  .jobs { grid-template-columns: 1fr; gap: 5px; }
+  .job { display: flex; align-items: center; gap: 10px; padding: 4px 8px; border-radius: 10px; }
+  .patch { position: static; flex: 0 0 54px; translate: none; padding: 0; text-align: center; }
+  .tiles { flex: 1; justify-content: start; }
+  .tile { flex-basis: 32px; font-size: 19px; line-height: 30px; }
+  .tray { flex-wrap: wrap; justify-content: space-between; gap: 2px; padding: 8px 8px 4px; }
+  .slots { flex-basis: 100%; order: -1; }
+  .slot { height: 46px; margin: 0 1px; border-radius: 6px; line-height: 34px; }
+  .tally { flex: none; }
+  .tally b { display: inline; font-size: 16px; }
+  .advice { min-height: 40px; font-size: 14px; line-height: 20px; }
+}

@@ -1,0 +1,77 @@
+// The counter, where the player sees the three jobs and types a phrase for them.
+import ./crew { Attendant, Stitch }
+import ./jobs
+import ./shift { cars_drawn_by }
+import ./station
+import ./visit { Visit }
+import ./wording
+
+pub view Counter() {
+  live visit = station.shift.visit
+
+  <section class="counter" aria-label="The car at the pump">
+    <ul class="jobs">
+      for attendant in Attendant.all { <JobCard attendant={attendant} visit={@visit}/> }
+    </ul>
+    <Tray visit={@visit}/>
+    <p
+      class="advice"
+      role="status"
+      class.complaint={station.complaint is not none}
+      class.ready={@visit.can_leave() and station.shift.cars_at_stake() == 0}
+    >
+      {station.complaint else wording.advice(station.shift)}
+    </p>
+  </section>
+}
+
+view JobCard(attendant: Attendant, visit: Visit) {
+  live job = attendant.job(visit.car.order)
+  live done = visit.phrase.progress(@job)
+
+  <li class="job crew-{attendant.name}" class.finished={@done == @job.size}>
+    <span class="patch">{attendant.title}</span>
+    <span class="tiles" role="img" aria-label="{@job}, {@done} of {@job.size} letters done">
+      for i, letter in @job.bytes key i {
+        <span class="tile" class.done={i < @done} class.next={i == @done}>
+          {wording.capital(letter)}
+        </span>
+      }
+    </span>
+  </li>
+}
+
+// The phrase so far, and then an empty slot for each letter that the line will still wait for.
+view Tray(visit: Visit) {
+  live stitches = crew.weave(visit.car.order, visit.phrase.words())
+  live shortest = jobs.letter_count(visit.benchmark)
+  live is_between_words = visit.phrase.current.is_empty()
+
+  <div class="tray">
+    <p class="tally"><b>{@stitches.size}</b>" typed"</p>
+    <div class="slots" role="img" aria-label="Your phrase: {visit.phrase.words().join(" ")}">
+      for i, stitch in @stitches key i {
+        <Letter stitch={stitch} spare={i + 1 - @shortest}/>
+      }
+      <span class="caret" class.apart={@is_between_words and not @stitches.is_empty()}></span>
+      for i in @stitches.size..=@shortest {
+        <span class="slot" class.spare={i == @shortest}></span>
+      }
+    </div>
+    <p class="tally"><b>{@shortest}</b>" shortest"</p>
+  </div>
+}
+
+view Letter(stitch: Stitch, spare: Int) {
+  <span
+    class="slot typed"
+    class.starts-word={stitch.starts_word}
+    class.spare={spare > 0}
+    class.costly={cars_drawn_by(spare) > 0}
+  >
+    {wording.capital(stitch.letter)}
+    <span class="pips">
+      for taker in stitch.takers { <i class="crew-{taker.name}"></i> }
+    </span>
+  </span>
+}

@@ -1,0 +1,80 @@
+// How the page puts things into words.
+import ./crew { Attendant }
+import ./dictionary
+import ./phrase { Refusal, most_letters }
+import ./shift { Shift, room_in_line }
+import ./visit { Visit }
+
+pub fn capital(letter: u8) -> Text { "{Char(letter)}".upper_ascii() }
+
+pub fn in_capitals(phrase: [Text]) -> Text { phrase.join(" ").upper_ascii() }
+
+pub fn letters(count: Int) -> Text { count.with_noun("letter", "letters") }
+
+pub fn more_cars(count: Int) -> Text { count.with_noun("more car", "more cars") }
+
+pub fn dollars(cents: Int) -> Text { "${cents / 100}.{(cents % 100).zero_pad(2)}" }
+
+pub fn explain(refusal: Refusal) -> Text {
+  match refusal {
+    :dead_end(attempt) => explain_dead_end(attempt)
+    :not_a_word(attempt) => "{attempt.upper_ascii()} isn't in the word list."
+    :too_long => "A phrase can't be longer than {most_letters} letters."
+  }
+}
+
+fn explain_dead_end(attempt: Str) -> Text {
+  problem = if attempt.size > dictionary.longest_word {
+    "No word in the list is longer than {dictionary.longest_word} letters."
+  } else {
+    "No word in the list begins with {attempt.upper_ascii()}."
+  }
+
+  if dictionary.is_word(attempt.first_bytes(attempt.size - 1)) {
+    "{problem} Press Space to start another."
+  } else {
+    problem
+  }
+}
+
+pub fn explain_staying(visit: Visit) -> Text { "Not yet! {what_is_left(visit)}" }
+
+// What the player should know about the phrase so far.
+pub fn advice(shift: Shift) -> Text {
+  if shift.visit.can_leave() { return verdict(shift) }
+  if shift.visit.phrase.letters().is_empty() {
+    return "Type real words. Each letter goes to every attendant who needs it next."
+  }
+
+  what_is_left(shift.visit)
+}
+
+fn what_is_left(visit: Visit) -> Text {
+  if visit.are_jobs_done() {
+    return "The jobs are done, but {visit.phrase.current.upper_ascii()} isn't a whole word."
+  }
+
+  wishes = Attendant.all.filter_map(attendant => {
+    "{attendant.title} needs {capital(try attendant.next_letter(visit))}"
+  })
+
+  "{wishes.join(", ")}."
+}
+
+fn verdict(shift: Shift) -> Text {
+  spare = shift.visit.spare_letters()
+  at_stake = shift.cars_at_stake()
+  if spare == 0 {
+    return "That's as short as it gets! Press Enter to ring it up."
+  }
+
+  if at_stake == 0 {
+    return "Just 1 letter over. Press Enter to ring it up, or try for shorter."
+  }
+
+  if shift.line + at_stake > room_in_line {
+    return "{letters(spare)} over. Ringing this up would block the street and end the shift!"
+  }
+
+  "{letters(spare)} over. Ringing this up would bring {more_cars(at_stake)} into the line."
+}
