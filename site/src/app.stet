@@ -1,12 +1,16 @@
 // Full Service Typing. This file lays out the page, and turns the keyboard's keys into the game's.
 import ./counter { Counter }
+import ./keyboard { Keyboard }
 import ./phrase { Key, Letter }
 import ./station
 
 view Page() {
   <main id="station" class="dark" tabindex="-1" on.keydown={hear(event)}>
     <div class="desk">
-      if station.shift.stage == :serving { <Counter/> }
+      if station.shift.stage == :serving {
+        <Counter/>
+        <Keyboard/>
+      }
     </div>
   </main>
 }

@@ -9,3 +9,13 @@ pub fn is_word(text: Str) -> Bool { words.any(word => word == text) }
 
 // A whole word counts as beginning itself.
 pub fn begins_word(text: Str) -> Bool { words.any(word => word.starts_with(text)) }
+
+// The letters that can follow this text in some word.
+pub fn letters_after(text: Str) -> Set<u8> {
+  var letters = Set<u8>()
+  for word in words {
+    if word.size > text.size and word.starts_with(text) { letters.add(word[text.size]) }
+  }
+
+  letters
+}

@@ -14,3 +14,10 @@ expect is_word("waiter") and is_word("a") and is_word("zoo")
 expect not is_word("") and not is_word("wai") and not is_word("rpm")
 expect begins_word("") and begins_word("wai") and begins_word("waiter")
 expect not begins_word("wq") and not begins_word("waiterz")
+
+test "the letters after some text are just those that keep it the start of a word" {
+  text = each("", "q", "wat", "waiter", "waitress", "zz")
+  for letter in "abcdefghijklmnopqrstuvwxyz".bytes {
+    expect letters_after(text).has(letter) == begins_word("{text}{Char(letter)}")
+  }
+}

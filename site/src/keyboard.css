@@ -1,0 +1,34 @@
+.keyboard { display: grid; gap: 5px; width: min(100%, 600px); margin: 0 auto; touch-action: manipulation; }
+
+.keys { display: flex; justify-content: center; gap: 5px; }
+
+.key {
+  position: relative;
+  flex: 0 0 calc(10% - 4.5px);
+  min-width: 0;
+  height: 40px;
+  min-height: 0;
+  padding: 0;
+  border: 0;
+  border-radius: 7px;
+  background: #4a5d73;
+  box-shadow: 0 2px 0 var(--well);
+  color: var(--cream);
+  font: 700 17px var(--font-sans);
+  user-select: none;
+}
+
+.key:hover { filter: brightness(1.15); }
+.key:active { translate: 0 2px; box-shadow: none; }
+.key.dead-end { background: var(--panel); color: #74879c; }
+.key.broad { flex-grow: 1; }
+.key.bar { flex-grow: 3; font-size: 15px; }
+.key.action { flex: 0 0 calc(25% - 4px); font-size: 15px; }
+.key.ready { background: var(--red); color: white; }
+
+.pips { position: absolute; inset: auto 4px 3px; display: flex; gap: 2px; }
+.pips i { flex: 1; height: 4px; border-radius: 2px; background: var(--crew); }
+
+@media (max-width: 680px) {
+  .key { height: 43px; }
+}

@@ -1,0 +1,62 @@
+// The keys on the screen. They're how a phone types, and for everyone they show which letters are
+// wanted and which lead to no word.
+import icons { Icon }
+import ./crew { Attendant }
+import ./dictionary
+import ./phrase { Letter }
+import ./station
+import ./wording
+
+pub view Keyboard() {
+  live current = station.shift.visit.phrase.current
+  live possible = dictionary.letters_after(@current)
+
+  // A click leaves the focus where it was, so that Space and Enter go on typing.
+  <div class="keyboard" role="group" aria-label="Keyboard" on.mousedown.prevent={}>
+    <div class="keys"><Letters letters="qwertyuiop" possible={@possible}/></div>
+    <div class="keys"><Letters letters="asdfghjkl" possible={@possible}/></div>
+    <div class="keys">
+      <button
+        class="key broad"
+        aria-label="Start over"
+        title="Start over (Esc)"
+        on.click={station.press(:clear)}
+      >
+        <Icon name={icons.rotate_ccw}/>
+      </button>
+      <Letters letters="zxcvbnm" possible={@possible}/>
+      <button class="key broad" aria-label="Backspace" on.click={station.press(:backspace)}>
+        <Icon name={icons.delete}/>
+      </button>
+    </div>
+    <div class="keys">
+      <button class="key bar" on.click={station.press(:space)}>"Space"</button>
+      <button
+        class="key action"
+        class.ready={station.shift.visit.can_leave()}
+        on.click={station.ring_up()}
+      >
+        "Ring up"
+      </button>
+    </div>
+  </div>
+}
+
+view Letters(letters: Str, possible: Set<u8>) {
+  for letter in letters.bytes.filter_map(byte => Letter.of(byte)) {
+    // Tab skips the letters, since someone who has that key has these too.
+    <button
+      class="key"
+      class.dead-end={not possible.has(letter)}
+      tabindex="-1"
+      on.click={station.press(:letter(letter))}
+    >
+      {wording.capital(letter)}
+      <span class="pips">
+        for attendant in Attendant.all if attendant.next_letter(station.shift.visit) == letter {
+          <i class="crew-{attendant.name}"></i>
+        }
+      </span>
+    </button>
+  }
+}

@@ -1,0 +1,36 @@
+import test_tabs { css, open_tab, role }
+import ./helpers { advice, progress, type_keys, typed }
+
+with test_tabs
+
+test "the keys on the screen type, erase and start over" {
+  tab = open_tab("/")
+  for key in ["O", "W", "Space", "A", "X", "Backspace"] { tab.click(role(:button, key)) }
+  expect typed(tab) == "OWA" and progress(tab) == "O/A/WA"
+  tab.click("Ring up")
+  expect advice(tab) == "Not yet! Mo needs I, Dot needs I, Gus needs T."
+  tab.click("Start over")
+  expect typed(tab) == ""
+}
+
+test "the real Space bar still types a space after a key on the screen was clicked" {
+  tab = open_tab("/")
+  tab.click(role(:button, "A"))
+  type_keys(tab, " oil")
+  expect typed(tab) == "AOIL" and tab.texts(css(".starts-word")) == ["A", "O"]
+}
+
+test "Enter on a key that has the focus presses only that key" {
+  tab = open_tab("/")
+  type_keys(tab, "waiter oil")
+  tab.press_in("Backspace", "enter")
+  expect typed(tab) == "WAITEROI"
+}
+
+test "the keys show who needs them, and which lead to a word" {
+  tab = open_tab("/")
+  type_keys(tab, "waite")
+  wanted = ["mo", "dot", "gus"].map(name => tab.texts(css(".key:has(.crew-{name})")).join(""))
+  expect wanted == ["O", "R", "R"]
+  expect tab.texts(css(".key[tabindex]:not(.dead-end)")) == ["R", "D"]
+}
