@@ -13,6 +13,7 @@
   --red: #d0362b;
   --green: #8fe3a8;
   --alarm: #ffa496;
+  --font-size: 16px;
   --radius: 10px;
   --font-heading: Rockwell, "Roboto Slab", Georgia, "DejaVu Serif", serif;
   --font-receipt: ui-monospace, Menlo, Consolas, "DejaVu Sans Mono", monospace;
@@ -24,7 +25,7 @@
 
 html, body { background: var(--asphalt); color: var(--cream); }
 
-main { min-height: 100dvh; color: var(--cream); outline: none; }
+main { min-height: 100dvh; background: var(--asphalt); color: var(--cream); outline: none; }
 
 .desk { display: grid; gap: 10px; max-width: 940px; margin: 0 auto; padding: 18px 16px 14px; }
 .desk > * { min-width: 0; }

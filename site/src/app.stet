@@ -2,10 +2,12 @@
 import ./counter { Counter }
 import ./keyboard { Keyboard }
 import ./phrase { Key, Letter }
+import ./scene { Scene }
 import ./station
 
 view Page() {
   <main id="station" class="dark" tabindex="-1" on.keydown={hear(event)}>
+    <Scene shift={station.shift}/>
     <div class="desk">
       if station.shift.stage == :serving {
         <Counter/>

@@ -1,5 +1,5 @@
 // A shift at the station: one car at the pump, the line behind it, and the receipts so far.
-import ./cars { Look, ShiftNumber }
+import ./cars { ShiftNumber }
 import ./dictionary
 import ./jobs { serves }
 import ./phrase { Key, Refusal }
@@ -78,6 +78,9 @@ pub fn Shift.move_on(edit self) {
   @stage = :serving
 }
 
+// Whether the latest car to reach the pump has been rung up.
+pub fn Shift.has_paid(self) -> Bool { @visit.car.place < @receipts.size }
+
 pub fn Shift.is_gridlocked(self) -> Bool { @line > room_in_line }
 
 pub fn Shift.is_ending(self) -> Bool { @is_gridlocked() or @mode.cars == @receipts.size }
@@ -89,8 +92,3 @@ pub fn Shift.cars_at_stake(self) -> Int {
 }
 
 pub fn Shift.tip_cents(self) -> Int { @receipts.sum(receipt => receipt.tip_cents()) }
-
-// What the car that's this many places behind the pump looks like.
-pub fn Shift.look_behind(self, places: Size) -> Look {
-  cars.look_at(@number, @visit.car.place + places)
-}

@@ -61,7 +61,7 @@ test "a car can't be skipped, rung up twice or typed at once it has paid" {
 
 test "the car at the front of the line is the one that pulls in" {
   var shift = Shift(:day, 1)
-  next = shift.look_behind(1)
+  next = cars.look_at(1, 1)
   serve(edit shift, "waiter oil")
   expect shift.visit.car.look == next
 }

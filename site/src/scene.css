@@ -1,0 +1,37 @@
+.scene {
+  --sky-high: #4db7c9;
+  --sky-middle: #a9e0d8;
+  --sky-low: #fdeec5;
+  --sun: #fff6cf;
+  --sun-drop: 0px;
+  --cloud: #e6f7f1;
+  --mesa-far: #eeb08a;
+  --mesa-near: #dd9067;
+  --sand: #f0c88c;
+  --cactus: #3f8f6b;
+  --pane: #c4e6e6;
+  --glow: 0;
+  overflow: hidden;
+}
+
+svg {
+  display: block;
+  width: 100%;
+  height: clamp(170px, min(100dvh - 485px, 30vw), 520px);
+  overflow: visible;
+}
+
+.space { fill: #46586d; transition: fill 0.2s; }
+.space.at-stake { fill: #ff6a58; }
+
+.spot { scale: 1.22; transition: translate 1s ease-in-out, scale 1s ease-in-out; }
+.spot.waiting { scale: 0.4; }
+.spot:not(.waiting, .at-pump) { transition: translate 2.2s cubic-bezier(0.5, 0, 0.9, 0.7); }
+
+.arriving { animation: arrive 1.3s ease-out; }
+@keyframes arrive { from { translate: 1800px; opacity: 0; } 20% { opacity: 1; } }
+
+/* A phone shows just the pump and the front of the line. */
+@media (max-width: 680px) {
+  svg { width: 192vw; max-width: none; height: 52vw; margin-left: -39vw; }
+}
