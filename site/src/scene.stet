@@ -2,6 +2,8 @@
 import ./backdrop
 import ./car_art { CarArt }
 import ./cars
+import ./crew { Attendant }
+import ./crew_art { AttendantArt }
 import ./shift { Shift, room_in_line }
 
 pub view Scene(shift: Shift) {
@@ -18,6 +20,7 @@ pub view Scene(shift: Shift) {
       <backdrop.Canopy/>
       <Spaces shift={shift}/>
       <Traffic shift={shift} key={(shift.mode, shift.number)}/>
+      for attendant in Attendant.all { <AttendantArt attendant={attendant} shift={shift}/> }
     </svg>
   </div>
 }

@@ -23,3 +23,13 @@ test "the picture shows the line, the spaces that are at stake, and the car leav
   tab.press("enter")
   expect line(tab) == (3, ["3 of 5"]) and tab.count(css(".at-pump .paint-mint")) == 1
 }
+
+test "each attendant calls for their next letter, and waves when they're done" {
+  tab = open_tab("/")
+  expect tab.texts(css(".bubble text")) == ["O", "A", "W"]
+  type_keys(tab, "wai")
+  expect tab.texts(css(".bubble text")) == ["O", "R", "T"]
+  type_keys(tab, "ver")
+  expect tab.texts(css(".bubble text")) == ["O", "T"]
+  expect tab.count(css(".waving")) == 1 and tab.count(css(".crew-dot .waving")) == 1
+}
