@@ -27,6 +27,19 @@ html, body { background: var(--asphalt); color: var(--cream); }
 
 main { min-height: 100dvh; background: var(--asphalt); color: var(--cream); outline: none; }
 
+button.primary {
+  padding: 10px 28px;
+  border: 0;
+  border-radius: 50px;
+  background: var(--red);
+  color: white;
+  font-size: 17px;
+  font-weight: 700;
+}
+
+button.primary:hover { filter: brightness(1.1); }
+button:focus-visible { outline: 2px solid var(--cream); outline-offset: 2px; }
+
 .desk { display: grid; gap: 10px; max-width: 940px; margin: 0 auto; padding: 18px 16px 14px; }
 .desk > * { min-width: 0; }
 

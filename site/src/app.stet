@@ -1,4 +1,5 @@
 // Full Service Typing. This file lays out the page, and turns the keyboard's keys into the game's.
+import ./checkout { Checkout }
 import ./counter { Counter }
 import ./keyboard { Keyboard }
 import ./phrase { Key, Letter }
@@ -9,9 +10,12 @@ view Page() {
   <main id="station" class="dark" tabindex="-1" on.keydown={hear(event)}>
     <Scene shift={station.shift}/>
     <div class="desk">
-      if station.shift.stage == :serving {
-        <Counter/>
-        <Keyboard/>
+      match station.shift.stage {
+        :serving => {
+          <Counter/>
+          <Keyboard/>
+        }
+        :paying | :over => <Checkout shift={station.shift}/>
       }
     </div>
   </main>
@@ -20,18 +24,23 @@ view Page() {
 fn hear(event: KeyEvent) {
   if event.ctrl or event.meta or event.alt { return }
 
+  // Holding Enter down would ring up a car and then skip its receipt.
+  if event.key == "Enter" and event.repeat {
+    event.prevent_default()
+    return
+  }
+
   // On a button, these two keys press that button.
   if (event.key == " " or event.key == "Enter") and not event.target_is_self { return }
 
   if event.key == "Enter" {
-    // A key that's held down mustn't skip the receipt.
-    if not event.repeat { go_on() }
+    go_on()
   } else {
     station.press(key_named(event.key) else return)
+    Window.focus("station")
   }
 
   event.prevent_default()
-  Window.focus("station")
 }
 
 fn key_named(name: Str) -> Key? {

@@ -26,3 +26,18 @@ pub fn typed(tab: BrowserTab) -> Text { tab.texts(css(".slot.typed")).join("") }
 pub fn progress(tab: BrowserTab) -> Text {
   ["mo", "dot", "gus"].map(name => tab.texts(css(".job.crew-{name} .done")).join("")).join("/")
 }
+
+pub fn ring_up(tab: BrowserTab, phrase: Str) {
+  type_keys(tab, phrase)
+  tab.press("enter")
+}
+
+// Rings up the car, and puts its receipt away.
+pub fn serve_car(tab: BrowserTab, phrase: Str) {
+  ring_up(tab, phrase)
+  tab.press("enter")
+}
+
+pub fn jobs_wanted(tab: BrowserTab) -> Text {
+  ["mo", "dot", "gus"].map(name => tab.texts(css(".job.crew-{name} .tile")).join("")).join(" ")
+}

@@ -1,0 +1,68 @@
+// What the player sees after ringing up a car: its receipt, and what that did to the line.
+import ./jobs { Order, letter_count }
+import ./shift { Shift, cars_drawn_by }
+import ./station
+import ./visit { Receipt }
+import ./weave { Weave }
+import ./wording
+
+pub view Checkout(shift: Shift) {
+  receipt = shift.receipts.last() else return
+
+  <section class="checkout" aria-label="Receipt">
+    <Paper receipt={receipt}/>
+    <div class="outcome">
+      <div id="outcome">
+        <h2>{praise(receipt.spare_letters())}</h2>
+        <p>{comparison(receipt)} " " {effect_on_line(shift, receipt)}</p>
+      </div>
+      <button class="primary" autofocus aria-describedby="outcome" on.click={station.move_on()}>
+        if shift.is_ending() { "Close up" } else { "Next car" }
+      </button>
+    </div>
+  </section>
+}
+
+table praise(spare_letters: Int) -> Str {
+  0    => "Perfect service!"
+  1    => "Nicely done!"
+  2    => "Not bad."
+  else => "The long way round."
+}
+
+fn comparison(receipt: Receipt) -> Text {
+  spare = receipt.spare_letters()
+  if spare == 0 {
+    "No phrase is shorter."
+  } else {
+    "You used {wording.letters(spare)} more than the shortest phrase."
+  }
+}
+
+fn effect_on_line(shift: Shift, receipt: Receipt) -> Text {
+  joined = cars_drawn_by(receipt.spare_letters())
+  if joined == 0 { return "Nobody joined the line for that." }
+  ending = if shift.is_gridlocked() { ", and now it blocks the street" } else { "" }
+  "{wording.more_cars(joined)} joined the line{ending}."
+}
+
+view Paper(receipt: Receipt) {
+  live room = max(weave.width_of(receipt.phrase), weave.width_of(receipt.benchmark))
+
+  <article class="paper">
+    <p class="entry heading">
+      <span>"No. {receipt.car.place + 1} {receipt.car.look.model.title}"</span>
+      <span>{receipt.car.order.join(", ")}</span>
+    </p>
+    <Entry title="Yours" phrase={receipt.phrase} order={receipt.car.order} room={@room}/>
+    <Entry title="Shortest" phrase={receipt.benchmark} order={receipt.car.order} room={@room}/>
+    <p class="entry total"><span>"Tip"</span><span>{wording.dollars(receipt.tip_cents())}</span></p>
+  </article>
+}
+
+view Entry(title: Str, phrase: List<Text>, order: Order, room: Int) {
+  <div class="phrase">
+    <p class="entry"><span>{title}</span><span>{wording.letters(letter_count(phrase))}</span></p>
+    <Weave order={order} phrase={phrase} room={room}/>
+  </div>
+}
