@@ -19,6 +19,18 @@
   --font-receipt: ui-monospace, Menlo, Consolas, "DejaVu Sans Mono", monospace;
 }
 
+/* The look's buttons, dialogs and tables take their colors from these. */
+main.dark {
+  --secondary: #4a5d73;
+  --background: var(--asphalt);
+  --card: var(--panel);
+  --popover: var(--panel);
+  --muted: var(--panel);
+  --accent: #3a4c60;
+  --border: #46586d;
+  --muted-foreground: var(--soft);
+}
+
 .crew-mo { --crew: #ffc24b; }
 .crew-dot { --crew: #5fd6cf; }
 .crew-gus { --crew: #ff94b4; }

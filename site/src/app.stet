@@ -5,9 +5,12 @@ import ./keyboard { Keyboard }
 import ./phrase { Key, Letter }
 import ./scene { Scene }
 import ./station
+import ./summary { Summary }
+import ./top_bar { TopBar }
 
 view Page() {
   <main id="station" class="dark" tabindex="-1" on.keydown={hear(event)}>
+    <TopBar/>
     <Scene shift={station.shift}/>
     <div class="desk">
       match station.shift.stage {
@@ -15,7 +18,8 @@ view Page() {
           <Counter/>
           <Keyboard/>
         }
-        :paying | :over => <Checkout shift={station.shift}/>
+        :paying => <Checkout shift={station.shift}/>
+        :over => <Summary shift={station.shift}/>
       }
     </div>
   </main>
@@ -35,12 +39,12 @@ fn hear(event: KeyEvent) {
 
   if event.key == "Enter" {
     go_on()
-  } else {
-    station.press(key_named(event.key) else return)
+    event.prevent_default()
+  } else if station.shift.stage == :serving and key_named(event.key) is some(key) {
+    station.press(key)
+    event.prevent_default()
     Window.focus("station")
   }
-
-  event.prevent_default()
 }
 
 fn key_named(name: Str) -> Key? {

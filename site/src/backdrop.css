@@ -21,7 +21,7 @@
 .signboard { fill: var(--ink); stroke: var(--cream); stroke-width: 4; }
 
 text { text-anchor: middle; }
-.open { fill: var(--red); font: 800 25px var(--font-sans); letter-spacing: 2px; }
+.open { fill: var(--red); font: 800 23px var(--font-sans); }
 .sign { fill: #fff3d6; font: italic 700 35px var(--font-heading); filter: drop-shadow(0 0 7px #ff5d4a); }
 .caption { fill: var(--soft); font: 700 16px var(--font-sans); letter-spacing: 2px; }
 .count { fill: var(--cream); font: 800 33px var(--font-sans); }

@@ -40,13 +40,15 @@ view Cactus(x: Int, size: F64) {
   />
 }
 
-pub view Office() {
+pub view Office(is_open: Bool) {
   <g transform="translate(56 288)">
     <rect class="wall" y="-128" width="220" height="128"/>
     <rect class="trim" y="-22" width="220" height="22"/>
     <path class="trim" d="M-14-142h248l-8 18H-6z"/>
     <rect class="pane" x="18" y="-104" width="118" height="68" rx="5"/>
-    <text class="open" x="77" y="-61">"OPEN"</text>
+    <text class="open" x="77" y="-61">
+      if is_open { "OPEN" } else { "CLOSED" }
+    </text>
     <rect class="door" x="154" y="-104" width="48" height="104" rx="3"/>
     <rect class="pane" x="162" y="-96" width="32" height="46" rx="3"/>
     <circle class="wall" cx="163" cy="-40" r="3"/>

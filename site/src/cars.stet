@@ -19,7 +19,11 @@ pub data Look { model: Model, paint: Paint }
 // The first car of a shift has place 0.
 pub data Car { place: Size, look: Look, order: Order }
 
-pub type ShiftNumber = Int where 1 <= it <= 999_999
+pub const last_shift = 999_999
+
+pub type ShiftNumber = Int where 1 <= it <= last_shift
+
+pub fn number_after(number: ShiftNumber) -> ShiftNumber { number % last_shift + 1 }
 
 // The orders get harder after every `cars_per_level` cars.
 pub fn car_at(number: ShiftNumber, place: Size, cars_per_level: Int) -> Car {

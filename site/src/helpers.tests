@@ -41,3 +41,5 @@ pub fn serve_car(tab: BrowserTab, phrase: Str) {
 pub fn jobs_wanted(tab: BrowserTab) -> Text {
   ["mo", "dot", "gus"].map(name => tab.texts(css(".job.crew-{name} .tile")).join("")).join(" ")
 }
+
+pub fn standing(tab: BrowserTab) -> Text { tab.texts(css(".standing span")).join(", ") }

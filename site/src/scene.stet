@@ -15,7 +15,7 @@ pub view Scene(shift: Shift) {
       aria-label={describe(shift)}
     >
       <backdrop.Desert/>
-      <backdrop.Office/>
+      <backdrop.Office is_open={shift.stage != :over}/>
       <backdrop.LineSign cars={shift.line} room={room_in_line}/>
       <backdrop.Canopy/>
       <Spaces shift={shift}/>

@@ -1,4 +1,5 @@
 // The state of the page. The views read it, and change it only through the functions here.
+import ./cars
 import ./phrase { Key }
 import ./shift { Shift }
 import ./wording
@@ -18,3 +19,9 @@ pub fn ring_up() {
 }
 
 pub fn move_on() { @shift.move_on() }
+
+pub fn start_next_shift() {
+  @shift = Shift(@shift.mode, cars.number_after(@shift.number))
+}
+
+pub fn repeat_shift() { @shift = Shift(@shift.mode, @shift.number) }

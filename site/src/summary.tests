@@ -1,0 +1,36 @@
+import test_tabs { css, open_tab }
+import ./helpers { jobs_wanted, perfect_day, serve_car, standing }
+
+with test_tabs
+
+test "a whole day ends at closing time, with its totals" {
+  set_time_limit(120s)
+  tab = open_tab("/")
+  expect standing(tab) == "Shift 1, Car 1 of 8, Tips $0.00"
+  serve_car(tab, "waiter boil")
+  expect standing(tab) == "Shift 1, Car 2 of 8, Tips $0.50"
+  serve_car(tab, "trim sunset")
+  for phrase in perfect_day[2..] { serve_car(tab, phrase) }
+  tab.press("enter")
+  expect tab.texts(css("h2")) == ["Closing time!"] and tab.is_visible("CLOSED")
+  expect tab.texts(css(".summary dd")) == ["8", "6", "$7.25"]
+  expect standing(tab) == "Shift 1, Car 8 of 8, Tips $7.25"
+
+  tab.click("Next shift")
+  expect standing(tab) == "Shift 2, Car 1 of 8, Tips $0.00" and jobs_wanted(tab) != "OIL AIR WATER"
+}
+
+test "typing the jobs out ends in gridlock, and the shift can be tried again" {
+  tab = open_tab("/")
+  serve_car(tab, "oil air water")
+  serve_car(tab, "tune rims rinse")
+  expect tab.texts(css("h2")) == ["Gridlock!"] and tab.count(css(".waiting")) == 6
+  expect tab.texts(css(".ledger td")) == [
+    "1", "OIL, AIR, WATER", "OIL AIR WATER", "OW A TILER", "3", "$0.25",
+    "2", "TUNE, RIMS, RINSE", "TUNE RIMS RINSE", "TRIM UNSET", "4", "$0.10",
+  ]
+
+  tab.click("Try this one again")
+  expect standing(tab) == "Shift 1, Car 1 of 8, Tips $0.00" and jobs_wanted(tab) == "OIL AIR WATER"
+  expect tab.count(css(".waiting")) == 2
+}

@@ -1,0 +1,20 @@
+// The bar along the top, which says how the shift is going.
+import ./shift { Shift }
+import ./station
+import ./wording
+
+pub view TopBar() {
+  <header class="top-bar">
+    <h1>"Full Service Typing"</h1>
+    <p class="standing">
+      <span>"Shift " <b>"{station.shift.number}"</b></span>
+      <span>"Car " <b>{car_count(station.shift)}</b></span>
+      <span>"Tips " <b>{wording.dollars(station.shift.tip_cents())}</b></span>
+    </p>
+  </header>
+}
+
+fn car_count(shift: Shift) -> Text {
+  current = shift.visit.car.place + 1
+  if shift.mode.cars is some(total) { "{current} of {total}" } else { "{current}" }
+}
