@@ -56,8 +56,14 @@ view Paper(receipt: Receipt) {
     </p>
     <Entry title="Yours" phrase={receipt.phrase} order={receipt.car.order} room={@room}/>
     <Entry title="Shortest" phrase={receipt.benchmark} order={receipt.car.order} room={@room}/>
-    <p class="entry total"><span>"Tip"</span><span>{wording.dollars(receipt.tip_cents())}</span></p>
+    <p class="entry total">
+      <span>{tip_label(receipt)}</span><span>{wording.dollars(receipt.tip_cents())}</span>
+    </p>
   </article>
+}
+
+fn tip_label(receipt: Receipt) -> Text {
+  if receipt.hints == 0 { "Tip" } else { "Tip, less {receipt.hints.with_noun("hint", "hints")}" }
 }
 
 view Entry(title: Str, phrase: List<Text>, order: Order, room: Int) {

@@ -50,6 +50,7 @@
 .tile.done { background: var(--crew); color: var(--ink); animation: pop 0.22s ease-out; }
 
 .tray {
+  position: relative;
   display: flex;
   align-items: center;
   gap: 12px;
@@ -87,6 +88,19 @@
 
 .caret { flex: none; width: 3px; margin: 6px 0; background: var(--red); animation: blink 1.1s steps(1) infinite; }
 
+.hint { position: absolute; bottom: -14px; left: 50%; margin: 0; translate: -50%; }
+
+.hint span {
+  display: block;
+  padding: 0 14px;
+  border: 2px solid var(--ink);
+  border-radius: 50px;
+  background: var(--green);
+  font: 700 15px/20px var(--font-receipt);
+  letter-spacing: 2px;
+  white-space: pre;
+}
+
 .advice { min-height: 24px; margin: 0; color: var(--soft); text-align: center; }
 .advice.ready { color: var(--green); font-weight: 600; }
 .advice.complaint { color: var(--alarm); font-weight: 600; }
@@ -104,6 +118,8 @@
   .tray { flex-wrap: wrap; justify-content: space-between; gap: 2px; padding: 8px 8px 4px; }
   .slots { flex-basis: 100%; order: -1; }
   .slot { height: 46px; margin: 0 1px; border-radius: 6px; line-height: 34px; }
+  .hint { bottom: 0; }
+  .hint span { padding: 0 8px; font-size: 13px; letter-spacing: 1px; }
   .tally { flex: none; }
   .tally b { display: inline; font-size: 16px; }
   .advice { min-height: 40px; font-size: 14px; line-height: 20px; }

@@ -59,6 +59,9 @@ view Tray(visit: Visit) {
       }
     </div>
     <p class="tally"><b>{@shortest}</b>" shortest"</p>
+    <p class="hint" aria-live="polite">
+      if visit.hint() is some(hint) { <span>{hint.upper_ascii()}</span> }
+    </p>
   </div>
 }
 

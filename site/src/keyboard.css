@@ -20,7 +20,7 @@
 
 .key:hover { filter: brightness(1.15); }
 .key:active { translate: 0 2px; box-shadow: none; }
-.key.dead-end { background: var(--panel); color: #74879c; }
+.key.dead-end, .key:disabled { background: var(--panel); color: #74879c; }
 .key.broad { flex-grow: 1; }
 .key.bar { flex-grow: 3; font-size: 15px; }
 .key.action { flex: 0 0 calc(25% - 4px); font-size: 15px; }

@@ -5,6 +5,7 @@ import ./crew { Attendant }
 import ./dictionary
 import ./phrase { Letter }
 import ./station
+import ./visit { cents_per_hint }
 import ./wording
 
 pub view Keyboard() {
@@ -30,6 +31,13 @@ pub view Keyboard() {
       </button>
     </div>
     <div class="keys">
+      <button
+        class="key action"
+        disabled={not station.shift.visit.has_hint_left()}
+        on.click={station.take_hint()}
+      >
+        "Hint −{cents_per_hint}¢"
+      </button>
       <button class="key bar" on.click={station.press(:space)}>"Space"</button>
       <button
         class="key action"

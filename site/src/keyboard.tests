@@ -1,5 +1,5 @@
 import test_tabs { css, open_tab, role }
-import ./helpers { advice, progress, type_keys, typed }
+import ./helpers { advice, progress, ring_up, type_keys, typed }
 
 with test_tabs
 
@@ -33,4 +33,19 @@ test "the keys show who needs them, and which lead to a word" {
   wanted = ["mo", "dot", "gus"].map(name => tab.texts(css(".key:has(.crew-{name})")).join(""))
   expect wanted == ["O", "R", "R"]
   expect tab.texts(css(".key[tabindex]:not(.dead-end)")) == ["R", "D"]
+}
+
+test "each of three hints uncovers more of the shortest phrase, and costs 20¢ of that car's tip" {
+  tab = open_tab("/")
+  expect tab.texts(css(".hint span")).is_empty()
+  for shown in ["O_ A T____", "OW A TI___", "OW A TIL__"] {
+    tab.click("Hint −20¢")
+    expect tab.texts(css(".hint span")) == [shown]
+  }
+
+  expect tab.is_disabled("Hint −20¢")
+  ring_up(tab, "ow a tiler")
+  expect tab.texts(css(".total span")) == ["Tip, less 3 hints", "$0.40"]
+  tab.click("Next car")
+  expect tab.texts(css(".hint span")).is_empty() and tab.is_enabled("Hint −20¢")
 }

@@ -46,6 +46,10 @@ pub fn Shift.press(edit self, key: Key) -> Refusal? {
   @visit.press(key)
 }
 
+pub fn Shift.take_hint(edit self) {
+  if @stage == :serving { @visit.take_hint() }
+}
+
 // Sends the car at the pump on its way. Returns false if it isn't ready to go.
 pub fn Shift.ring_up(edit self) -> Bool {
   spec typed = (old @visit).phrase.typed_words()

@@ -13,6 +13,8 @@ pub fn press(key: Key) {
   @complaint = @shift.press(key).map(refusal => wording.explain(refusal))
 }
 
+pub fn take_hint() { @shift.take_hint() }
+
 pub fn ring_up() {
   if @shift.stage != :serving { return }
   @complaint = if @shift.ring_up() { none } else { wording.explain_staying(@shift.visit) }

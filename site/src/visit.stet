@@ -5,10 +5,16 @@ import ./jobs { is_shortest, length_of, letter_count, serves }
 import ./phrase { Key, Phrase, Refusal }
 import ./solver
 
+pub const most_hints = 3
+pub const cents_per_hint = 20
+
+pub type HintCount = Int where 0 <= it <= most_hints
+
 pub type Visit {
   pub readonly car: Car,
   pub readonly benchmark: List<Text>,
   pub readonly phrase: Phrase = Phrase(),
+  pub readonly hints: HintCount = 0,
 }
   claim is_shortest(@benchmark, @car.order, dictionary.words)
 
@@ -17,6 +23,7 @@ pub type Receipt {
   pub readonly car: Car,
   pub readonly phrase: List<Text>,
   pub readonly benchmark: List<Text>,
+  pub readonly hints: HintCount,
 }
   claim serves(@phrase, @car.order, dictionary.words)
   claim is_shortest(@benchmark, @car.order, dictionary.words)
@@ -30,6 +37,21 @@ pub fn Visit.new(car: Car) -> Visit {
 }
 
 pub fn Visit.press(edit self, key: Key) -> Refusal? { @phrase.press(key) }
+
+// A hint is only on offer while it would show something new.
+pub fn Visit.has_hint_left(self) -> Bool {
+  @hints < most_hints and @benchmark.any(word => word.size > @hints)
+}
+
+pub fn Visit.take_hint(edit self) {
+  if @has_hint_left() { @hints += 1 }
+}
+
+// Each hint uncovers one more letter of every word in the benchmark, as in "o_ a t____".
+pub fn Visit.hint(self) -> Text? {
+  if @hints == 0 { return none }
+  @benchmark.map(word => word.first_bytes(@hints).pad_end(word.size, fill: '_')).join(" ")
+}
 
 pub fn Visit.are_jobs_done(self) -> Bool {
   claim result == every job in @car.order { jobs.spells(@phrase.typed(), job) }
@@ -55,7 +77,7 @@ pub fn Visit.ring_up(self) -> Receipt? {
   }
 
   if not @can_leave() { return none }
-  Receipt { car: @car, phrase: @phrase.words(), benchmark: @benchmark }
+  Receipt { car: @car, phrase: @phrase.words(), benchmark: @benchmark, hints: @hints }
 }
 
 // How many more letters the player used than the benchmark does.
@@ -76,4 +98,9 @@ table cents_for(spare_letters: Int) -> Int {
   else => 10
 }
 
-pub fn Receipt.tip_cents(self) -> Int { cents_for(@spare_letters()) }
+pub fn Receipt.tip_cents(self) -> Int {
+  // Hints can use up a tip, but never take from what earlier cars paid.
+  claim result >= 0
+
+  max(cents_for(@spare_letters()) - @hints * cents_per_hint, 0)
+}

@@ -37,3 +37,11 @@ test "the tip falls with each spare letter" {
     expect (receipt.spare_letters(), receipt.tip_cents()) == (spare, cents)
   }
 }
+
+test "hints can't make a tip negative" {
+  var visit = sedan_after("oil air water")
+  visit.take_hint()
+  expect visit.ring_up()?.tip_cents() == 5
+  visit.take_hint()
+  expect visit.ring_up()?.tip_cents() == 0
+}
