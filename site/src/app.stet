@@ -1,4 +1,5 @@
 // Full Service Typing. This file lays out the page, and turns the keyboard's keys into the game's.
+import widgets/tabs
 import ./checkout { Checkout }
 import ./counter { Counter }
 import ./keyboard { Keyboard }
@@ -11,18 +12,25 @@ import ./top_bar { TopBar }
 view Page() {
   <main id="station" class="dark" tabindex="-1" on.keydown={hear(event)}>
     <TopBar/>
-    <Scene shift={station.shift}/>
-    <div class="desk">
-      match station.shift.stage {
-        :serving => {
-          <Counter/>
-          <Keyboard/>
-        }
-        :paying => <Checkout shift={station.shift}/>
-        :over => <Summary shift={station.shift}/>
-      }
-    </div>
+    // If the panel could take the focus, Space and Enter would stop typing after a click on it.
+    <tabs.Panel id="modes" tabindex={none}>
+      <Scene shift={station.shift}/>
+      <Desk/>
+    </tabs.Panel>
   </main>
+}
+
+view Desk() {
+  <div class="desk">
+    match station.shift.stage {
+      :serving => {
+        <Counter/>
+        <Keyboard/>
+      }
+      :paying => <Checkout shift={station.shift}/>
+      :over => <Summary shift={station.shift}/>
+    }
+  </div>
 }
 
 fn hear(event: KeyEvent) {

@@ -80,3 +80,14 @@ test "a finished phrase is judged before it's rung up" {
   type_keys(tab, text)
   expect advice(tab) == verdict and tab.count(css(".slot.costly")) == costly
 }
+
+test "Space and Enter still work after a click on the picture" {
+  tab = open_tab("/")
+  type_keys(tab, "waiter")
+  tab.click(css(".scene"))
+  tab.press("space")
+  type_keys(tab, "oil")
+  tab.click(css(".tray"))
+  tab.press("enter")
+  expect tab.is_visible("Nicely done!")
+}

@@ -85,3 +85,12 @@ pub view LineSign(cars: Int, room: Int) {
     <text class="count" y="-120">"{cars} of {room}"</text>
   </g>
 }
+
+// This hangs under the line's sign.
+pub view ClockSign(seconds: Int) {
+  <g class="clock-sign" class.full={seconds <= 5} transform="translate(940 286)">
+    <rect class="signboard" x="-62" y="-95" width="124" height="40" rx="12"/>
+    <text class="caption" x="-25" y="-69">"NEXT"</text>
+    <text class="seconds" x="29" y="-67">"{seconds}s"</text>
+  </g>
+}

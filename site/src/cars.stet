@@ -19,24 +19,22 @@ pub data Look { model: Model, paint: Paint }
 // The first car of a shift has place 0.
 pub data Car { place: Size, look: Look, order: Order }
 
+// A rush hour has no last car. The orders get harder after every `cars_per_level` cars.
+pub table Mode | title: Str  | cars: Int? | cars_per_level: Int {
+  day          | "Day shift" | 8          | 3
+  rush         | "Rush hour" | none       | 6
+}
+
 pub const last_shift = 999_999
 
 pub type ShiftNumber = Int where 1 <= it <= last_shift
 
 pub fn number_after(number: ShiftNumber) -> ShiftNumber { number % last_shift + 1 }
 
-// The orders get harder after every `cars_per_level` cars.
-pub fn car_at(number: ShiftNumber, place: Size, cars_per_level: Int) -> Car {
-  require cars_per_level >= 1
+pub fn car_at(mode: Mode, number: ShiftNumber, place: Size) -> Car {
   claim result.place == place
 
-  order = if number == 1 and place == 0 {
-    orders.first_order
-  } else {
-    order_at(number, place, place / cars_per_level)
-  }
-
-  Car { place, look: look_at(number, place), order }
+  Car { place, look: look_at(number, place), order: order_at(mode, number, place) }
 }
 
 // There are five models and seven paints, so 35 cars go by before two look alike.
@@ -45,17 +43,21 @@ pub fn look_at(number: ShiftNumber, place: Size) -> Look {
   Look { model: Model.all[turn % Model.all.size], paint: Paint.all[turn % Paint.all.size] }
 }
 
-fn order_at(number: ShiftNumber, place: Size, level: Int) -> Order {
-  match level {
-    0 => dealt(orders.quick, number, place)
-    1 => dealt(orders.regular, number, place)
-    else => dealt(orders.tricky, number, place)
-  }
+// Deals from a shuffled deck, so that no order comes twice until the deck has run out.
+fn order_at(mode: Mode, number: ShiftNumber, place: Size) -> Order {
+  if mode == :day and number == 1 and place == 0 { return orders.first_order }
+
+  // The modes shuffle differently, so that one doesn't give away the other's answers.
+  var rng = random.new(number + Int(mode) * last_shift)
+  var deck = deck_for(place / mode.cars_per_level)
+  rng.shuffle(edit deck)
+  deck[place % deck.size]
 }
 
-// Deals from a shuffled deck, so that nothing comes twice until the deck has run out.
-fn dealt(deck: [Order], number: ShiftNumber, place: Size) -> Order {
-  var shuffled = deck.list(), rng = random.new(number)
-  rng.shuffle(edit shuffled)
-  shuffled[place % shuffled.size]
+fn deck_for(level: Int) -> List<Order> {
+  match level {
+    0 => orders.quick
+    1 => orders.regular
+    else => orders.tricky
+  }
 }

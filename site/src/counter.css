@@ -88,7 +88,7 @@
 
 .caret { flex: none; width: 3px; margin: 6px 0; background: var(--red); animation: blink 1.1s steps(1) infinite; }
 
-.hint { position: absolute; bottom: -14px; left: 50%; margin: 0; translate: -50%; }
+.hint { position: absolute; bottom: -16px; left: 50%; margin: 0; translate: -50%; }
 
 .hint span {
   display: block;
@@ -97,11 +97,11 @@
   border-radius: 50px;
   background: var(--green);
   font: 700 15px/20px var(--font-receipt);
-  letter-spacing: 2px;
+  letter-spacing: 4px;
   white-space: pre;
 }
 
-.advice { min-height: 24px; margin: 0; color: var(--soft); text-align: center; }
+.advice { min-height: 24px; margin: 5px 0 0; color: var(--soft); text-align: center; }
 .advice.ready { color: var(--green); font-weight: 600; }
 .advice.complaint { color: var(--alarm); font-weight: 600; }
 
@@ -119,8 +119,8 @@
   .slots { flex-basis: 100%; order: -1; }
   .slot { height: 46px; margin: 0 1px; border-radius: 6px; line-height: 34px; }
   .hint { bottom: 0; }
-  .hint span { padding: 0 8px; font-size: 13px; letter-spacing: 1px; }
+  .hint span { padding: 0 8px; font-size: 12px; letter-spacing: 3px; }
   .tally { flex: none; }
   .tally b { display: inline; font-size: 16px; }
-  .advice { min-height: 40px; font-size: 14px; line-height: 20px; }
+  .advice { min-height: 40px; margin: 0; font-size: 14px; line-height: 20px; }
 }

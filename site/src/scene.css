@@ -14,6 +14,21 @@
   overflow: hidden;
 }
 
+.scene.dusk {
+  --sky-high: #2b2a5e;
+  --sky-middle: #a4497a;
+  --sky-low: #ffa864;
+  --sun: #ffd98a;
+  --sun-drop: 128px;
+  --cloud: #8d4c82;
+  --mesa-far: #71396a;
+  --mesa-near: #532f5c;
+  --sand: #5f4560;
+  --cactus: #2a2440;
+  --pane: #ffe29a;
+  --glow: 0.13;
+}
+
 svg {
   display: block;
   width: 100%;
@@ -33,5 +48,11 @@ svg {
 
 /* A phone shows just the pump and the front of the line. */
 @media (max-width: 680px) {
-  svg { width: 192vw; max-width: none; height: 52vw; margin-left: -39vw; }
+  svg {
+    --height: clamp(105px, 100dvh - 558px, 52vw);
+    width: calc(var(--height) * 1400 / 380);
+    max-width: none;
+    height: var(--height);
+    margin-left: calc(50% - var(--height) * 655 / 380);
+  }
 }

@@ -7,7 +7,7 @@ import ./crew_art { AttendantArt }
 import ./shift { Shift, room_in_line }
 
 pub view Scene(shift: Shift) {
-  <div class="scene">
+  <div class="scene" class.dusk={shift.mode == :rush}>
     <svg
       viewBox="0 0 1400 380"
       preserveAspectRatio="xMidYMax meet"
@@ -17,6 +17,7 @@ pub view Scene(shift: Shift) {
       <backdrop.Desert/>
       <backdrop.Office is_open={shift.stage != :over}/>
       <backdrop.LineSign cars={shift.line} room={room_in_line}/>
+      if shift.mode == :rush { <backdrop.ClockSign seconds={shift.seconds_to_arrival()}/> }
       <backdrop.Canopy/>
       <Spaces shift={shift}/>
       <Traffic shift={shift} key={(shift.mode, shift.number)}/>

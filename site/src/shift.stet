@@ -1,5 +1,5 @@
 // A shift at the station: one car at the pump, the line behind it, and the receipts so far.
-import ./cars { ShiftNumber }
+import ./cars { Mode, ShiftNumber }
 import ./dictionary
 import ./jobs { serves }
 import ./phrase { Key, Refusal }
@@ -8,12 +8,6 @@ import ./visit { Receipt, Visit }
 // One more car than this blocks the street, which ends the shift.
 pub const room_in_line = 5
 const opening_line = 2
-
-// A rush hour has no last car.
-pub table Mode | title: Str  | cars: Int? | cars_per_level: Int {
-  day          | "Day shift" | 8          | 3
-  rush         | "Rush hour" | none       | 6
-}
 
 // While a car is paying, its receipt is showing and the next car hasn't pulled in.
 pub type Stage = serving | paying | over
@@ -25,6 +19,9 @@ pub type Shift {
   pub readonly receipts: List<Receipt> = [],
   pub readonly line: Int = opening_line,
   pub readonly stage: Stage = :serving,
+  // The seconds until the clock brings another car. A day shift has no clock, and a rush hour's
+  // starts with the first letter.
+  pub readonly countdown: Int? = none,
 }
   // No car leaves the pump without its own receipt, and none pays twice.
   claim every place, receipt in @receipts { receipt.car.place == place }
@@ -35,7 +32,7 @@ pub type Shift {
   claim @line >= 0 and (@stage != :serving or @line <= room_in_line)
 
 pub fn Shift.new(mode: Mode, number: ShiftNumber) -> Shift {
-  Shift { mode, number, visit: Visit(cars.car_at(number, 0, mode.cars_per_level)) }
+  Shift { mode, number, visit: Visit(cars.car_at(mode, number, 0)) }
 }
 
 // The line forgives one spare letter, and each one after that lets another car join it.
@@ -43,7 +40,31 @@ pub fn cars_drawn_by(spare_letters: Int) -> Int { max(spare_letters - 1, 0) }
 
 pub fn Shift.press(edit self, key: Key) -> Refusal? {
   if @stage != :serving { return none }
+  if @mode == :rush and @countdown is none and key is :letter(_) { @countdown = @arrival_gap() }
   @visit.press(key)
+}
+
+// The seconds between arrivals, which shrink with each car that's served.
+fn Shift.arrival_gap(self) -> Int { max(45 - 2 * @receipts.size, 15) }
+
+pub fn Shift.seconds_to_arrival(self) -> Int { @countdown else @arrival_gap() }
+
+// The clock waits while the player reads a receipt.
+pub fn Shift.is_clock_running(self) -> Bool { @countdown is not none and @stage == :serving }
+
+pub fn Shift.pass_a_second(edit self) {
+  // Time can make the line grow, but it never sends a car away.
+  claim identical(@visit, old @visit) and identical(@receipts, old @receipts)
+
+  if not @is_clock_running() { return }
+  if @countdown is some(seconds) and seconds > 1 {
+    @countdown = seconds - 1
+    return
+  }
+
+  @countdown = @arrival_gap()
+  if @line == room_in_line { @stage = :over }
+  @line += 1
 }
 
 pub fn Shift.take_hint(edit self) {
@@ -77,7 +98,7 @@ pub fn Shift.move_on(edit self) {
     return
   }
 
-  @visit = Visit(cars.car_at(@number, @receipts.size, @mode.cars_per_level))
+  @visit = Visit(cars.car_at(@mode, @number, @receipts.size))
   @line = max(@line - 1, 0)
   @stage = :serving
 }

@@ -65,3 +65,20 @@ test "the car at the front of the line is the one that pulls in" {
   serve(edit shift, "waiter oil")
   expect shift.visit.car.look == next
 }
+
+test "a day shift has no clock" {
+  var shift = Shift(:day, 1)
+  enter(edit shift, "oil")
+  for _ in 0..500 { shift.pass_a_second() }
+  expect shift.line == 2 and not shift.is_clock_running()
+}
+
+test "a rush hour has no last car, and its cars come faster down to one in 15 seconds" {
+  var shift = Shift(:rush, 1), gaps = List<Int>()
+  for _ in 0..18 {
+    gaps.push(shift.arrival_gap())
+    serve(edit shift, shift.visit.benchmark.join(" "))
+  }
+
+  expect shift.stage == :serving and gaps[..3] == [45, 43, 41] and gaps[14..] == [17, 15, 15, 15]
+}

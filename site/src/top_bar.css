@@ -10,6 +10,20 @@
 
 h1 { margin: 0; color: var(--cream); font: italic 700 20px var(--font-heading); }
 
+.modes { gap: 2px; padding: 3px; border: 0; border-radius: 50px; background: var(--panel); box-shadow: none; }
+
+.modes :global([role="tab"]) {
+  min-height: 30px;
+  margin: 0;
+  padding: 0 14px;
+  border: 0;
+  border-radius: 50px;
+  box-shadow: none;
+  font-size: 14px;
+}
+
+.modes :global([aria-selected="true"]) { background: var(--cream); color: var(--ink); }
+
 .standing { display: flex; gap: 22px; margin: 0 0 0 auto; color: var(--soft); font-size: 14px; }
 .standing b { color: var(--cream); font-size: 17px; font-variant-numeric: tabular-nums; }
 
@@ -17,4 +31,10 @@ h1 { margin: 0; color: var(--cream); font: italic 700 20px var(--font-heading); 
   .top-bar { gap: 0 6px; padding: 4px 8px; }
   .standing { flex-basis: 100%; justify-content: space-around; order: 1; }
   .standing b { font-size: 15px; }
+}
+
+/* On a phone, the sign over the pumps has to do for a title. */
+@media (max-width: 560px) {
+  h1 { position: absolute; clip-path: inset(50%); }
+  .standing { gap: 8px; }
 }

@@ -1,4 +1,6 @@
 // The bar along the top, which says how the shift is going.
+import widgets/tabs
+import ./cars { Mode }
 import ./shift { Shift }
 import ./station
 import ./wording
@@ -6,10 +8,23 @@ import ./wording
 pub view TopBar() {
   <header class="top-bar">
     <h1>"Full Service Typing"</h1>
+    <tabs.Tabs
+      id="modes"
+      class="modes"
+      aria-label="Mode"
+      items={Mode.all}
+      selected={station.shift.mode}
+      on.select={station.switch_to(value)}
+    >
+      view label(mode) { {mode.title} }
+    </tabs.Tabs>
     <p class="standing">
       <span>"Shift " <b>"{station.shift.number}"</b></span>
       <span>"Car " <b>{car_count(station.shift)}</b></span>
       <span>"Tips " <b>{wording.dollars(station.shift.tip_cents())}</b></span>
+      if station.shift.mode == :rush {
+        <span role="timer">"Next in " <b>"{station.shift.seconds_to_arrival()}s"</b></span>
+      }
     </p>
   </header>
 }

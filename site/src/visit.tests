@@ -1,7 +1,7 @@
 import ./helpers { keys_for }
 
 fn sedan_after(text: Str) -> Visit {
-  var visit = Visit(cars.car_at(1, 0, 3))
+  var visit = Visit(cars.car_at(:day, 1, 0))
   for key in keys_for(text) { expect visit.press(key) is none }
   visit
 }

@@ -42,6 +42,10 @@ pub fn explain_staying(visit: Visit) -> Text { "Not yet! {what_is_left(visit)}" 
 // What the player should know about the phrase so far.
 pub fn advice(shift: Shift) -> Text {
   if shift.visit.can_leave() { return verdict(shift) }
+  if shift.mode == :rush and shift.countdown is none {
+    return "In rush hour the clock brings cars too. It starts with your first letter."
+  }
+
   if shift.visit.phrase.letters().is_empty() {
     return "Type real words. Each letter goes to every attendant who needs it next."
   }
