@@ -9,6 +9,11 @@ pub const most_letters = 24
 pub type Letter = Ascii where 'a' <= it <= 'z'
 pub type Key = letter(Letter) | space | backspace | clear
 
+// The keys that type this text, in which anything but a lower-case letter counts as a space.
+pub fn keys_for(text: Str) -> List<Key> {
+  text.bytes.map(byte => if Letter.of(byte) is some(letter) { :letter(letter) } else { :space })
+}
+
 // Why a key did nothing.
 pub type Refusal = dead_end(attempt: Text) | not_a_word(attempt: Text) | too_long
 

@@ -1,5 +1,3 @@
-import ./helpers { keys_for }
-
 fn typed(text: Str) -> Phrase {
   var phrase = Phrase()
   for key in keys_for(text) { expect phrase.press(key) is none }

@@ -1,4 +1,5 @@
-import ./helpers { keys_for, perfect_day }
+import ./helpers { perfect_day }
+import ./phrase { keys_for }
 
 fn enter(edit shift: Shift, text: Str) {
   for key in keys_for(text) { expect shift.press(key) is none }

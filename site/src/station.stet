@@ -1,10 +1,15 @@
 // The state of the page. The views read it, and change it only through the functions here.
-import ./cars { Mode }
+import storage
+import ./cars { Mode, ShiftNumber }
+import ./logbook { Logbook }
 import ./phrase { Key }
 import ./shift { Shift }
 import ./wording
 
-pub var shift = Shift(:day, 1)
+live logbook = storage.slot("logbook", Logbook {})
+
+pub var shift = @logbook.value.resume(:day)
+pub live best_cents = @logbook.value.best_cents(@shift.mode)
 
 // The other mode's shift, which waits here with its clock stopped.
 var set_aside: Shift? = none
@@ -20,18 +25,29 @@ pub fn take_hint() { @shift.take_hint() }
 
 pub fn ring_up() {
   if @shift.stage != :serving { return }
-  @complaint = if @shift.ring_up() { none } else { wording.explain_staying(@shift.visit) }
+  if not @shift.ring_up() {
+    @complaint = wording.explain_staying(@shift.visit)
+    return
+  }
+
+  @complaint = none
+  save()
 }
 
 pub fn move_on() { @shift.move_on() }
 
-pub fn start_next_shift() { show(Shift(@shift.mode, cars.number_after(@shift.number))) }
+pub fn start_next_shift() { start(cars.number_after(@shift.number)) }
 
-pub fn repeat_shift() { show(Shift(@shift.mode, @shift.number)) }
+pub fn repeat_shift() { start(@shift.number) }
+
+fn start(number: ShiftNumber) {
+  show(Shift(@shift.mode, number))
+  save()
+}
 
 pub fn switch_to(mode: Mode) {
   if mode == @shift.mode { return }
-  next = @set_aside.take() else Shift(mode, 1)
+  next = @set_aside.take() else @logbook.value.resume(mode)
   @set_aside = @shift
   show(next)
 }
@@ -39,6 +55,11 @@ pub fn switch_to(mode: Mode) {
 fn show(take next: Shift) {
   @shift = next
   @complaint = none
+}
+
+fn save() {
+  latest = copy @shift
+  @logbook.change(it => it.record(latest))
 }
 
 task keep_time {

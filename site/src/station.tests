@@ -33,7 +33,8 @@ test "the clock ends the shift at the sixth car, and the unserved car stays at t
   expect signs(tab) == ["5 of 5", "1s"] and typed(tab) == "A"
   wait(1s)
   expect tab.texts(css("h2")) == ["Gridlock!"] and tab.is_visible("No car was served.")
-  expect tab.count(css(".at-pump")) == 1 and tab.texts(css(".summary dd")) == ["0", "0", "$0.00"]
+  expect tab.count(css(".at-pump")) == 1
+    and tab.texts(css(".summary dd")) == ["0", "0", "$0.00", "$0.00"]
 }
 
 test "the clock waits for a receipt, for a hidden tab and for the other mode" {

@@ -21,4 +21,5 @@ dd { margin: 0; font-size: 24px; font-weight: 800; line-height: 1.2; }
   header, .choices { justify-content: center; text-align: center; }
   dl { width: 100%; }
   dl div { flex: 1; padding-inline: 4px; }
+  dd { font-size: 20px; }
 }

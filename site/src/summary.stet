@@ -28,6 +28,7 @@ pub view Summary(shift: Shift) {
         <div><dt>"Cars served"</dt><dd>"{shift.receipts.size}"</dd></div>
         <div><dt>"Perfect"</dt><dd>"{@perfect}"</dd></div>
         <div><dt>"Tips"</dt><dd>{wording.dollars(shift.tip_cents())}</dd></div>
+        <div><dt>"Your best"</dt><dd>{wording.dollars(station.best_cents)}</dd></div>
       </dl>
     </header>
     <div class="choices">

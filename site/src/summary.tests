@@ -13,7 +13,7 @@ test "a whole day ends at closing time, with its totals" {
   for phrase in perfect_day[2..] { serve_car(tab, phrase) }
   tab.press("enter")
   expect tab.texts(css("h2")) == ["Closing time!"] and tab.is_visible("CLOSED")
-  expect tab.texts(css(".summary dd")) == ["8", "6", "$7.25"]
+  expect tab.texts(css(".summary dd")) == ["8", "6", "$7.25", "$7.25"]
   expect standing(tab) == "Shift 1, Car 8 of 8, Tips $7.25"
 
   tab.click("Next shift")

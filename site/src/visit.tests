@@ -1,4 +1,4 @@
-import ./helpers { keys_for }
+import ./phrase { keys_for }
 
 fn sedan_after(text: Str) -> Visit {
   var visit = Visit(cars.car_at(:day, 1, 0))
