@@ -1,5 +1,6 @@
 // Full Service Typing. This file lays out the page, and turns the keyboard's keys into the game's.
 import widgets/tabs
+import widgets/toasts
 import ./checkout { Checkout }
 import ./counter { Counter }
 import ./keyboard { Keyboard }
@@ -17,6 +18,7 @@ view Page() {
       <Scene shift={station.shift}/>
       <Desk/>
     </tabs.Panel>
+    <toasts.ToastList/>
   </main>
 }
 

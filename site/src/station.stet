@@ -1,14 +1,16 @@
 // The state of the page. The views read it, and change it only through the functions here.
+import router
 import storage
 import ./cars { Mode, ShiftNumber }
 import ./logbook { Logbook }
 import ./phrase { Key }
+import ./share
 import ./shift { Shift }
 import ./wording
 
 live logbook = storage.slot("logbook", Logbook {})
 
-pub var shift = @logbook.value.resume(:day)
+pub var shift = opening_shift()
 pub live best_cents = @logbook.value.best_cents(@shift.mode)
 
 // The other mode's shift, which waits here with its clock stopped.
@@ -16,6 +18,12 @@ var set_aside: Shift? = none
 
 // Why the last key did nothing.
 pub var complaint: Text? = none
+
+fn opening_shift() -> Shift {
+  saved = @logbook.value
+  (mode, number) = share.linked_shift() else return saved.resume(:day)
+  if mode == :day and number == saved.day_number { saved.resume(:day) } else { Shift(mode, number) }
+}
 
 pub fn press(key: Key) {
   @complaint = @shift.press(key).map(refusal => wording.explain(refusal))
@@ -60,6 +68,9 @@ fn show(take next: Shift) {
 fn save() {
   latest = copy @shift
   @logbook.change(it => it.record(latest))
+
+  // From here on, a reload should follow the logbook and not the link.
+  if share.linked_shift() is not none { router.replace("?") }
 }
 
 task keep_time {

@@ -1,6 +1,7 @@
 // The end of a shift: how it went, and all of its receipts.
 import fields
 import extra/data_table
+import ./share { ShareButton }
 import ./shift { Shift }
 import ./station
 import ./visit { Receipt }
@@ -34,6 +35,7 @@ pub view Summary(shift: Shift) {
     <div class="choices">
       <button class="primary" on.click={station.start_next_shift()}>"Next shift"</button>
       <button on.click={station.repeat_shift()}>"Try this one again"</button>
+      <ShareButton shift={shift} class="share"/>
     </div>
     <Ledger receipts={shift.receipts}/>
   </section>

@@ -1,0 +1,48 @@
+import test_tabs { open_tab }
+import ./helpers { jobs_wanted, serve_car, standing }
+
+with test_tabs
+
+test "a result has a square for each car, and a link to the same shift" {
+  tab = open_tab("/")
+  for phrase in ["ow a tiler", "trim sunset", "twig a brakes", "hose rims shine it at"] {
+    serve_car(tab, phrase)
+  }
+
+  tab.click("Challenge a friend")
+  lines = (tab.copied() else "").lines()
+  expect lines[..2] == ["Full Service Typing: Day shift 1", "🟩🟨🟧🟥🚧 $2.35 in tips"]
+  expect lines[2].starts_with("http") and lines[2].ends_with("/?day=1")
+  expect tab.is_visible("Copied your result, with a link to the same cars.")
+}
+
+test "a link deals the same cars as reaching that shift by playing" {
+  tab = open_tab("/")
+  serve_car(tab, "oil fair waters")
+  tab.click("Next shift")
+  friend = open_tab("/?day=2", browser: "phone")
+  expect standing(friend) == "Shift 2, Car 1 of 8, Tips $0.00"
+  expect jobs_wanted(friend) == jobs_wanted(tab)
+  friend.visit("/?rush=7")
+  expect standing(friend) == "Shift 7, Car 1, Tips $0.00, Next in 45s"
+}
+
+test "a link that names no shift opens the usual one" {
+  tab = open_tab(each("/?day=0", "/?day=1000000", "/?rush=soon", "/?night=3"))
+  expect standing(tab) == "Shift 1, Car 1 of 8, Tips $0.00"
+}
+
+test "a link to the shift that's under way carries on with it" {
+  tab = open_tab("/")
+  serve_car(tab, "waiter oil")
+  tab.visit("/?day=1")
+  expect standing(tab) == "Shift 1, Car 2 of 8, Tips $0.75"
+}
+
+test "a reload doesn't go back to a linked shift that's been left behind" {
+  tab = open_tab("/?day=1")
+  serve_car(tab, "oil fair waters")
+  tab.click("Next shift")
+  tab.reload()
+  expect standing(tab) == "Shift 2, Car 1 of 8, Tips $0.00"
+}
