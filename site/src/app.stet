@@ -3,6 +3,7 @@ import widgets/tabs
 import widgets/toasts
 import ./checkout { Checkout }
 import ./counter { Counter }
+import ./help { Help }
 import ./keyboard { Keyboard }
 import ./phrase { Key, Letter }
 import ./scene { Scene }
@@ -18,6 +19,7 @@ view Page() {
       <Scene shift={station.shift}/>
       <Desk/>
     </tabs.Panel>
+    if station.is_help_open { <Help on.close={station.set_help_open(false)}/> }
     <toasts.ToastList/>
   </main>
 }

@@ -16,6 +16,8 @@ pub live best_cents = @logbook.value.best_cents(@shift.mode)
 // The other mode's shift, which waits here with its clock stopped.
 var set_aside: Shift? = none
 
+pub var is_help_open = false
+
 // Why the last key did nothing.
 pub var complaint: Text? = none
 
@@ -73,8 +75,10 @@ fn save() {
   if share.linked_shift() is not none { router.replace("?") }
 }
 
+pub fn set_help_open(is_open: Bool) { @is_help_open = is_open }
+
 task keep_time {
-  run while @shift.is_clock_running()
+  run while @shift.is_clock_running() and not @is_help_open
 
   loop {
     await sleep(1s)

@@ -27,7 +27,11 @@ h1 { margin: 0; color: var(--cream); font: italic 700 20px var(--font-heading); 
 .standing { display: flex; gap: 22px; margin: 0 0 0 auto; color: var(--soft); font-size: 14px; }
 .standing b { color: var(--cream); font-size: 17px; font-variant-numeric: tabular-nums; }
 
-@media (max-width: 860px) {
+.tools { display: flex; }
+.tools button { color: var(--cream); font-size: 14px; }
+
+@media (max-width: 1040px) {
+  .tools { margin-left: auto; }
   .top-bar { gap: 0 6px; padding: 4px 8px; }
   .standing { flex-basis: 100%; justify-content: space-around; order: 1; }
   .standing b { font-size: 15px; }

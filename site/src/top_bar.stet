@@ -6,7 +6,8 @@ import ./station
 import ./wording
 
 pub view TopBar() {
-  <header class="top-bar">
+  // A click leaves the focus where it was, so that Space and Enter go on typing.
+  <header class="top-bar" on.mousedown.prevent={}>
     <h1>"Full Service Typing"</h1>
     <tabs.Tabs
       id="modes"
@@ -26,6 +27,9 @@ pub view TopBar() {
         <span role="timer">"Next in " <b>"{station.shift.seconds_to_arrival()}s"</b></span>
       }
     </p>
+    <div class="tools">
+      <button class="ghost" on.click={station.set_help_open(true)}>"How to play"</button>
+    </div>
   </header>
 }
 
