@@ -2,10 +2,12 @@
 import router
 import storage
 import ./cars { Mode, ShiftNumber }
+import ./crew
 import ./logbook { Logbook }
 import ./phrase { Key }
 import ./share
 import ./shift { Shift }
+import ./sound
 import ./wording
 
 live logbook = storage.slot("logbook", Logbook {})
@@ -28,20 +30,27 @@ fn opening_shift() -> Shift {
 }
 
 pub fn press(key: Key) {
-  @complaint = @shift.press(key).map(refusal => wording.explain(refusal))
+  if @shift.press(key) is some(refusal) { return complain(wording.explain(refusal)) }
+  @complaint = none
+  stitches = crew.weave(@shift.visit.car.order, @shift.visit.phrase.words())
+  if key is :letter(_) and stitches.last() is some(latest) { sound.letter_taken_by(latest.takers) }
+}
+
+fn complain(reason: Str) {
+  @complaint = reason
+  sound.refusal()
 }
 
 pub fn take_hint() { @shift.take_hint() }
 
 pub fn ring_up() {
   if @shift.stage != :serving { return }
-  if not @shift.ring_up() {
-    @complaint = wording.explain_staying(@shift.visit)
-    return
-  }
-
+  line = copy @shift.line
+  if not @shift.ring_up() { return complain(wording.explain_staying(@shift.visit)) }
   @complaint = none
   save()
+  sound.cash_register()
+  if @shift.line > line { sound.horn() }
 }
 
 pub fn move_on() { @shift.move_on() }
@@ -82,6 +91,12 @@ task keep_time {
 
   loop {
     await sleep(1s)
-    if Window.is_visible() { @shift.pass_a_second() }
+    if Window.is_visible() { pass_a_second() }
   }
+}
+
+fn pass_a_second() {
+  line = copy @shift.line
+  @shift.pass_a_second()
+  if @shift.line > line { sound.horn() }
 }

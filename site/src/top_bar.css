@@ -29,6 +29,7 @@ h1 { margin: 0; color: var(--cream); font: italic 700 20px var(--font-heading); 
 
 .tools { display: flex; }
 .tools button { color: var(--cream); font-size: 14px; }
+.tools button:not(:hover) { background: none; }
 
 @media (max-width: 1040px) {
   .tools { margin-left: auto; }

@@ -1,7 +1,9 @@
 // The bar along the top, which says how the shift is going.
+import icons { Icon }
 import widgets/tabs
 import ./cars { Mode }
 import ./shift { Shift }
+import ./sound
 import ./station
 import ./wording
 
@@ -29,6 +31,14 @@ pub view TopBar() {
     </p>
     <div class="tools">
       <button class="ghost" on.click={station.set_help_open(true)}>"How to play"</button>
+      <button
+        class="ghost icon"
+        aria-label="Sound"
+        aria-pressed={sound.is_on}
+        on.click={sound.toggle()}
+      >
+        <Icon name={if sound.is_on { icons.volume_2 } else { icons.volume_x }}/>
+      </button>
     </div>
   </header>
 }
