@@ -1,4 +1,4 @@
-import test_tabs { css, open_tab }
+import test_tabs { css, open_tab, wait }
 import ./helpers { advice, progress, type_keys, typed }
 
 with test_tabs
@@ -7,7 +7,7 @@ test "the page opens on a car that wants oil, air and water" {
   tab = open_tab("/")
   expect tab.texts(css(".tile")).join("") == "OILAIRWATER"
   expect tab.texts(css(".tally")) == ["0 typed", "8 shortest"]
-  expect tab.count(css(".slot")) == 9
+  expect tab.count(css(".slot")) == 9 and advice(tab).ends_with("Try WAITER.")
 }
 
 test "each letter goes to everyone who needs it next" {
@@ -66,8 +66,8 @@ test "Enter says why a car can't leave" {
 
 test "a finished phrase is judged before it's rung up" {
   (text, costly, verdict) = each(
-    ("ow a tiler", 0, "That's as short as it gets! Press Enter to ring it up."),
-    ("waiter oil", 0, "Just 1 letter over. Press Enter to ring it up, or try for shorter."),
+    ("ow a tiler", 0, "That's as short as it gets. Ring it up!"),
+    ("waiter oil", 0, "Just 1 letter over. Ring it up, or try for shorter."),
     ("waiter boil", 1, "2 letters over. Ringing this up would bring 1 more car into the line."),
     ("oil air waters", 3, "4 letters over. Ringing this up would bring 3 more cars into the line."),
     (
@@ -90,4 +90,21 @@ test "Space and Enter still work after a click on the picture" {
   tab.click(css(".tray"))
   tab.press("enter")
   expect tab.is_visible("Nicely done!")
+}
+
+test "every screen fits a small phone, even with the longest phrase" {
+  set_time_limit(120s)
+  tab = open_tab("/")
+  tab.resize(360, 640)
+  type_keys(tab, "oil fair water wow wow wow wow")
+  for button in ["Ring up", "Close up", "Next shift"] {
+    wait(3s)
+    expect not tab.overflows_horizontally(css("html"))
+    tab.click(button)
+  }
+}
+
+test "no run of clicks, keys and reloads breaks the page" {
+  set_time_limit(120s)
+  open_tab(each("/", "/?rush=1")).run_random_steps(60)
 }

@@ -27,7 +27,7 @@ table praise(spare_letters: Int) -> Str {
   0    => "Perfect service!"
   1    => "Nicely done!"
   2    => "Not bad."
-  else => "The long way round."
+  else => "The long way around."
 }
 
 fn comparison(receipt: Receipt) -> Text {

@@ -73,9 +73,13 @@
   margin: 0 2px;
   border-radius: 8px;
   background: rgb(29 43 58 / 0.11);
-  font: 800 min(28px, 5.6cqw)/44px var(--font-sans);
+  line-height: 44px;
   text-align: center;
+  container-type: inline-size;
 }
+
+/* A long phrase squeezes its slots, and the letters shrink with them. */
+.glyph { font-size: min(28px, 88cqw); font-weight: 800; }
 
 .slot.spare { background: none; box-shadow: inset 0 0 0 2px rgb(29 43 58 / 0.11); }
 .slot.typed { background: var(--ink); color: var(--cream); animation: pop 0.18s ease-out; }
@@ -103,7 +107,7 @@
 
 .advice { min-height: 24px; margin: 5px 0 0; color: var(--soft); text-align: center; }
 .advice.ready { color: var(--green); font-weight: 600; }
-.advice.complaint { color: var(--alarm); font-weight: 600; }
+.advice.complaint, .advice.warning { color: var(--alarm); font-weight: 600; }
 
 @keyframes pop { from { scale: 1.25; } }
 @keyframes blink { 50% { opacity: 0; } }

@@ -18,6 +18,7 @@ pub view Counter() {
       class="advice"
       role="status"
       class.complaint={station.complaint is not none}
+      class.warning={@visit.can_leave() and station.shift.is_street_at_stake()}
       class.ready={@visit.can_leave() and station.shift.cars_at_stake() == 0}
     >
       {station.complaint else wording.advice(station.shift)}
@@ -72,7 +73,7 @@ view Letter(stitch: Stitch, spare: Int) {
     class.spare={spare > 0}
     class.costly={cars_drawn_by(spare) > 0}
   >
-    {wording.capital(stitch.letter)}
+    <span class="glyph">{wording.capital(stitch.letter)}</span>
     <span class="pips">
       for taker in stitch.takers { <i class="crew-{taker.name}"></i> }
     </span>

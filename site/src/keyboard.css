@@ -29,6 +29,14 @@
 .pips { position: absolute; inset: auto 4px 3px; display: flex; gap: 2px; }
 .pips i { flex: 1; height: 4px; border-radius: 2px; background: var(--crew); }
 
+.enter { display: flex; }
+
+/* In a laptop's short window, the picture needs the room more than the keys do. */
+@media (max-height: 740px) and (min-width: 681px) {
+  .key { height: 29px; }
+}
+
 @media (max-width: 680px) {
+  .enter { display: none; }
   .key { height: 43px; }
 }

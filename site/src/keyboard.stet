@@ -45,6 +45,7 @@ pub view Keyboard() {
         on.click={station.ring_up()}
       >
         "Ring up"
+        <span class="enter"><Icon name={icons.corner_down_left}/></span>
       </button>
     </div>
   </div>

@@ -46,6 +46,10 @@ svg {
 .arriving { animation: arrive 1.3s ease-out; }
 @keyframes arrive { from { translate: 1800px; opacity: 0; } 20% { opacity: 1; } }
 
+@media (max-height: 740px) {
+  svg { height: clamp(170px, min(100dvh - 441px, 30vw), 520px); }
+}
+
 /* A phone shows just the pump and the front of the line. */
 @media (max-width: 680px) {
   svg {

@@ -116,4 +116,6 @@ pub fn Shift.cars_at_stake(self) -> Int {
   cars_drawn_by(@visit.spare_letters())
 }
 
+pub fn Shift.is_street_at_stake(self) -> Bool { @line + @cars_at_stake() > room_in_line }
+
 pub fn Shift.tip_cents(self) -> Int { @receipts.sum(receipt => receipt.tip_cents()) }

@@ -1,8 +1,9 @@
 // How the page puts things into words.
 import ./crew { Attendant }
 import ./dictionary
+import ./orders
 import ./phrase { Refusal, most_letters }
-import ./shift { Shift, room_in_line }
+import ./shift { Shift }
 import ./visit { Visit }
 
 pub fn capital(letter: u8) -> Text { "{Char(letter)}".upper_ascii() }
@@ -47,7 +48,8 @@ pub fn advice(shift: Shift) -> Text {
   }
 
   if shift.visit.phrase.letters().is_empty() {
-    return "Type real words. Each letter goes to every attendant who needs it next."
+    nudge = if shift.visit.car.order == orders.first_order { " Try WAITER." } else { "" }
+    return "Type real words. Each letter goes to every attendant who needs it next.{nudge}"
   }
 
   what_is_left(shift.visit)
@@ -68,15 +70,11 @@ fn what_is_left(visit: Visit) -> Text {
 fn verdict(shift: Shift) -> Text {
   spare = shift.visit.spare_letters()
   at_stake = shift.cars_at_stake()
-  if spare == 0 {
-    return "That's as short as it gets! Press Enter to ring it up."
-  }
+  if spare == 0 { return "That's as short as it gets. Ring it up!" }
 
-  if at_stake == 0 {
-    return "Just 1 letter over. Press Enter to ring it up, or try for shorter."
-  }
+  if at_stake == 0 { return "Just 1 letter over. Ring it up, or try for shorter." }
 
-  if shift.line + at_stake > room_in_line {
+  if shift.is_street_at_stake() {
     return "{letters(spare)} over. Ringing this up would block the street and end the shift!"
   }
 
