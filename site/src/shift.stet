@@ -1,7 +1,7 @@
 // A shift at the station: one car at the pump, the line behind it, and the receipts so far.
 import ./cars { Mode, ShiftNumber }
 import ./dictionary
-import ./jobs { serves }
+import ./jobs { reached, serves }
 import ./phrase { Key, Refusal }
 import ./visit { Receipt, Visit }
 
@@ -39,6 +39,13 @@ pub fn Shift.new(mode: Mode, number: ShiftNumber) -> Shift {
 pub fn cars_drawn_by(spare_letters: Int) -> Int { max(spare_letters - 1, 0) }
 
 pub fn Shift.press(edit self, key: Key) -> Refusal? {
+  // One keystroke advances each attendant by at most one letter, and never sends the car away.
+  claim every job in @visit.car.order {
+    reached(job, 0, @visit.phrase.typed()) <= reached(job, 0, (old @visit).phrase.typed()) + 1
+  }
+
+  claim @visit.car == (old @visit).car and @stage == old @stage
+
   if @stage != :serving { return none }
   if @mode == :rush and @countdown is none and key is :letter(_) { @countdown = @arrival_gap() }
   @visit.press(key)
