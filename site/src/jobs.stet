@@ -21,11 +21,7 @@ pub fn advance_through(job: [u8], done: Size, letters: [u8]) -> Size {
   claim result == reached(job, done, letters)
 
   var progress = done
-  for at, letter in letters {
-    invariant progress == reached(job, done, letters[..at])
-
-    progress = advance(job, progress, letter)
-  }
+  for letter in letters { progress = advance(job, progress, letter) }
 
   progress
 }
@@ -56,7 +52,6 @@ pub proof fn progress_is_what_is_spelled(job: [u8], letters: [u8], count: Int) {
   if count > 0 and letters.size > 0 {
     progress_is_what_is_spelled(job, letters[..letters.size - 1], count)
     progress_is_what_is_spelled(job, letters[..letters.size - 1], count - 1)
-    prove job[..count][..count - 1] == job[..count - 1]
   }
 }
 

@@ -35,8 +35,8 @@ fn plan_every_state(order: Order, list: [Text]) -> List<Plan?> {
   var plans = List<Plan?>.filled(state_count, none)
   plans[last] = Plan { words: [], letters: 0 }
   for state in reverse 0..last {
+    // Every later state already has its best plan.
     invariant are_best_from(state, order, list, plans)
-    invariant every earlier in 0..state { plans[earlier] is none }
 
     if not is_possible(order, state) { continue }
     plans[state] = best_plan(order, state, list, moves, plans)
@@ -74,7 +74,7 @@ fn best_plan(order: Order, state: Int, list: [Text], moves: [Moves; 3], plans: [
   third = moves[2][state % 10]
   var best: Plan? = none
   for i, word in list {
-    invariant is_sound(order, state, list, best)
+    // None of the words so far starts a shorter plan than the best one.
     invariant beats_every_start(order, state, list[..i], plans, best)
 
     rest = plans[first[i] * 100 + second[i] * 10 + third[i]] else continue

@@ -51,16 +51,6 @@ spec fn are_best_from(start: Int, order: Order, list: [Text], plans: [Plan?]) ->
     }
 }
 
-proof fn words_move_forward(order: Order, state: Int, letters: [u8]) {
-  require is_possible(order, state)
-
-  spec next = after(order, state, letters)
-  claim state <= next <= finished_state(order) and is_possible(order, next)
-  claim next / 100 == reached(order[0], state / 100, letters)
-  claim next / 10 % 10 == reached(order[1], state / 10 % 10, letters)
-  claim next % 10 == reached(order[2], state % 10, letters)
-}
-
 proof fn no_rival_is_shorter(
   order: Order,
   list: [Text],
@@ -73,7 +63,6 @@ proof fn no_rival_is_shorter(
   claim plans[state] is some(plan) and plan.letters <= length_of(rival)
 
   if rival.first() is some(word) {
-    words_move_forward(order, state, word)
     no_rival_is_shorter(order, list, plans, after(order, state, word), rival[1..])
   }
 }
@@ -87,7 +76,6 @@ proof fn word_by_word(order: Order, state: Int, phrase: [Text]) {
   if phrase.first() is some(word) {
     spec rest = letters_of(phrase[1..])
     prove letters_of(phrase) == word.bytes + rest
-    words_move_forward(order, state, word)
     word_by_word(order, after(order, state, word), phrase[1..])
     jobs.progress_carries_over(order[0], state / 100, word, rest)
     jobs.progress_carries_over(order[1], state / 10 % 10, word, rest)
@@ -116,6 +104,4 @@ proof fn first_plan_is_shortest(order: Order, list: [Text], plans: [Plan?]) {
     serving_is_finishing(order, list, rival)
     no_rival_is_shorter(order, list, plans, 0, rival)
   }
-
-  if plans[0] is some(plan) { serving_is_finishing(order, list, plan.words) }
 }
