@@ -8,6 +8,7 @@ test "the page opens on a car that wants oil, air and water" {
   expect tab.texts(css(".tile")).join("") == "OILAIRWATER"
   expect tab.texts(css(".tally")) == ["0 typed", "8 shortest"]
   expect tab.count(css(".slot")) == 9 and advice(tab).ends_with("Try WAITER.")
+  expect tab.count(css(".slot.spare")) == 1 and tab.count(css(".slot.spare:last-child")) == 1
 }
 
 test "each letter goes to everyone who needs it next" {

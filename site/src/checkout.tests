@@ -76,3 +76,12 @@ test "typing at a receipt is ignored, and the next car starts afresh" {
   type_keys(tab, "a t")
   expect typed(tab) == "AT" and tab.count(css(".starts-word")) == 2
 }
+
+test "each attendant's beads sit on that attendant's own thread" {
+  (name, height) = each(("mo", 35), ("dot", 56), ("gus", 77))
+  tab = open_tab("/")
+  ring_up(tab, "waiter oil")
+  weave = "[aria-label='ow a tiler']"
+  expect tab.attribute(css("{weave} .thread.crew-{name}"), "d") == "M2 {height}H214"
+  expect tab.count(css("{weave} .bead.crew-{name}:not([transform='translate(0 {height})'])")) == 0
+}

@@ -1,4 +1,4 @@
-import test_tabs { BrowserTab, css, open_tab }
+import test_tabs { BrowserTab, css, open_tab, wait }
 import ./helpers { type_keys }
 
 with test_tabs
@@ -32,4 +32,24 @@ test "each attendant calls for their next letter, and waves when they're done" {
   type_keys(tab, "ver")
   expect tab.texts(css(".bubble text")) == ["O", "T"]
   expect tab.count(css(".waving")) == 1 and tab.count(css(".crew-dot .waving")) == 1
+}
+
+test "the cars stand in order, and each one moves up when the car at the pump drives off" {
+  set_time_limit(120s)
+  tab = open_tab("/")
+  wait(3s)
+  red = tab.bounding_box(css(".paint-cherry"))
+  green = tab.bounding_box(css(".paint-mint"))
+  yellow = tab.bounding_box(css(".paint-butter"))
+  expect 0.0 < red.x and red.x + red.width < green.x and green.x + green.width < yellow.x
+
+  type_keys(tab, "waiter oil")
+  tab.press("enter")
+  wait(3s)
+  expect tab.bounding_box(css(".paint-cherry")).x < -red.width
+
+  tab.press("enter")
+  wait(3s)
+  expect (tab.bounding_box(css(".paint-mint")).x - red.x).abs() < 1.0
+  expect (tab.bounding_box(css(".paint-butter")).x - green.x).abs() < 1.0
 }

@@ -64,3 +64,10 @@ test "each mode keeps its phrase while the other is showing" {
   tab.click("Rush hour")
   expect typed(tab) == "AB"
 }
+
+test "a complaint about one mode's phrase doesn't follow the player to the other" {
+  tab = open_tab("/")
+  type_keys(tab, "wq")
+  tab.click("Rush hour")
+  expect advice(tab).starts_with("In rush hour")
+}
