@@ -49,3 +49,14 @@ test "each of three hints uncovers more of the shortest phrase, and costs 20¢ o
   tab.click("Next car")
   expect tab.texts(css(".hint span")).is_empty() and tab.is_enabled("Hint −20¢")
 }
+
+test "taking back keys or starting over doesn't refund a hint" {
+  key = each("backspace", "escape")
+  tab = open_tab("/")
+  type_keys(tab, "a")
+  tab.click("Hint −20¢")
+  tab.press(key)
+  expect typed(tab) == "" and tab.texts(css(".hint span")) == ["O_ A T____"]
+  ring_up(tab, "ow a tiler")
+  expect tab.texts(css(".total span")) == ["Tip, less 1 hint", "$0.80"]
+}

@@ -19,6 +19,8 @@ pub type Refusal = dead_end(attempt: Text) | not_a_word(attempt: Text) | too_lon
 
 pub type Phrase { pub readonly finished: List<Text> = [], pub readonly current: Text = "" }
   claim every word in @finished { dictionary.words.has(word) }
+  claim @typed().size <= most_letters
+  claim every byte in @typed() { byte is 'a'..='z' }
 
 pub fn Phrase.new() -> Phrase { Phrase {} }
 
@@ -62,9 +64,40 @@ pub fn Phrase.ends_in_a_word(self) -> Bool {
   @current.is_empty() or is_word(@current)
 }
 
+// A letter is refused only if no listed word goes on that way, or the phrase is full. A space is
+// refused only in the middle of a word. The limit is written out, as a check on `most_letters`.
+pub spec fn Phrase.accepts(self, key: Key) -> Bool {
+  match key {
+    :letter(letter) => {
+      @typed().size < 24
+        and any word in dictionary.words { word.bytes.starts_with(@current.bytes + [letter]) }
+    }
+    :space => @current.is_empty() or dictionary.words.has(@current)
+    :backspace | :clear => true
+  }
+}
+
+// Whether this is just what an accepted key should make of the phrase before it.
+pub spec fn Phrase.follows(self, before: Phrase, key: Key) -> Bool {
+  match key {
+    :letter(letter) => {
+      @finished == before.finished and @current.bytes == before.current.bytes + [letter]
+    }
+    :space => @finished == before.typed_words() and @current.is_empty()
+    :backspace if not before.current.is_empty() => {
+      @finished == before.finished
+        and before.current.starts_with(@current)
+        and @current.size == before.current.size - 1
+    }
+    :backspace if not before.finished.is_empty() => @finished + [@current] == before.finished
+    :backspace | :clear => @finished.is_empty() and @current.is_empty()
+  }
+}
+
 // Returns the reason if the key is refused.
 pub fn Phrase.press(edit self, key: Key) -> Refusal? {
-  claim if result is not none { identical(self, old self) }
+  claim (result is none) == (old self).accepts(key)
+  claim if result is none { @follows(old self, key) } else { identical(self, old self) }
 
   // One keystroke advances each attendant by at most one letter.
   claim every job: Text {

@@ -46,6 +46,31 @@ pub fn Shift.press(edit self, key: Key) -> Refusal? {
 
   claim @visit.car == (old @visit).car and @stage == old @stage
 
+  // A letter that's accepted advances everyone who needs it next, and nobody else.
+  claim if @stage == :serving and key is :letter(letter) and result is none {
+    every job in @visit.car.order {
+      spec before = reached(job, 0, (old @visit).phrase.typed())
+      reached(job, 0, @visit.phrase.typed())
+        == before + (if job.bytes.get(before) == letter { 1 } else { 0 })
+    }
+  }
+
+  // While a car is being served, each key is typed just as it was pressed, or is rightly refused.
+  claim if @stage == :serving {
+    (result is none) == (old @visit).phrase.accepts(key)
+      and if result is none {
+        @visit.phrase.follows((old @visit).phrase, key)
+      } else {
+        identical(@visit, old @visit)
+      }
+  } else {
+    identical(self, old self)
+  }
+
+  // Typing costs nothing and refunds nothing.
+  claim @visit.hints == (old @visit).hints and @line == old @line
+  claim identical(@receipts, old @receipts)
+
   if @stage != :serving { return none }
   if @mode == :rush and @countdown is none and key is :letter(_) { @countdown = @arrival_gap() }
   @visit.press(key)

@@ -29,14 +29,19 @@ pub type Receipt {
   claim is_shortest(@benchmark, @car.order, dictionary.words)
 
 pub fn Visit.new(car: Car) -> Visit {
-  claim result.car == car
+  claim result.car == car and result.phrase.typed_words().is_empty() and result.hints == 0
 
   benchmark = solver.shortest_phrase(car.order, dictionary.words)
     else panic("every job is a word, so typing the jobs out would serve this car")
   Visit { car, benchmark }
 }
 
-pub fn Visit.press(edit self, key: Key) -> Refusal? { @phrase.press(key) }
+pub fn Visit.press(edit self, key: Key) -> Refusal? {
+  // A key changes only the phrase, so starting over doesn't refund the hints that have been read.
+  claim identical(self, Visit { ..old self, phrase: @phrase })
+
+  @phrase.press(key)
+}
 
 // A hint is only on offer while it would show something new.
 pub fn Visit.has_hint_left(self) -> Bool {
