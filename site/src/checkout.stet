@@ -7,7 +7,7 @@ import ./weave { Weave }
 import ./wording
 
 pub view Checkout(shift: Shift) {
-  receipt = shift.receipts.last() else return
+  receipt = shift.receipt_showing() else return
 
   <section class="checkout" aria-label="Receipt">
     <Paper receipt={receipt}/>

@@ -1,5 +1,5 @@
 import test_tabs { BrowserTab, css, open_tab }
-import ./helpers { jobs_wanted, ring_up, type_keys, typed }
+import ./helpers { jobs_wanted, perfect_day, ring_up, type_keys, typed }
 
 with test_tabs
 
@@ -84,4 +84,57 @@ test "each attendant's beads sit on that attendant's own thread" {
   weave = "[aria-label='ow a tiler']"
   expect tab.attribute(css("{weave} .thread.crew-{name}"), "d") == "M2 {height}H214"
   expect tab.count(css("{weave} .bead.crew-{name}:not([transform='translate(0 {height})'])")) == 0
+}
+
+// Day shift 1: the car, its jobs, a phrase for it, and the letters in that and in the shortest.
+const mixed_day: List<(Text, Text, Text, Int, Int)> = [
+  ("No. 1 Sedan", "oil, air, water", "waiter boil", 10, 8),
+  ("No. 2 Pickup", "tune, rims, rinse", "trim sunset", 10, 9),
+  ("No. 3 Wagon", "wires, brakes, gas", "wig brakes", 9, 9),
+  ("No. 4 Van", "hose, rims, shine", "hose rims shine", 13, 10),
+  ("No. 5 Coupe", "fan, patch, paint", "patch fainter", 12, 10),
+  ("No. 6 Sedan", "choke, air, water", "wait choker", 10, 10),
+  ("No. 7 Pickup", "wires, tread, dents", "widen threads", 12, 11),
+  ("No. 8 Wagon", "coolant, struts, seats", "cool seat runts", 13, 13),
+]
+
+test "each car of a day has its own shortest count on the counter, and its own receipt" {
+  set_time_limit(120s)
+  tab = open_tab("/")
+  for place, (car, jobs, yours, used, fewest) in mixed_day {
+    over = used - fewest
+    expect tab.texts(css(".tally")) == ["0 typed", "{fewest} shortest"]
+    expect tab.count(css(".slot:not(.spare)")) == fewest and tab.count(css(".slot.spare")) == 1
+
+    type_keys(tab, yours)
+    expect tab.texts(css(".tally")) == ["{used} typed", "{fewest} shortest"]
+    expect tab.count(css(".typed.spare")) == over and tab.count(css(".costly")) == max(over - 1, 0)
+
+    tab.press("enter")
+    tip = ["$1.00", "$0.75", "$0.50", "$0.25"][over]
+    expect tab.texts(css(".entry span"))
+      == [car, jobs, "Yours", "{used} letters", "Shortest", "{fewest} letters", "Tip", tip]
+    expect tab.texts(css("#outcome h2"))
+      == [["Perfect service!", "Nicely done!", "Not bad.", "The long way around."][over]]
+    expect drawn(tab, "Yours") == (yours, jobs)
+    expect drawn(tab, "Shortest") == (perfect_day[place], jobs)
+    tab.press("enter")
+  }
+}
+
+// The phrase in one of the receipt's two weaves, and what the beads on its threads spell.
+fn drawn(tab: BrowserTab, title: Str) -> (Text, Text) {
+  weave = ".phrase:nth-of-type({if title == "Yours" { 1 } else { 2 }}) .weave"
+  phrase = tab.attribute(css(weave), "aria-label") else ""
+  expect tab.texts(css("{weave} .letter")).join("") == phrase.replace(" ", "").upper_ascii()
+  beads = ["mo", "dot", "gus"].map(name => tab.texts(css("{weave} .bead.crew-{name}")).join(""))
+  (phrase, beads.join(", ").lower_ascii())
+}
+
+test "Enter puts the receipt away even after a click elsewhere" {
+  tab = open_tab("/")
+  ring_up(tab, "waiter oil")
+  tab.click(css(".scene"))
+  tab.press("enter")
+  expect jobs_wanted(tab) == "TUNE RIMS RINSE"
 }

@@ -27,6 +27,13 @@ pub type Shift {
   claim every place, receipt in @receipts { receipt.car.place == place }
   claim if @stage == :serving { @visit.car.place == @receipts.size }
   claim if @stage == :paying { @visit.car.place == @receipts.size - 1 }
+  claim if @stage == :paying { @receipts.last() is some(receipt) and receipt.is_for(@visit) }
+
+  // Each car is the one that the shift's number deals, however the cars before it were served.
+  claim @visit.car == cars.car_at(@mode, @number, @visit.car.place)
+  claim every receipt in @receipts {
+    receipt.car == cars.car_at(@mode, @number, receipt.car.place)
+  }
 
   // Nobody is served while the street is blocked.
   claim @line >= 0 and (@stage != :serving or @line <= room_in_line)
@@ -109,6 +116,14 @@ pub fn Shift.ring_up(edit self) -> Bool {
   claim result == (old @stage == :serving and serves(typed, @visit.car.order, dictionary.words))
   claim if result { @receipts.size == old @receipts.size + 1 } else { identical(self, old self) }
 
+  // The new receipt is for this car and what was typed, and the earlier ones stay as they were.
+  claim if result {
+    @stage == :paying and @receipts[old @receipts.size].is_for(old @visit)
+  }
+
+  claim every place, earlier in old @receipts { identical(@receipts[place], earlier) }
+  claim identical(@visit, old @visit)
+
   // The best that a player can do never makes the line grow.
   claim if jobs.is_shortest(typed, @visit.car.order, dictionary.words) { @line == old @line }
 
@@ -120,9 +135,23 @@ pub fn Shift.ring_up(edit self) -> Bool {
   true
 }
 
+// The receipt that the player is reading, if any.
+pub fn Shift.receipt_showing(self) -> read Receipt? {
+  claim (result is not none) == (@stage == :paying)
+  claim if result is some(receipt) { receipt.is_for(@visit) }
+
+  if @stage == :paying { @receipts.last() } else { none }
+}
+
 // Puts the receipt away. The next car pulls in, straight off the street if nobody is waiting.
 pub fn Shift.move_on(edit self) {
   claim @receipts == old @receipts
+
+  // A car that hasn't paid stays at the pump, and the next one starts with nothing typed.
+  claim if old @stage != :paying { identical(self, old self) }
+  claim if old @stage == :paying and @stage == :serving {
+    @visit.phrase.typed_words().is_empty() and @visit.hints == 0
+  }
 
   if @stage != :paying { return }
   if @is_ending() {

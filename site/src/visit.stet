@@ -74,12 +74,19 @@ pub fn Visit.can_leave(self) -> Bool {
 // This is negative while the phrase is still shorter than the benchmark.
 pub fn Visit.spare_letters(self) -> Int { @phrase.letters().size - letter_count(@benchmark) }
 
+// Whether the receipt has this car, the phrase that was typed for it, the benchmark that the
+// counter and the hints showed, and the hints that were taken.
+pub spec fn Receipt.is_for(self, visit: Visit) -> Bool {
+  @car == visit.car
+    and @phrase == visit.phrase.typed_words()
+    and @benchmark == visit.benchmark
+    and @hints == visit.hints
+}
+
 // Returns none unless all three jobs are complete and the last word is in the list.
 pub fn Visit.ring_up(self) -> Receipt? {
   claim (result is not none) == serves(@phrase.typed_words(), @car.order, dictionary.words)
-  claim if result is some(receipt) {
-    receipt.car == @car and receipt.phrase == @phrase.typed_words()
-  }
+  claim if result is some(receipt) { receipt.is_for(self) }
 
   if not @can_leave() { return none }
   Receipt { car: @car, phrase: @phrase.words(), benchmark: @benchmark, hints: @hints }
