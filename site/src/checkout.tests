@@ -1,5 +1,5 @@
 import test_tabs { BrowserTab, css, open_tab }
-import ./helpers { jobs_wanted, perfect_day, ring_up, type_keys, typed }
+import ./helpers { jobs_wanted, perfect_day, pips, progress, ring_up, type_keys, typed }
 
 with test_tabs
 
@@ -137,4 +137,14 @@ test "Enter puts the receipt away even after a click elsewhere" {
   tab.click(css(".scene"))
   tab.press("enter")
   expect jobs_wanted(tab) == "TUNE RIMS RINSE"
+}
+
+test "a double letter takes two keystrokes, on the counter and on the receipt" {
+  tab = open_tab("/?day=3")
+  type_keys(tab, "fan mir")
+  expect progress(tab) == "FAN/AIR/MIR" and pips(tab) == ["FAN", "AIR", "MIR"]
+  type_keys(tab, "r")
+  expect progress(tab) == "FAN/AIR/MIRR" and pips(tab) == ["FAN", "AIR", "MIRR"]
+  ring_up(tab, "or")
+  expect drawn(tab, "Yours") == ("fan mirror", "fan, air, mirror")
 }

@@ -22,6 +22,11 @@ pub fn progress(tab: BrowserTab) -> Text {
   ["mo", "dot", "gus"].map(name => tab.texts(css(".job.crew-{name} .done")).join("")).join("/")
 }
 
+// The typed letters that have each attendant's pip under them.
+pub fn pips(tab: BrowserTab) -> List<Text> {
+  ["mo", "dot", "gus"].map(name => tab.texts(css(".slot.typed:has(.crew-{name})")).join(""))
+}
+
 pub fn ring_up(tab: BrowserTab, phrase: Str) {
   type_keys(tab, phrase)
   tab.press("enter")
