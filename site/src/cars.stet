@@ -29,10 +29,26 @@ pub const last_shift = 999_999
 
 pub type ShiftNumber = Int where 1 <= it <= last_shift
 
-pub fn number_after(number: ShiftNumber) -> ShiftNumber { number % last_shift + 1 }
+pub fn number_after(number: ShiftNumber) -> ShiftNumber {
+  claim result == if number == last_shift { 1 } else { number + 1 }
+
+  number % last_shift + 1
+}
 
 pub fn car_at(mode: Mode, number: ShiftNumber, place: Size) -> Car {
   claim result.place == place
+
+  // The orders get harder after every three cars by day, and every six in rush hour.
+  spec step = if mode == :day { 3 } else { 6 }
+  claim if mode == :day and number == 1 and place == 0 {
+    result.order == orders.first_order
+  } else if place < step {
+    orders.quick.has(result.order)
+  } else if place < 2 * step {
+    orders.regular.has(result.order)
+  } else {
+    orders.tricky.has(result.order)
+  }
 
   Car { place, look: look_at(number, place), order: order_at(mode, number, place) }
 }

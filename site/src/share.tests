@@ -1,4 +1,5 @@
 import test_tabs { open_tab }
+import ./cars { car_at }
 import ./helpers { jobs_wanted, serve_car, standing }
 
 with test_tabs
@@ -45,4 +46,11 @@ test "a reload doesn't go back to a linked shift that's been left behind" {
   tab.click("Next shift")
   tab.reload()
   expect standing(tab) == "Shift 2, Car 1 of 8, Tips $0.00"
+}
+
+test "a link opens the shift that it names, at either end of the numbers" {
+  (mode, number) = (each(Mode.day, Mode.rush), each(1, 12, 999_999))
+  tab = open_tab("/?{mode.name}={number}")
+  expect standing(tab).starts_with("Shift {number}, Car 1")
+  expect jobs_wanted(tab) == car_at(mode, number, 0).order.join(" ").upper_ascii()
 }
