@@ -69,6 +69,12 @@ pub spec fn letters_of(phrase: [Text]) -> [u8] { phrase.flat_map(word => word.by
 // Spaces are free, so a phrase is measured by its letters alone.
 pub spec fn length_of(phrase: [Text]) -> Int { phrase.sum(word => word.size) }
 
+pub proof fn length_counts_letters(phrase: [Text]) {
+  claim length_of(phrase) == letters_of(phrase).size
+
+  if phrase.size > 0 { length_counts_letters(phrase[..phrase.size - 1]) }
+}
+
 // The rule of the game: every word is in the list, and together they spell all three jobs.
 pub spec fn serves(phrase: [Text], order: Order, list: [Text]) -> Bool {
   (every word in phrase { list.has(word) })

@@ -1,7 +1,7 @@
 // A shift at the station: one car at the pump, the line behind it, and the receipts so far.
 import ./cars { Mode, ShiftNumber }
 import ./dictionary
-import ./jobs { reached, serves }
+import ./jobs { length_of, reached, serves }
 import ./phrase { Key, Refusal }
 import ./visit { Receipt, Visit }
 
@@ -25,6 +25,7 @@ pub type Shift {
 }
   // No car leaves the pump without its own receipt, and none pays twice.
   claim every place, receipt in @receipts { receipt.car.place == place }
+  claim @receipts.size - 1 <= @visit.car.place <= @receipts.size
   claim if @stage == :serving { @visit.car.place == @receipts.size }
   claim if @stage == :paying { @visit.car.place == @receipts.size - 1 }
   claim if @stage == :paying { @receipts.last() is some(receipt) and receipt.is_for(@visit) }
@@ -38,12 +39,27 @@ pub type Shift {
   // Nobody is served while the street is blocked.
   claim @line >= 0 and (@stage != :serving or @line <= room_in_line)
 
+  // A shift never ends early, and a day shift has no clock and no ninth car. The claims in this
+  // file write their numbers out as README.md gives them, as a check on the constants.
+  claim if @stage == :over { @line > 5 or (@mode == :day and @receipts.size == 8) }
+  claim if @mode == :day { @countdown is none and @visit.car.place < 8 }
+  claim if @countdown is some(seconds) { 1 <= seconds <= 45 }
+
 pub fn Shift.new(mode: Mode, number: ShiftNumber) -> Shift {
+  claim result.mode == mode and result.number == number and result.stage == :serving
+  claim result.line == 2 and result.receipts.is_empty() and result.countdown is none
+
   Shift { mode, number, visit: Visit(cars.car_at(mode, number, 0)) }
 }
 
 // The line forgives one spare letter, and each one after that lets another car join it.
 pub fn cars_drawn_by(spare_letters: Int) -> Int { max(spare_letters - 1, 0) }
+
+// The same rule in full, for the claims that ringing up brings just the cars that were warned of.
+pub spec fn cars_owed(visit: Visit) -> Int {
+  spare = length_of(visit.phrase.typed_words()) - length_of(visit.benchmark)
+  if spare <= 1 { 0 } else { spare - 1 }
+}
 
 pub fn Shift.press(edit self, key: Key) -> Refusal? {
   // One keystroke advances each attendant by at most one letter, and never sends the car away.
@@ -75,8 +91,15 @@ pub fn Shift.press(edit self, key: Key) -> Refusal? {
   }
 
   // Typing costs nothing and refunds nothing.
-  claim @visit.hints == (old @visit).hints and @line == old @line
-  claim identical(@receipts, old @receipts)
+  claim @visit.hints == (old @visit).hints
+  claim identical(self, Shift { ..old self, visit: @visit, countdown: @countdown })
+
+  // A rush hour's first letter starts the clock, and no later key winds it back.
+  claim if @mode == :rush and @stage == :serving and key is :letter(_) and old @countdown is none {
+    @countdown == @arrival_gap()
+  } else {
+    @countdown == old @countdown
+  }
 
   if @stage != :serving { return none }
   if @mode == :rush and @countdown is none and key is :letter(_) { @countdown = @arrival_gap() }
@@ -84,7 +107,11 @@ pub fn Shift.press(edit self, key: Key) -> Refusal? {
 }
 
 // The seconds between arrivals, which shrink with each car that's served.
-fn Shift.arrival_gap(self) -> Int { max(45 - 2 * @receipts.size, 15) }
+fn Shift.arrival_gap(self) -> Int {
+  claim result == if @receipts.size < 15 { 45 - 2 * @receipts.size } else { 15 }
+
+  max(45 - 2 * @receipts.size, 15)
+}
 
 pub fn Shift.seconds_to_arrival(self) -> Int { @countdown else @arrival_gap() }
 
@@ -94,6 +121,22 @@ pub fn Shift.is_clock_running(self) -> Bool { @countdown is not none and @stage 
 pub fn Shift.pass_a_second(edit self) {
   // Time can make the line grow, but it never sends a car away.
   claim identical(@visit, old @visit) and identical(@receipts, old @receipts)
+  claim @mode == old @mode and @number == old @number
+
+  // The clock brings one car as it runs out, and then starts again.
+  claim if old @stage == :serving and old @countdown is some(seconds) {
+    if seconds > 1 {
+      @countdown == seconds - 1 and @line == old @line
+    } else {
+      @countdown == @arrival_gap() and @line == old @line + 1
+    }
+  } else {
+    identical(self, old self)
+  }
+
+  claim if old @stage == :serving {
+    @stage == if @line > 5 { :over } else { :serving }
+  }
 
   if not @is_clock_running() { return }
   if @countdown is some(seconds) and seconds > 1 {
@@ -122,10 +165,12 @@ pub fn Shift.ring_up(edit self) -> Bool {
   }
 
   claim every place, earlier in old @receipts { identical(@receipts[place], earlier) }
-  claim identical(@visit, old @visit)
+  claim identical(@visit, old @visit) and @countdown == old @countdown
+  claim @mode == old @mode and @number == old @number
 
   // The best that a player can do never makes the line grow.
   claim if jobs.is_shortest(typed, @visit.car.order, dictionary.words) { @line == old @line }
+  claim if result { @line == old @line + cars_owed(old @visit) }
 
   if @stage != :serving { return false }
   receipt = @visit.ring_up() else return false
@@ -153,6 +198,17 @@ pub fn Shift.move_on(edit self) {
     @visit.phrase.typed_words().is_empty() and @visit.hints == 0
   }
 
+  // The shift goes on, with one car fewer in line, unless the street is blocked or the day is done.
+  claim if old @stage == :paying {
+    if old @line > 5 or (@mode == :day and @receipts.size == 8) {
+      identical(self, Shift { ..old self, stage: :over })
+    } else {
+      @stage == :serving and @line == max(old @line - 1, 0)
+    }
+  }
+
+  claim @mode == old @mode and @number == old @number and @countdown == old @countdown
+
   if @stage != :paying { return }
   if @is_ending() {
     @stage = :over
@@ -173,10 +229,16 @@ pub fn Shift.is_ending(self) -> Bool { @is_gridlocked() or @mode.cars == @receip
 
 // How many cars the phrase would add to the line, if the car were rung up with no more letters.
 pub fn Shift.cars_at_stake(self) -> Int {
+  claim result == if @stage == :serving { cars_owed(@visit) } else { 0 }
+
   if @stage != :serving { return 0 }
   cars_drawn_by(@visit.spare_letters())
 }
 
-pub fn Shift.is_street_at_stake(self) -> Bool { @line + @cars_at_stake() > room_in_line }
+pub fn Shift.is_street_at_stake(self) -> Bool {
+  claim if @stage == :serving { result == (@line + cars_owed(@visit) > 5) }
+
+  @line + @cars_at_stake() > room_in_line
+}
 
 pub fn Shift.tip_cents(self) -> Int { @receipts.sum(receipt => receipt.tip_cents()) }

@@ -72,7 +72,12 @@ pub fn Visit.can_leave(self) -> Bool {
 }
 
 // This is negative while the phrase is still shorter than the benchmark.
-pub fn Visit.spare_letters(self) -> Int { @phrase.letters().size - letter_count(@benchmark) }
+pub fn Visit.spare_letters(self) -> Int {
+  claim result == length_of(@phrase.typed_words()) - length_of(@benchmark)
+
+  proof jobs.length_counts_letters(@phrase.typed_words())
+  @phrase.letters().size - letter_count(@benchmark)
+}
 
 // Whether the receipt has this car, the phrase that was typed for it, the benchmark that the
 // counter and the hints showed, and the hints that were taken.
