@@ -12,6 +12,10 @@ pub fn begins_word(text: Str) -> Bool { words.any(word => word.starts_with(text)
 
 // The letters that can follow this text in some word.
 pub fn letters_after(text: Str) -> Set<u8> {
+  claim every letter: u8 {
+    result.has(letter) == any word in words { word.bytes.starts_with(text.bytes + [letter]) }
+  }
+
   var letters = Set<u8>()
   for word in words {
     if word.size > text.size and word.starts_with(text) { letters.add(word[text.size]) }

@@ -150,6 +150,12 @@ pub fn Shift.pass_a_second(edit self) {
 }
 
 pub fn Shift.take_hint(edit self) {
+  // A hint types nothing for the player, and can't be taken once the car has paid.
+  spec is_on_offer = old @stage == :serving and (old @visit).has_hint_left()
+  claim @visit.hints == (old @visit).hints + (if is_on_offer { 1 } else { 0 })
+  claim identical(@visit.phrase, (old @visit).phrase) and @visit.car == (old @visit).car
+  claim identical(self, Shift { ..old self, visit: @visit })
+
   if @stage == :serving { @visit.take_hint() }
 }
 
@@ -241,4 +247,8 @@ pub fn Shift.is_street_at_stake(self) -> Bool {
   @line + @cars_at_stake() > room_in_line
 }
 
-pub fn Shift.tip_cents(self) -> Int { @receipts.sum(receipt => receipt.tip_cents()) }
+pub fn Shift.tip_cents(self) -> Int {
+  claim 0 <= result <= 100 * @receipts.size
+
+  @receipts.sum(receipt => receipt.tip_cents())
+}

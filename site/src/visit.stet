@@ -45,10 +45,15 @@ pub fn Visit.press(edit self, key: Key) -> Refusal? {
 
 // A hint is only on offer while it would show something new.
 pub fn Visit.has_hint_left(self) -> Bool {
+  claim result == (@hints < 3 and any word in @benchmark { word.size > @hints })
+
   @hints < most_hints and @benchmark.any(word => word.size > @hints)
 }
 
 pub fn Visit.take_hint(edit self) {
+  claim @hints == old @hints + (if old @has_hint_left() { 1 } else { 0 })
+  claim identical(self, Visit { ..old self, hints: @hints })
+
   if @has_hint_left() { @hints += 1 }
 }
 
@@ -118,6 +123,13 @@ table cents_for(spare_letters: Int) -> Int {
 pub fn Receipt.tip_cents(self) -> Int {
   // Hints can use up a tip, but never take from what earlier cars paid.
   claim result >= 0
+
+  // Only a shortest phrase with no hints earns the whole dollar, and nothing earns more.
+  spec spare = length_of(@phrase) - length_of(@benchmark)
+  claim result <= 100 and (result == 100) == (spare == 0 and @hints == 0)
+
+  // Each spare letter costs a quarter, down to a dime, and then each hint costs 20¢.
+  claim result == max(max(100 - 25 * spare, 10) - 20 * @hints, 0)
 
   max(cents_for(@spare_letters()) - @hints * cents_per_hint, 0)
 }

@@ -45,3 +45,18 @@ test "hints can't make a tip negative" {
   visit.take_hint()
   expect visit.ring_up()?.tip_cents() == 0
 }
+
+test "each hint uncovers one more letter of each word, for any car's benchmark" {
+  var visit = Visit(cars.car_at(:day, 1, 7))
+  expect visit.hint() is none
+  for shown in ["c___ s___ r____", "co__ se__ ru___", "coo_ sea_ run__", "coo_ sea_ run__"] {
+    visit.take_hint()
+    expect visit.hint() == shown
+  }
+}
+
+test "a hint that would show nothing new isn't sold" {
+  var visit = Visit(Car { ..cars.car_at(:day, 1, 0), order: ["ox", "ox", "ox"] })
+  for _ in 0..3 { visit.take_hint() }
+  expect visit.hint() == "ox" and visit.hints == 2 and not visit.has_hint_left()
+}
