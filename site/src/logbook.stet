@@ -23,6 +23,18 @@ pub fn Logbook.record(edit self, shift: Shift) {
   // A poor shift never replaces a best one.
   claim @best_day_cents >= old @best_day_cents and @best_rush_cents >= old @best_rush_cents
 
+  // A shift counts toward its own mode's best, and leaves the other mode's records alone.
+  claim if shift.mode == :day {
+    @best_day_cents == max(old @best_day_cents, shift.tip_cents())
+      and @best_rush_cents == old @best_rush_cents
+      and @rush_number == old @rush_number
+  } else {
+    @best_rush_cents == max(old @best_rush_cents, shift.tip_cents())
+      and @best_day_cents == old @best_day_cents
+      and @day_number == old @day_number
+      and @day_entries == old @day_entries
+  }
+
   match shift.mode {
     :day => {
       @day_number = shift.number

@@ -1,3 +1,4 @@
+import json
 import test_tabs { css, open_tab }
 import ./helpers { jobs_wanted, ring_up, serve_car, standing, type_keys, typed }
 
@@ -62,4 +63,94 @@ test "each mode has its own best" {
   logbook.record(replay(Shift(:day, 1), [Entry { phrase: "waiter oil", hints: 0 }]))
   logbook.record(replay(Shift(:rush, 1), [Entry { phrase: "chef gains", hints: 0 }]))
   expect (logbook.best_cents(:day), logbook.best_cents(:rush)) == (75, 100)
+}
+
+// How a car is served: with its benchmark, after some spare letters and hints.
+data Service { spare: u8 where it <= 3, hints: HintCount }
+type Services = List<Service> where it.size <= 8
+
+fn play(number: ShiftNumber, services: [Service]) -> Shift {
+  var shift = Shift(:day, number)
+  for service in services {
+    if shift.stage == :over { break }
+    for _ in 0..service.hints { shift.take_hint() }
+    text = "a ".repeat(service.spare) + shift.visit.benchmark.join(" ")
+    for key in phrase.keys_for(text) { expect shift.press(key) is none }
+    expect shift.ring_up()
+    shift.move_on()
+  }
+
+  shift
+}
+
+fn saved_and_resumed(shift: Shift) -> Shift {
+  var logbook = Logbook {}
+  logbook.record(shift)
+  json.decode<Logbook>(json.encode(logbook)).resume(:day)
+}
+
+test "a day shift comes back just as it was left" (number: ShiftNumber, services: Services) {
+  set_time_limit(120s)
+  shift = play(number, services)
+  resumed = saved_and_resumed(shift)
+  expect resumed.receipts == shift.receipts and resumed.visit.car == shift.visit.car
+  expect (resumed.number, resumed.line, resumed.stage) == (number, shift.line, shift.stage)
+}
+
+test "a whole day comes back finished, and an entry too many adds no car" {
+  set_time_limit(120s)
+  shift = play(12, List.filled_by(8, place => Service { spare: 1, hints: HintCount(place % 4) }))
+  expect shift.stage == :over and saved_and_resumed(shift) == shift
+
+  var logbook = Logbook {}
+  logbook.record(shift)
+  logbook.day_entries.push(copy logbook.day_entries[7])
+  expect logbook.resume(:day) == shift
+}
+
+test "a rush hour's cars are kept for the next visit until it has shown an answer" {
+  var logbook = Logbook {}
+  logbook.record(Shift(:rush, 7))
+  expect logbook.resume(:rush) == Shift(:rush, 7)
+  logbook.record(replay(Shift(:rush, 1), [Entry { phrase: "chef gains", hints: 0 }]))
+  expect logbook.resume(:rush) == Shift(:rush, 2)
+}
+
+test "of two tabs, the later save is the one that a reload brings back" with test_tabs {
+  (first, second) = (open_tab("/"), open_tab("/"))
+  serve_car(first, "ow a tiler")
+  serve_car(first, "trim unset")
+  serve_car(second, "waiter oil")
+  first.reload()
+  expect standing(first) == "Shift 1, Car 2 of 8, Tips $0.75"
+}
+
+test "a linked day shift replaces the one under way only once a car is rung up" with test_tabs {
+  tab = open_tab("/")
+  serve_car(tab, "waiter oil")
+  tab.visit("/?day=3")
+  type_keys(tab, "fan mirror")
+  tab.visit("/")
+  expect standing(tab) == "Shift 1, Car 2 of 8, Tips $0.75"
+  tab.visit("/?day=3")
+  ring_up(tab, "fan mirror")
+  tab.visit("/")
+  expect standing(tab) == "Shift 3, Car 2 of 8, Tips $1.00"
+}
+
+test "the summary shows the best tips of its own mode" with test_tabs {
+  tab = open_tab("/")
+  serve_car(tab, "ow a tiler")
+  tab.click("Rush hour")
+  serve_car(tab, "fan chains gas wow")
+  expect tab.texts(css(".summary dd")) == ["1", "0", "$0.10", "$0.10"]
+}
+
+test "the game goes on when the browser has no room to save it" with test_tabs {
+  tab = open_tab("/")
+  tab.set_storage_full(true)
+  serve_car(tab, "waiter oil")
+  expect standing(tab) == "Shift 1, Car 2 of 8, Tips $0.75"
+  serve_car(tab, "tune rims rinse it")
+  expect tab.texts(css(".summary dd")) == ["2", "0", "$0.85", "$0.85"]
 }
