@@ -15,7 +15,8 @@ view Page() {
   <main id="station" class="dark" tabindex="-1" on.keydown={hear(event)}>
     <TopBar/>
     // If the panel could take the focus, Space and Enter would stop typing after a click on it.
-    <tabs.Panel id="modes" tabindex={none}>
+    // It's still handed the focus when a button inside it goes away, so it passes that on.
+    <tabs.Panel id="modes" tabindex={none} on.focus={Window.focus("station")}>
       <Scene shift={station.shift}/>
       <Desk/>
     </tabs.Panel>

@@ -93,6 +93,20 @@ test "Space and Enter still work after a click on the picture" {
   expect tab.is_visible("Nicely done!")
 }
 
+test "Space and Enter still work after the receipt's button has gone" {
+  tab = open_tab("/")
+  type_keys(tab, "waiter")
+  tab.click("Rush hour")
+  helpers.ring_up(tab, "chef gains")
+  tab.click("Day shift")
+  type_keys(tab, " oil")
+  expect typed(tab) == "WAITEROIL"
+
+  helpers.serve_car(tab, "")
+  tab.press("enter")
+  expect advice(tab) == "Not yet! Mo needs T, Dot needs R, Gus needs R."
+}
+
 test "every screen fits a small phone, even with the longest phrase" {
   set_time_limit(120s)
   tab = open_tab("/")
