@@ -1,5 +1,8 @@
 import test_tabs { BrowserTab, css, open_tab, wait }
-import ./helpers { advice, jobs_wanted, standing, type_keys, typed }
+import ./crew { Attendant }
+import ./helpers { advice, jobs_wanted, pips, progress, standing, type_keys, typed }
+import ./model { Game }
+import ./phrase { Letter }
 
 with test_tabs
 
@@ -70,4 +73,133 @@ test "a complaint about one mode's phrase doesn't follow the player to the other
   type_keys(tab, "wq")
   tab.click("Rush hour")
   expect advice(tab).starts_with("In rush hour")
+}
+
+type Move =
+  | letter(Letter)
+  | space
+  | backspace
+  | escape
+  | hint
+  | enter
+  | type_job(Attendant)
+  | type_benchmark
+  | serve
+  | pause(seconds: u8)
+  | switch_mode
+
+type Moves = List<Move> where 12 <= it.size <= 24
+
+fn type_both(tab: BrowserTab, edit game: Game, text: Str) {
+  // Past the counter, Space would press the button that has the focus.
+  if game.screen != :counter { return }
+  type_keys(tab, text)
+  for key in text.chars {
+    if key == ' ' { game.space() } else { game.type_letter(key) }
+  }
+}
+
+fn make_move(tab: BrowserTab, edit game: Game, edit other: Game, move: Move) {
+  match move {
+    :letter(letter) => {
+      tab.press("{Char(letter)}")
+      game.type_letter(Char(letter))
+    }
+    :space => type_both(tab, edit game, " ")
+    :backspace => {
+      tab.press("backspace")
+      game.backspace()
+    }
+    :escape => {
+      tab.press("escape")
+      game.escape()
+    }
+    :hint => if game.has_hint() {
+      tab.click("Hint −20¢")
+      game.hints += 1
+    }
+    :enter => {
+      tab.press("enter")
+      game.enter()
+    }
+    :type_job(who) => type_both(tab, edit game, " {game.jobs[Int(who)]}")
+    :type_benchmark => type_both(tab, edit game, " {game.best.join(" ")}")
+    :serve => for step in [Move.escape, :type_benchmark, :enter] {
+      make_move(tab, edit game, edit other, step)
+    }
+    :pause(seconds) => {
+      wait(1s * seconds)
+      for _ in 0..seconds { game.tick() }
+    }
+    :switch_mode => {
+      tab.click(other.mode.title)
+      swap(edit game, edit other)
+    }
+  }
+}
+
+fn expect_showing(tab: BrowserTab, game: Game) {
+  is_rush = game.mode == :rush
+  tips = "${game.cents / 100}.{(game.cents % 100).zero_pad(2)}"
+  car = if is_rush { "{game.place + 1}" } else { "{game.place + 1} of 8" }
+  clock = if is_rush { ", Next in {game.seconds else game.gap()}s" } else { "" }
+  expect standing(tab) == "Shift {game.number}, Car {car}, Tips {tips}{clock}"
+  expect signs(tab)[0] == "{game.line} of 5" and tab.count(css(".waiting")) == game.line
+  expect tab.count(css(".counter, .checkout, .summary")) == 1
+
+  had = game.jobs.map(job => game.had(job).upper_ascii())
+  match game.screen {
+    :counter => {
+      expect jobs_wanted(tab) == game.jobs.join(" ").upper_ascii()
+      expect typed(tab) == game.letters().upper_ascii()
+      expect tab.attribute(css(".slots"), "aria-label") == "Your phrase: {game.text.trim()}"
+      expect progress(tab) == had.join("/") and pips(tab) == had
+      expect tab.texts(css(".tally")) == ["{game.letters().size} typed", "{game.fewest()} shortest"]
+      expect tab.texts(css(".hint span")).join("").bytes.count(byte => byte is 'A'..='Z')
+        == game.best.sum(word => min(word.size, game.hints))
+      expect tab.is_enabled("Hint −20¢") == game.has_hint()
+    }
+    :receipt => {
+      expect tab.texts(css(".heading span"))[1] == game.jobs.join(", ")
+      expect tab.texts(css(".weave .letter")).join("")
+        == (game.letters() + game.best.join("")).upper_ascii()
+    }
+    :summary => {
+      totals = tab.texts(css(".summary dd"))
+      expect totals[0] == "{game.served}" and totals[2] == tips
+      expect tab.texts(css("h2")) == [if game.line > 5 { "Gridlock!" } else { "Closing time!" }]
+    }
+  }
+}
+
+fn play(mode: Mode, number: ShiftNumber, moves: [Move]) -> BrowserTab {
+  tab = open_tab("/?{mode.name}={number}")
+  var game = Game(mode, number), other = Game(if mode == :day { :rush } else { :day }, 1)
+  for move in moves {
+    make_move(tab, edit game, edit other, move)
+    expect_showing(tab, game)
+  }
+
+  tab
+}
+
+test "the page agrees with a plain model" (mode: Mode, number: ShiftNumber, moves: Moves) {
+  set_time_limit(240s)
+  _ = play(mode, number, moves)
+}
+
+test "the page agrees with the model on a full phrase" {
+  tab = play(:day, 1, List.filled(5, Move.type_job(:gus)))
+  expect typed(tab).size == 24 and advice(tab) == "A phrase can't be longer than 24 letters."
+}
+
+test "the page agrees with the model through a long rush hour, and lists every receipt" {
+  set_time_limit(240s)
+  var moves = List<Move>()
+  for _ in 0..30 { moves.extend([:serve, :enter, :pause(9)]) }
+  tab = play(:rush, 1, moves + [:pause(100)])
+  expect tab.texts(css(".summary dd")) == ["30", "30", "$30.00", "$30.00"]
+  first_page = tab.texts(css(".ledger td:first-child"))
+  tab.click("Next page")
+  expect first_page + tab.texts(css(".ledger td:first-child")) == List.filled_by(30, i => "{i + 1}")
 }
