@@ -60,3 +60,16 @@ test "taking back keys or starting over doesn't refund a hint" {
   ring_up(tab, "ow a tiler")
   expect tab.texts(css(".total span")) == ["Tip, less 1 hint", "$0.80"]
 }
+
+test "each letter's key types that letter, on the screen and on the keyboard" {
+  tab = open_tab("/")
+  for letter in "abcdefghijklmnopqrstuvwxyz".chars {
+    capital = "{letter}".upper_ascii()
+    tab.click(role(:button, capital))
+    expect typed(tab) == capital
+    tab.press("backspace")
+    tab.press("{letter}")
+    expect typed(tab) == capital
+    tab.press("backspace")
+  }
+}

@@ -1,6 +1,6 @@
 import test_tabs { open_tab }
 import ./cars { car_at }
-import ./helpers { jobs_wanted, serve_car, standing }
+import ./helpers { jobs_wanted, perfect_day, serve_car, standing }
 
 with test_tabs
 
@@ -53,4 +53,22 @@ test "a link opens the shift that it names, at either end of the numbers" {
   tab = open_tab("/?{mode.name}={number}")
   expect standing(tab).starts_with("Shift {number}, Car 1")
   expect jobs_wanted(tab) == car_at(mode, number, 0).order.join(" ").upper_ascii()
+}
+
+test "a whole day's result ends with a flag" {
+  set_time_limit(120s)
+  tab = open_tab("/")
+  for phrase in perfect_day { serve_car(tab, phrase) }
+  tab.click("Challenge a friend")
+  expect (tab.copied() else "").lines()[1] == "🟩".repeat(8) + "🏁 $8.00 in tips"
+}
+
+test "a rush hour's result links to that rush hour, and the last shift is followed by the first" {
+  tab = open_tab("/?rush=999999")
+  serve_car(tab, jobs_wanted(tab).lower_ascii() + " wow")
+  tab.click("Challenge a friend")
+  lines = (tab.copied() else "").lines()
+  expect lines[0] == "Full Service Typing: Rush hour 999999" and lines[2].ends_with("/?rush=999999")
+  tab.click("Next shift")
+  expect standing(tab) == "Shift 1, Car 1, Tips $0.00, Next in 45s"
 }

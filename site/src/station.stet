@@ -30,6 +30,10 @@ fn opening_shift() -> Shift {
 }
 
 pub fn press(key: Key) {
+  // The shift gets this very key, once.
+  claim Shift.press.calls.size == 1
+  claim before Shift.press(_, pressed) { pressed == key }
+
   if @shift.press(key) is some(refusal) { return complain(wording.explain(refusal)) }
   @complaint = none
   stitches = crew.weave(@shift.visit.car.order, @shift.visit.phrase.words())

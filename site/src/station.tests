@@ -184,7 +184,7 @@ fn play(mode: Mode, number: ShiftNumber, moves: [Move]) -> BrowserTab {
 }
 
 test "the page agrees with a plain model" (mode: Mode, number: ShiftNumber, moves: Moves) {
-  set_time_limit(240s)
+  set_time_limit(120s)
   _ = play(mode, number, moves)
 }
 
