@@ -32,7 +32,7 @@ test "Backspace takes back a letter's progress, and Escape takes back all of it"
 
 test "capitals count, and other keys and shortcuts don't" {
   tab = open_tab("/")
-  for key in ["O", "1", "é", "left", "ctrl+i", "alt+i"] { tab.press(key) }
+  for key in ["O", "1", "é", "left", "ctrl+i", "alt+i", "meta+i"] { tab.press(key) }
   expect typed(tab) == "O"
 }
 
@@ -80,6 +80,38 @@ test "a finished phrase is judged before it's rung up" {
   tab = open_tab("/")
   type_keys(tab, text)
   expect advice(tab) == verdict and tab.count(css(".slot.costly")) == costly
+}
+
+test "the counter shows which jobs are done, and whether ringing up is possible or wise" {
+  (text, finished, can_leave, tone) = each(
+    ("oil ai", "OIL", false, "advice"),
+    ("waiter soili", "OILAIRWATER", false, "advice"),
+    ("wow wow wow wow wow a i", "", false, "advice"),
+    ("waiter oil", "OILAIRWATER", true, "advice ready"),
+    ("oil air waters", "OILAIRWATER", true, "advice"),
+    ("oil fair waters", "OILAIRWATER", true, "advice warning"),
+  )
+  tab = open_tab("/")
+  type_keys(tab, text)
+  expect tab.texts(css(".job.finished .tile")).join("") == finished
+  expect (tab.count(css(".key.ready")) == 1) == can_leave
+  expect tab.attribute(css(".advice"), "class") == tone
+}
+
+test "a screen reader is told each attendant's progress" {
+  tab = open_tab("/")
+  type_keys(tab, "wait")
+  expect ["mo", "dot", "gus"].map(name => {
+    tab.attribute(css(".job.crew-{name} .tiles"), "aria-label") else ""
+  }) == ["oil, 0 of 3 letters done", "air, 2 of 3 letters done", "water, 3 of 5 letters done"]
+}
+
+test "a complaint or a nudge about one car isn't shown for the next" {
+  tab = open_tab("/")
+  helpers.serve_car(tab, "waiter oilq")
+  plain = "Type real words. Each letter goes to every attendant who needs it next."
+  expect advice(tab) == plain
+  expect advice(open_tab("/?day=2")) == plain
 }
 
 test "Space and Enter still work after a click on the picture" {

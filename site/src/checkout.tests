@@ -148,3 +148,12 @@ test "a double letter takes two keystrokes, on the counter and on the receipt" {
   ring_up(tab, "or")
   expect drawn(tab, "Yours") == ("fan mirror", "fan, air, mirror")
 }
+
+test "a long phrase isn't cut off, and the shortest is drawn to the same scale" {
+  tab = open_tab("/")
+  ring_up(tab, "oil fair water wow wow wow wow")
+  for phrase in ["oil fair water wow wow wow wow", "ow a tiler"] {
+    // That's 24 letters of 22 each, and 6 spaces of 20.
+    expect tab.attribute(css("[aria-label='{phrase}']"), "viewBox") == "0 0 648 88"
+  }
+}

@@ -53,3 +53,17 @@ test "the cars stand in order, and each one moves up when the car at the pump dr
   expect (tab.bounding_box(css(".paint-mint")).x - red.x).abs() < 1.0
   expect (tab.bounding_box(css(".paint-butter")).x - green.x).abs() < 1.0
 }
+
+test "the spaces that are at stake are the ones behind the line" {
+  tab = open_tab("/")
+  type_keys(tab, "oil air water")
+  spaces = [1, 2, 3, 4, 5].map(n => tab.count(css("rect.space[x='{space_x(n) - 52}'].at-stake")))
+  expect spaces == [0, 0, 1, 1, 0]
+}
+
+test "the car that's drawn at the pump is the shift's own" {
+  tab = open_tab("/?day=3")
+  expect tab.attribute(css(".scene svg"), "aria-label")
+    == "A wagon at the pump wants fan, air, mirror, with 2 cars in line"
+  expect tab.count(css(".at-pump .paint-mint")) == 1
+}

@@ -1,5 +1,5 @@
 import test_tabs { css, open_tab }
-import ./helpers { jobs_wanted, perfect_day, serve_car, standing }
+import ./helpers { jobs_wanted, perfect_day, ring_up, serve_car, standing }
 
 with test_tabs
 
@@ -33,4 +33,19 @@ test "typing the jobs out ends in gridlock, and the shift can be tried again" {
   tab.click("Try this one again")
   expect standing(tab) == "Shift 1, Car 1 of 8, Tips $0.00" and jobs_wanted(tab) == "OIL AIR WATER"
   expect tab.count(css(".waiting")) == 2
+}
+
+test "hints come off the ledger's tips, but add no cars and don't spoil a perfect phrase" {
+  tab = open_tab("/?day=3")
+  tab.click("Hint −20¢")
+  tab.click("Hint −20¢")
+  ring_up(tab, "fan mirror")
+  expect tab.texts(css("#outcome p")) == ["No phrase is shorter. Nobody joined the line for that."]
+  tab.click("Next car")
+  serve_car(tab, jobs_wanted(tab).lower_ascii() + " wow")
+  expect tab.texts(css(".summary dd")) == ["2", "1", "$0.70", "$0.70"]
+  expect tab.texts(css(".ledger td:last-child")) == ["$0.60", "$0.10"]
+
+  tab.click("Try this one again")
+  expect standing(tab) == "Shift 3, Car 1 of 8, Tips $0.00" and jobs_wanted(tab) == "FAN AIR MIRROR"
 }
