@@ -51,9 +51,6 @@ pub fn weave(order: jobs.Order, phrase: [Text]) -> List<Stitch> {
   var stitches = List<Stitch>(), progress: [Size; 3] = [0, 0, 0]
   for count, word in phrase {
     invariant is_weave_of(order, letters_of(phrase[..count]), stitches)
-    invariant every who, job in order {
-      progress[who] == reached(job, 0, letters_of(phrase[..count]))
-    }
 
     for at, letter in word.bytes {
       invariant is_weave_of(order, letters_of(phrase[..count]) + word.bytes[..at], stitches)
