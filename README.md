@@ -9,7 +9,7 @@ It's a web page of HTML and SVG, written in Stet. Stet's pages are experimental,
 been tried only in Chromium.
 
     stet run --watch    # serves it at http://127.0.0.1:8080
-    stet test           # some of the tests need Chromium
+    stet test           # takes about two minutes, and some of the tests need Chromium
     stet prove
     stet release        # writes the site to site/dist
 
@@ -28,6 +28,8 @@ Esc starts the phrase over, and Enter rings up the car. Only the phrase that you
 - **Rush hour** has no last car, and a clock brings cars too: one every 45 seconds, which shrinks by
   2 with each car served, down to 15. The clock starts with your first letter, and waits for a
   receipt, the help, the other mode or a hidden tab.
+- The orders get harder twice: after three cars and after six by day, and after six and twelve in
+  rush hour.
 - Each of up to three hints uncovers one more letter of each word in the shortest phrase, and takes
   20¢ off that car's tip, down to nothing.
 - Spaces don't count as letters. A phrase holds up to 24 letters, and may repeat a word. A letter
@@ -39,28 +41,54 @@ Esc starts the phrase over, and Enter rings up the car. Only the phrase that you
 
 ## The rules that it keeps
 
-These are proved for every order and every run of keys. A proof covers the calls that return.
+These are proved for every order and every run of keys. A proof covers the calls that return, and
+stops at the values that the page is given to draw.
 
 - **One keystroke advances each attendant by at most one letter.** A letter that's accepted advances
-  everyone who needs it next, and nobody else. It's refused only if no listed word goes on that way,
-  or the phrase is full. (`Phrase.press`, `Shift.press`)
+  everyone who needs it next, and nobody else. It's refused just when no listed word goes on that
+  way, or the phrase has 24 letters. Space, Backspace and Esc do what's described above, and no key
+  changes the hints, the line or the receipts. (`Phrase.press`, `Shift.press`)
+- The pips under the phrase and the beads on a receipt follow the same rule, so an attendant's
+  beads spell just as much of their job as they've had. (`crew.weave`, `beads_spell_the_job`)
 - **A car leaves only when all its jobs are complete and the last word is valid.** The car being
   served can be rung up exactly when every word typed is in the list and each job's letters appear
-  in order. No car pulls in until each one before it has its own receipt, and the clock never sends
-  one away. (`Shift.ring_up`, and the claims on `Shift`)
+  in order. No car pulls in until each one before it has its own receipt, and neither a hint nor the
+  clock sends one away. (`Shift.ring_up`, and the claims on `Shift`)
+- A receipt holds that car's order, the phrase that was typed for it and the hints that were taken,
+  and ringing up leaves the earlier receipts as they were. The one to show is the one for the car
+  that has just paid. (`Shift.ring_up`, `Shift.receipt_showing`)
 - **The receipt's benchmark really serves that car in the fewest letters.** It's made of listed
   words and spells all three jobs, and no phrase of listed words, of any length, does so in fewer
   letters. This is proved of the search itself. (`shortest_phrase`, and the claims on `Receipt`)
-- A shortest phrase never makes the line grow, a tip is never negative, and recording a shift never
-  lowers a best score.
+- Each car's tip, and the cars that join the line, are as the table above says, with 20¢ off for
+  each hint. So a shortest phrase never makes the line grow, a tip is never negative, and the cars
+  that join are the ones that were warned of. (`Receipt.tip_cents`, `Shift.ring_up`,
+  `Shift.cars_at_stake`)
+- A shift ends just when a sixth car is in line, or a day's eighth car has paid, once any receipt
+  has been put away. Only rush hour has a clock, and given one tick a second, it brings cars at the
+  pace above. (`Shift.move_on`, `Shift.pass_a_second`)
+- A shift's mode and number decide its cars, whatever the player does, and each order comes from
+  the right list for its place: quick, regular or tricky. (The claims on `Shift`, and `car_at`)
+- Recording a shift never lowers a best score, and leaves the other mode's records alone.
+  (`Logbook.record`)
+
+`station.press` is also proved to hand the shift each key once, on the assumption that the page's
+runtime behaves as Stet's experimental model says.
 
 These are only tested.
 
 - Each of the 97 orders has a phrase, at least three letters shorter than its jobs typed out. Its
-  length matches the one that a separate program found.
-- The amounts of tips, how fast the line grows, the clock's timing, hints, saving and links.
-- Which key on the keyboard is which key in the game, and what the page draws. Page tests read back
-  the tiles, the receipt's threads and beads, the cars' places and the totals.
+  length matches the one that a separate program found. An order with no phrase would panic as its
+  car pulled in.
+- The shuffle: no order comes twice in a day, or in a rush hour's first 44 cars, and two shifts
+  still deal the cars that they always have.
+- Which letters a hint uncovers, and adding up a shift's tips.
+- That the clock ticks once a second, and waits for the help, the other mode and a hidden tab.
+- Saving and links. Generated day shifts are saved and brought back.
+- Which key on the keyboard is which key in the game, and all that the page draws. Page tests read
+  back the tiles, the pips, the shortest count, every receipt of a day, the cars' places and the
+  totals. They also play generated keys, hints, pauses and changes of mode, and a rush hour of 30
+  cars, against a plain model of the game in site/src/model.tests.
 
 The tests play the sounds without error, but nobody has listened to them, or tried the page with a
 screen reader.
