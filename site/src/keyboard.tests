@@ -1,4 +1,4 @@
-import test_tabs { css, open_tab, role }
+import test_tabs { css, open_tab, role, wait }
 import ./helpers { advice, progress, ring_up, type_keys, typed }
 
 with test_tabs
@@ -48,6 +48,17 @@ test "each of three hints uncovers more of the shortest phrase, and costs 20¢ o
   expect tab.texts(css(".total span")) == ["Tip, less 3 hints", "$0.40"]
   tab.click("Next car")
   expect tab.texts(css(".hint span")).is_empty() and tab.is_enabled("Hint −20¢")
+}
+
+test "Space and Enter still work after the last hint was taken from the keyboard" {
+  tab = open_tab("/")
+  type_keys(tab, "waiter")
+  for _ in 0..3 { tab.press_in("Hint −20¢", "enter") }
+  wait(1s)
+  type_keys(tab, " oil")
+  expect typed(tab) == "WAITEROIL"
+  tab.press("enter")
+  expect tab.texts(css(".total span")) == ["Tip, less 3 hints", "$0.15"]
 }
 
 test "taking back keys or starting over doesn't refund a hint" {
