@@ -1,4 +1,4 @@
-import test_tabs { css, open_tab, wait }
+import test_tabs { BrowserTab, css, open_tab, wait }
 import ./helpers { advice, progress, type_keys, typed }
 
 with test_tabs
@@ -137,6 +137,45 @@ test "Space and Enter still work after the receipt's button has gone" {
   helpers.serve_car(tab, "")
   tab.press("enter")
   expect advice(tab) == "Not yet! Mo needs T, Dot needs R, Gus needs R."
+}
+
+table Control | label: Str {
+  day         | "Day shift"
+  rush        | "Rush hour"
+  help        | "How to play"
+  leave_help  | "Back to work"
+  start_over  | "Start over"
+  backspace   | "Backspace"
+  hint        | "Hint −20¢"
+  space       | "Space"
+  ring_up     | "Ring up"
+  next_car    | "Next car"
+}
+
+data Use { control: Control, times: Int where 1 <= it <= 4, with_keyboard: Bool }
+type Uses = List<Use> where 4 <= it.size <= 8
+
+fn is_usable(tab: BrowserTab, control: Control) -> Bool {
+  if tab.is_visible("Back to work") { return control == :leave_help }
+  tab.is_visible(control.label) and tab.is_enabled(control.label)
+}
+
+test "Enter reaches the game whenever no working button has the focus" (uses: Uses) {
+  set_time_limit(120s)
+  tab = open_tab("/")
+  type_keys(tab, "waiter oil")
+  for use in uses {
+    for _ in 0..use.times {
+      if not is_usable(tab, use.control) { break }
+      label = use.control.label
+      if use.with_keyboard { tab.press_in(label, "enter") } else { tab.click(label) }
+    }
+
+    wait(100ms)
+    if tab.count(css("dialog, .checkout, button:enabled:focus")) > 0 { continue }
+    tab.press("enter")
+    expect tab.is_visible("Next car") or advice(tab).starts_with("Not yet!")
+  }
 }
 
 test "every screen fits a small phone, even with the longest phrase" {
