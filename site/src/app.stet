@@ -1,4 +1,5 @@
 // Full Service Typing. This file lays out the page, and turns the keyboard's keys into the game's.
+import page
 import widgets/tabs
 import widgets/toasts
 import ./checkout { Checkout }
@@ -48,7 +49,7 @@ fn hear(event: KeyEvent) {
   }
 
   // On a button, these two keys press that button.
-  if (event.key == " " or event.key == "Enter") and not event.target_is_self { return }
+  if (event.key == " " or event.key == "Enter") and is_for_a_control(event) { return }
 
   if event.key == "Enter" {
     go_on()
@@ -58,6 +59,11 @@ fn hear(event: KeyEvent) {
     event.prevent_default()
     Window.focus("station")
   }
+}
+
+// Once the focused button is disabled, keys still come from near it, and press nothing.
+fn is_for_a_control(event: KeyEvent) -> Bool {
+  not event.target_is_self and page.exists(":focus:not(:disabled)")
 }
 
 fn key_named(name: Str) -> Key? {
