@@ -30,3 +30,14 @@ test "the clock waits while the help is open" {
   wait(2500ms)
   expect tab.texts(role(:timer)) == ["Next in 43s"]
 }
+
+test "closing the help with a long press of Esc keeps the phrase" {
+  tab = open_tab("/")
+  type_keys(tab, "waiter")
+  tab.click("How to play")
+  tab.key_down("escape")
+  wait(500ms)
+  tab.key_repeat("escape")
+  tab.key_up("escape")
+  expect not tab.is_visible("Back to work") and typed(tab) == "WAITER"
+}
