@@ -139,6 +139,29 @@ test "Space and Enter still work after the receipt's button has gone" {
   expect advice(tab) == "Not yet! Mo needs T, Dot needs R, Gus needs R."
 }
 
+test "a long press of Space, Enter or Esc does just what a short one does, on every screen" {
+  set_time_limit(120s)
+  key = each("space", "enter", "escape")
+  buttons = each<List<Text>>(
+    [],
+    ["How to play"],
+    ["Ring up"],
+    ["Ring up", "How to play"],
+    ["Ring up", "Close up"],
+  )
+  screens = [0, 3].map(repeats => {
+    tab = open_tab("/", browser: "{repeats} repeats")
+    type_keys(tab, "oil fair waters")
+    for button in buttons { tab.click(button) }
+    tab.key_down(key)
+    for _ in 0..repeats { tab.key_repeat(key) }
+    tab.key_up(key)
+    tab.screen()
+  })
+
+  expect screens[0] == screens[1]
+}
+
 table Control | label: Str {
   day         | "Day shift"
   rush        | "Rush hour"
