@@ -42,8 +42,9 @@ view Desk() {
 fn hear(event: KeyEvent) {
   if event.ctrl or event.meta or event.alt { return }
 
-  // Holding Enter down would ring up a car and then skip its receipt.
-  if event.key == "Enter" and event.repeat {
+  // Holding Enter down would ring up a car and then skip its receipt. Holding Esc would close the
+  // help and then clear the phrase.
+  if (event.key == "Enter" or event.key == "Escape") and event.repeat {
     event.prevent_default()
     return
   }
