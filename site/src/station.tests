@@ -55,6 +55,18 @@ test "the clock waits for a receipt, for a hidden tab and for the other mode" {
   expect signs(tab)[1] == "42s"
 }
 
+test "short spells of play between looks at the help add up on the clock" {
+  tab = open_rush_hour()
+  type_keys(tab, "a")
+  for _ in 0..5 {
+    wait(700ms)
+    tab.click("How to play")
+    tab.press("escape")
+  }
+
+  expect signs(tab)[1] == "42s"
+}
+
 test "each mode keeps its phrase while the other is showing" {
   tab = open_tab("/")
   type_keys(tab, "wait")
