@@ -67,6 +67,59 @@ test "short spells of play between looks at the help add up on the clock" {
   expect signs(tab)[1] == "42s"
 }
 
+// The shortest phrases for the first cars of rush hour 1.
+const rush_phrases: List<Text> = [
+  "chef gains", "boil seats", "spoil dare", "fan wipers", "hog spares",
+]
+
+type Pause = help | other_mode | hidden_tab | receipt
+
+// A spell of play, and then a pause.
+data Spell { play_ms: Int where 0 <= it <= 3000, pause: Pause, pause_ms: Int where 0 <= it <= 3000 }
+type Spells = List<Spell> where 2 <= it.size <= 5
+
+test "the clock counts all the time that's played, and none that's paused" (spells: Spells) {
+  set_time_limit(120s)
+  tab = open_tab("/?rush=1")
+  type_keys(tab, "a")
+  var played_ms = 0, served = 0
+  for spell in spells {
+    wait(1ms * spell.play_ms)
+    played_ms += spell.play_ms
+    match spell.pause {
+      :help => tab.click("How to play")
+      :other_mode => tab.click("Day shift")
+      :hidden_tab => tab.hide()
+      :receipt => {
+        tab.press("escape")
+        helpers.ring_up(tab, rush_phrases[served])
+        served += 1
+      }
+    }
+
+    wait(1ms * spell.pause_ms)
+    match spell.pause {
+      :help => tab.click("Back to work")
+      :other_mode => tab.click("Rush hour")
+      :hidden_tab => tab.show()
+      :receipt => tab.click("Next car")
+    }
+
+    expect signs(tab)[1] == "{45 - played_ms / 1000}s"
+  }
+}
+
+test "a new rush hour starts with a whole first second" {
+  tab = open_rush_hour()
+  type_keys(tab, "a")
+  wait(900ms)
+  helpers.serve_car(tab, " fan chains gas wow")
+  tab.click("Try this one again")
+  type_keys(tab, "a")
+  wait(999ms)
+  expect signs(tab)[1] == "45s"
+}
+
 test "each mode keeps its phrase while the other is showing" {
   tab = open_tab("/")
   type_keys(tab, "wait")
