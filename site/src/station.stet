@@ -1,6 +1,7 @@
 // The state of the page. The views read it, and change it only through the functions here.
 import router
 import storage
+import tab
 import ./cars { Mode, ShiftNumber }
 import ./crew
 import ./logbook { Logbook }
@@ -22,6 +23,12 @@ pub var is_help_open = false
 
 // Why the last key did nothing.
 pub var complaint: Text? = none
+
+live is_ticking = @shift.is_clock_running() and not @is_help_open and tab.visible
+
+// How much of the current second had been played at the last pause, and when play went on.
+var part_second = 0s
+var ticking_since: MonotonicTime? = none
 
 fn opening_shift() -> Shift {
   saved = @logbook.value
@@ -65,6 +72,7 @@ pub fn repeat_shift() { start(@shift.number) }
 
 fn start(number: ShiftNumber) {
   show(Shift(@shift.mode, number))
+  if @shift.mode == :rush { @part_second = 0s }
   save()
 }
 
@@ -91,11 +99,15 @@ fn save() {
 pub fn set_help_open(is_open: Bool) { @is_help_open = is_open }
 
 task keep_time {
-  run while @shift.is_clock_running() and not @is_help_open
+  restart on @is_ticking
 
-  loop {
-    await sleep(1s)
-    if Window.is_visible() { pass_a_second() }
+  if @ticking_since.take() is some(since) { @part_second += Clock.monotonic() - since }
+  while @is_ticking {
+    @ticking_since = Clock.monotonic()
+    await sleep(max(1s - @part_second, 0s))
+    @ticking_since = none
+    @part_second = 0s
+    pass_a_second()
   }
 }
 
