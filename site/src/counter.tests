@@ -1,5 +1,5 @@
-import test_tabs { BrowserTab, css, open_tab }
-import ./helpers { perfect_day, serve_car }
+import test_tabs { BrowserTab, css, open_tab, wait }
+import ./helpers { perfect_day, serve_car, type_keys }
 
 with test_tabs
 
@@ -18,4 +18,18 @@ test "a long hint doesn't cover the shortest count on a narrow phone" {
   tab.resize(320, 640)
   shortest = tab.bounding_box(css(".tally", text: "13 shortest"))
   expect not tab.bounding_box(css(".hint span")).overlaps(shortest)
+}
+
+test "nothing on the counter covers anything else, at any width" {
+  set_time_limit(120s)
+  tab = open_longest_hint()
+  type_keys(tab, "coolant struts seats waiter")
+  wait(1s)
+  for width in [280, 320, 360, 480, 680, 681, 1280] {
+    tab.resize(width, 640)
+    parts = tab.bounding_boxes(css(".tile, .tally, .slot, .hint span, .advice"))
+    for i, part in parts { expect not parts[..i].any(earlier => earlier.overlaps(part)) }
+
+    expect not tab.overflows_horizontally(css(".tray"))
+  }
 }
