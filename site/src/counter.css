@@ -122,9 +122,10 @@
   .tray { flex-wrap: wrap; justify-content: space-between; gap: 2px; padding: 8px 8px 4px; }
   .slots { flex-basis: 100%; order: -1; }
   .slot { height: 46px; margin: 0 1px; border-radius: 6px; line-height: 34px; }
-  .hint { bottom: 0; }
-  .hint span { padding: 0 8px; font-size: 12px; letter-spacing: 3px; }
+  .hint { position: static; translate: none; }
+  .hint span { padding: 0 8px; font-size: 12px; line-height: 16px; letter-spacing: clamp(1px, 5vw - 15px, 3px); }
   .tally { flex: none; }
+  .slots + .tally { order: 1; }
   .tally b { display: inline; font-size: 16px; }
   .advice { min-height: 40px; margin: 0; font-size: 14px; line-height: 20px; }
 }
