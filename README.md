@@ -9,9 +9,27 @@ It's a web page of HTML and SVG, written in Stet. Stet's pages are experimental,
 been tried only in Chromium.
 
     stet run --watch    # serves it at http://127.0.0.1:8080
-    stet test           # takes about two minutes, and some of the tests need Chromium
+    stet test           # takes about three minutes, and some of the tests need Chromium
     stet prove
     stet release        # writes the site to site/dist
+
+## Open questions for the owner
+
+SPEC.md doesn't settle these. Each says what the page does today, and what it could do.
+
+- **Should a friend's link replace your own shift?** Ringing up one car on `?day=3` discards the day
+  shift that you had under way, with no warning. In either mode, your shift numbers then go on from
+  the link's. The page could ask first, or keep a linked shift apart.
+- **Should a second tab overwrite the first?** A tab that's behind wipes out the other's cars when
+  it rings one up. It could follow the newer save.
+- **Should a reload refund hints?** Take three, reload, and the same car pays the whole dollar. The
+  hints could be saved as they're taken.
+- **Should a repeated shift count toward your best?** "Try this one again" deals cars whose answers
+  you've just read, so anyone can score $8.00. Only a first try could count.
+- **Should a rush hour survive a reload?** It's lost, apart from its best tips.
+- **Who vets the word list?** It accepts some slurs, such as WOPS, KRAUT and GOLLIWOG, though no
+  shortest phrase uses one. It refuses some ordinary words, such as AD, ACED and TICS. Its license
+  is still unchecked (see below).
 
 ## How to play
 
@@ -41,8 +59,8 @@ Esc starts the phrase over, and Enter rings up the car. Only the phrase that you
 
 ## The rules that it keeps
 
-These are proved for every order and every run of keys. A proof covers the calls that return, and
-stops at the values that the page is given to draw.
+These are proved for every order and every run of keys. The proofs are about the game's rules, and
+not about what the page draws. They don't rule out a crash or a hang.
 
 - **One keystroke advances each attendant by at most one letter.** A letter that's accepted advances
   everyone who needs it next, and nobody else. It's refused just when no listed word goes on that
@@ -83,8 +101,11 @@ These are only tested.
 - The shuffle: no order comes twice in a day, or in a rush hour's first 44 cars, and two shifts
   still deal the cars that they always have.
 - Which letters a hint uncovers, and adding up a shift's tips.
-- That the clock ticks once a second, and waits for the help, the other mode and a hidden tab.
+- That the clock counts just the time that's played. It waits for a receipt, the help, the other
+  mode and a hidden tab, and goes on from where it was.
 - Saving and links. Generated day shifts are saved and brought back.
+- That Enter reaches the game unless a working button has the focus, and that a long press of Space,
+  Enter or Esc does what a short one does.
 - Which key on the keyboard is which key in the game, and all that the page draws. Page tests read
   back the tiles, the pips, the shortest count, every receipt of a day, the cars' places and the
   totals. They also play generated keys, hints, pauses and changes of mode, and a rush hour of 30
@@ -98,7 +119,7 @@ screen reader.
 site/src/words.txt has 39,896 American English words of up to eight letters, so "shortest" means
 shortest from that list. It was taken from the English spelling dictionary that comes with Vim, whose
 license needs checking before this is published. Abbreviations, slurs and obscenities were removed
-by patterns and by hand, so a few may remain. Edit it freely, and the tests will say if an order's
+by patterns and by hand, and some remain. Edit it freely, and the tests will say if an order's
 shortest phrase has changed in length.
 
 ## The code
