@@ -28,8 +28,8 @@ SPEC.md doesn't settle these. Each says what the page does today, and what it co
   you've just read, so anyone can score $8.00. Only a first try could count.
 - **Should a rush hour survive a reload?** It's lost, apart from its best tips.
 - **Who vets the word list?** It accepts some slurs, such as WOPS, KRAUT and GOLLIWOG, though no
-  shortest phrase uses one. It refuses some ordinary words, such as AD, ACED and TICS. Its license
-  is still unchecked (see below).
+  receipt or hint suggests one. It refuses some ordinary words, such as AD, ACED and TICS. Its
+  license is still unchecked (see below).
 
 ## How to play
 
