@@ -1,4 +1,4 @@
-import test_tabs { open_tab }
+import test_tabs { css, open_tab }
 import ./cars { car_at }
 import ./helpers { jobs_wanted, perfect_day, serve_car, standing }
 
@@ -70,5 +70,30 @@ test "a rush hour's result links to that rush hour, and the last shift is follow
   lines = (tab.copied() else "").lines()
   expect lines[0] == "Full Service Typing: Rush hour 999999" and lines[2].ends_with("/?rush=999999")
   tab.click("Next shift")
+  expect standing(tab) == "Shift 1, Car 1, Tips $0.00, Next in 45s"
+}
+
+test "a friend's link leaves my day shift alone, and is kept apart" {
+  tab = open_tab("/")
+  serve_car(tab, "waiter oil")
+  tab.visit("/?day=3")
+  serve_car(tab, "fan mirror")
+  tab.reload()
+  expect standing(tab) == "Shift 3, Car 2 of 8, Tips $1.00"
+  tab.visit("/")
+  expect standing(tab) == "Shift 1, Car 2 of 8, Tips $0.75"
+  expect jobs_wanted(tab) == "TUNE RIMS RINSE"
+  tab.visit("/?day=3")
+  expect standing(tab) == "Shift 3, Car 2 of 8, Tips $1.00"
+}
+
+test "a linked rush hour leads back to my own, and leaves its number alone" {
+  tab = open_tab("/?rush=3")
+  serve_car(tab, "valve axle wax wow")
+  expect tab.texts(css(".choices .primary")) == ["Back to my shift"]
+  tab.click("Back to my shift")
+  expect standing(tab) == "Shift 1, Car 1, Tips $0.00, Next in 45s"
+  tab.visit("/")
+  tab.click("Rush hour")
   expect standing(tab) == "Shift 1, Car 1, Tips $0.00, Next in 45s"
 }
