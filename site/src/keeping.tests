@@ -1,0 +1,59 @@
+// Generated play, to check what the browser keeps of it.
+import test_tabs { BrowserTab, css, open_tab }
+import ./cars { Mode }
+import ./dictionary
+import ./helpers { jobs_wanted, serve_car, standing }
+import ./solver
+
+with test_tabs
+
+// Each of these can be done at the counter or at a summary. The last two end the shift first.
+type Step = serve_well | serve_badly | hint | go_on | try_again
+type Steps = List<Step> where 1 <= it.size <= 3
+
+fn is_over(tab: BrowserTab) -> Bool { tab.count(css(".summary")) == 1 }
+
+fn take_step(tab: BrowserTab, step: Step) {
+  if step is :go_on | :try_again {
+    while not is_over(tab) { take_step(tab, :serve_badly) }
+    tab.click(if step == :go_on { css(".choices .primary") } else { "Try this one again" })
+    return
+  }
+
+  if is_over(tab) { return }
+  jobs = jobs_wanted(tab).lower_ascii()
+  tab.press("escape")
+  match step {
+    :serve_well => serve_car(tab, shortest_for(jobs))
+    :serve_badly => serve_car(tab, "{jobs} wow")
+    else => if tab.is_enabled("Hint −20¢") { tab.click("Hint −20¢") }
+  }
+}
+
+fn shortest_for(jobs: Str) -> Text {
+  [first, second, third] = jobs.split(' ').list() else panic("a car has three jobs")
+  best = solver.shortest_phrase([copy first, copy second, copy third], dictionary.words)
+  (best else panic("no phrase")).join(" ")
+}
+
+// The day shift that the plain address opens, and the number of the rush hour that it offers.
+fn own_shifts(tab: BrowserTab) -> (Text, Text) {
+  tab.visit("/")
+  day = "{standing(tab)}: {tab.texts(css(".tile, .hint, .count, .ledger")).join(" ")}"
+  tab.click("Rush hour")
+  (day, standing(tab))
+}
+
+test "nothing that's done on a link changes my own shifts" (own: Step, mode: Mode, steps: Steps) {
+  set_time_limit(120s)
+  tab = open_tab("/")
+  take_step(tab, own)
+  before = own_shifts(tab)
+  tab.visit("/?{mode.name}=3")
+  for step in steps {
+    take_step(tab, step)
+    if step == :go_on { break }
+  }
+
+  expect own_shifts(tab) == before
+}
