@@ -13,24 +13,6 @@ been tried only in Chromium.
     stet prove
     stet release        # writes the site to site/dist
 
-## Open questions for the owner
-
-SPEC.md doesn't settle these. Each says what the page does today, and what it could do.
-
-- **Should a friend's link replace your own shift?** Ringing up one car on `?day=3` discards the day
-  shift that you had under way, with no warning. In either mode, your shift numbers then go on from
-  the link's. The page could ask first, or keep a linked shift apart.
-- **Should a second tab overwrite the first?** A tab that's behind wipes out the other's cars when
-  it rings one up. It could follow the newer save.
-- **Should a reload refund hints?** Take three, reload, and the same car pays the whole dollar. The
-  hints could be saved as they're taken.
-- **Should a repeated shift count toward your best?** "Try this one again" deals cars whose answers
-  you've just read, so anyone can score $8.00. Only a first try could count.
-- **Should a rush hour survive a reload?** It's lost, apart from its best tips.
-- **Who vets the word list?** It accepts some slurs, such as WOPS, KRAUT and GOLLIWOG, though no
-  receipt or hint suggests one. It refuses some ordinary words, such as AD, ACED and TICS. Its
-  license is still unchecked (see below).
-
 ## How to play
 
 Type on your keyboard, or on the keys on the screen. Space ends a word, Backspace takes back a key,
@@ -53,9 +35,17 @@ Esc starts the phrase over, and Enter rings up the car. Only the phrase that you
 - Spaces don't count as letters. A phrase holds up to 24 letters, and may repeat a word. A letter
   that leads to no word is refused.
 - A shift's number decides its cars, so a link such as `?day=12` or `?rush=3` deals a friend the
-  same ones. Ringing up a car on a linked day shift replaces the one that you had under way.
-- The browser keeps your best tips, and the cars that you've rung up on the day shift. It doesn't
-  keep a half-typed phrase, its hints, or a rush hour. If two tabs play, the later save wins.
+  same ones.
+
+## Your shifts, links and best tips
+
+The browser keeps your own day shift, your two shift numbers and your best tips in each mode.
+
+- **A linked shift is kept apart.** It never changes your own day shift or either of your shift
+  numbers, and its summary offers "Back to my shift" in place of "Next shift". The plain address
+  always opens your own shift, and so does a link to the shift that you're on.
+- The browser also keeps the linked day shift that you last played, so a reload or its link carries
+  on with it. Just opening another link doesn't replace it.
 
 ## The rules that it keeps
 

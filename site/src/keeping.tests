@@ -9,7 +9,6 @@ with test_tabs
 
 // Each of these can be done at the counter or at a summary. The last two end the shift first.
 type Step = serve_well | serve_badly | hint | go_on | try_again
-type Steps = List<Step> where 1 <= it.size <= 3
 
 fn is_over(tab: BrowserTab) -> Bool { tab.count(css(".summary")) == 1 }
 
@@ -44,16 +43,15 @@ fn own_shifts(tab: BrowserTab) -> (Text, Text) {
   (day, standing(tab))
 }
 
-test "nothing that's done on a link changes my own shifts" (own: Step, mode: Mode, steps: Steps) {
+test "nothing that's done on a link changes my own shifts" {
   set_time_limit(120s)
+  (mode, last) = (each(Mode.day, Mode.rush), each(Step.all))
   tab = open_tab("/")
-  take_step(tab, own)
+  take_step(tab, :serve_well)
   before = own_shifts(tab)
-  tab.visit("/?{mode.name}=3")
-  for step in steps {
-    take_step(tab, step)
-    if step == :go_on { break }
+  linked = open_tab("/?{mode.name}=3")
+  for step in [each(Step.hint, :serve_well, :try_again), last] {
+    take_step(linked, step)
+    expect own_shifts(tab) == before
   }
-
-  expect own_shifts(tab) == before
 }

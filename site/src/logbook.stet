@@ -9,45 +9,72 @@ import ./visit { HintCount }
 pub data Entry { phrase: Text, hints: HintCount }
 pub Entry is Json
 
+// How far a day shift has got.
+pub data DayLog { number: ShiftNumber, entries: List<Entry> = [] }
+pub DayLog is Json
+
 pub data Logbook {
   day_number: ShiftNumber = 1,
   day_entries: List<Entry> = [],
   best_day_cents: Size = 0,
   rush_number: ShiftNumber = 1,
   best_rush_cents: Size = 0,
+  // Of the day shifts that came from links, the one that was played last.
+  linked_day: DayLog? = none,
 }
 
 pub Logbook is Json
 
-pub fn Logbook.record(edit self, shift: Shift) {
+// One try at a shift, which is the player's own unless it came from a link to some other.
+pub data Attempt { shift: Shift, is_linked: Bool = false }
+
+fn Attempt.log(self) -> DayLog {
+  entries = @shift.receipts.map(paid => Entry { phrase: paid.phrase.join(" "), hints: paid.hints })
+  DayLog { number: @shift.number, entries }
+}
+
+fn Logbook.own_day(self) -> DayLog { DayLog { number: @day_number, entries: @day_entries } }
+
+fn Logbook.set_own_day(edit self, take log: DayLog) {
+  @day_number = log.number
+  @day_entries = log.entries
+}
+
+pub fn Logbook.record(edit self, attempt: Attempt) {
   // A poor shift never replaces a best one.
   claim @best_day_cents >= old @best_day_cents and @best_rush_cents >= old @best_rush_cents
 
   // A shift counts toward its own mode's best, and leaves the other mode's records alone.
-  claim if shift.mode == :day {
-    @best_day_cents == max(old @best_day_cents, shift.tip_cents())
+  claim if attempt.shift.mode == :day {
+    @best_day_cents == max(old @best_day_cents, attempt.shift.tip_cents())
       and @best_rush_cents == old @best_rush_cents
       and @rush_number == old @rush_number
   } else {
-    @best_rush_cents == max(old @best_rush_cents, shift.tip_cents())
+    @best_rush_cents == max(old @best_rush_cents, attempt.shift.tip_cents())
       and @best_day_cents == old @best_day_cents
-      and @day_number == old @day_number
-      and @day_entries == old @day_entries
+      and @own_day() == old @own_day()
+      and @linked_day == old @linked_day
   }
 
+  // A linked shift never changes the player's own day shift, or either shift number.
+  claim if attempt.is_linked {
+    @own_day() == old @own_day() and @rush_number == old @rush_number
+  }
+
+  shift = attempt.shift
   match shift.mode {
     :day => {
-      @day_number = shift.number
-      @day_entries =
-        shift.receipts.map(paid => Entry { phrase: paid.phrase.join(" "), hints: paid.hints })
+      if attempt.is_linked { @linked_day = attempt.log() } else { @set_own_day(attempt.log()) }
       @best_day_cents = max(@best_day_cents, shift.tip_cents())
     }
     :rush => {
       // A rush hour isn't resumed, so once it has shown an answer, the next visit gets new cars.
-      @rush_number = if shift.receipts.is_empty() {
-        shift.number
-      } else {
-        cars.number_after(shift.number)
+      if not attempt.is_linked {
+        @rush_number = if shift.receipts.is_empty() {
+          shift.number
+        } else {
+          cars.number_after(shift.number)
+        }
       }
 
       @best_rush_cents = max(@best_rush_cents, shift.tip_cents())
@@ -62,11 +89,32 @@ pub fn Logbook.best_cents(self, mode: Mode) -> Int {
   }
 }
 
-pub fn Logbook.resume(self, mode: Mode) -> Shift {
+fn Logbook.own_number(self, mode: Mode) -> ShiftNumber {
   match mode {
-    :day => replay(Shift(:day, @day_number), @day_entries)
-    :rush => Shift(:rush, @rush_number)
+    :day => @day_number
+    :rush => @rush_number
   }
+}
+
+// The player's own shift.
+pub fn Logbook.resume(self, mode: Mode) -> Attempt {
+  match mode {
+    :day => @own_day().resume(is_linked: false)
+    :rush => Attempt { shift: Shift(:rush, @rush_number) }
+  }
+}
+
+pub fn Logbook.open_link(self, mode: Mode, number: ShiftNumber) -> Attempt {
+  if number == @own_number(mode) { return @resume(mode) }
+  if mode == :day and @linked_day is some(log) and log.number == number {
+    return log.resume(is_linked: true)
+  }
+
+  Attempt { shift: Shift(mode, number), is_linked: true }
+}
+
+fn DayLog.resume(self, is_linked: Bool) -> Attempt {
+  Attempt { shift: replay(Shift(:day, @number), @entries), is_linked }
 }
 
 // Stops at the first entry that doesn't serve its car, as may happen if the word list has changed.

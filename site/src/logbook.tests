@@ -58,10 +58,15 @@ test "two tabs that play at once keep their own shifts, and the better tips" wit
   expect second.texts(css(".summary dd")) == ["1", "0", "$0.10", "$1.00"]
 }
 
+// The player's own first shift, after one car.
+fn after_one_car(mode: Mode, phrase: Str) -> Attempt {
+  Attempt { shift: replay(Shift(mode, 1), [Entry { phrase, hints: 0 }]) }
+}
+
 test "each mode has its own best" {
   var logbook = Logbook {}
-  logbook.record(replay(Shift(:day, 1), [Entry { phrase: "waiter oil", hints: 0 }]))
-  logbook.record(replay(Shift(:rush, 1), [Entry { phrase: "chef gains", hints: 0 }]))
+  logbook.record(after_one_car(:day, "waiter oil"))
+  logbook.record(after_one_car(:rush, "chef gains"))
   expect (logbook.best_cents(:day), logbook.best_cents(:rush)) == (75, 100)
 }
 
@@ -85,8 +90,8 @@ fn play(number: ShiftNumber, services: [Service]) -> Shift {
 
 fn saved_and_resumed(shift: Shift) -> Shift {
   var logbook = Logbook {}
-  logbook.record(shift)
-  json.decode<Logbook>(json.encode(logbook)).resume(:day)
+  logbook.record(Attempt { shift })
+  json.decode<Logbook>(json.encode(logbook)).resume(:day).shift
 }
 
 test "a day shift comes back just as it was left" (number: ShiftNumber, services: Services) {
@@ -103,17 +108,17 @@ test "a whole day comes back finished, and an entry too many adds no car" {
   expect shift.stage == :over and saved_and_resumed(shift) == shift
 
   var logbook = Logbook {}
-  logbook.record(shift)
+  logbook.record(Attempt { shift })
   logbook.day_entries.push(copy logbook.day_entries[7])
-  expect logbook.resume(:day) == shift
+  expect logbook.resume(:day).shift == shift
 }
 
 test "a rush hour's cars are kept for the next visit until it has shown an answer" {
   var logbook = Logbook {}
-  logbook.record(Shift(:rush, 7))
-  expect logbook.resume(:rush) == Shift(:rush, 7)
-  logbook.record(replay(Shift(:rush, 1), [Entry { phrase: "chef gains", hints: 0 }]))
-  expect logbook.resume(:rush) == Shift(:rush, 2)
+  logbook.record(Attempt { shift: Shift(:rush, 7) })
+  expect logbook.resume(:rush).shift == Shift(:rush, 7)
+  logbook.record(after_one_car(:rush, "chef gains"))
+  expect logbook.resume(:rush).shift == Shift(:rush, 2)
 }
 
 test "of two tabs, the later save is the one that a reload brings back" with test_tabs {
@@ -125,17 +130,19 @@ test "of two tabs, the later save is the one that a reload brings back" with tes
   expect standing(first) == "Shift 1, Car 2 of 8, Tips $0.75"
 }
 
-test "a linked day shift replaces the one under way only once a car is rung up" with test_tabs {
-  tab = open_tab("/")
-  serve_car(tab, "waiter oil")
-  tab.visit("/?day=3")
-  type_keys(tab, "fan mirror")
-  tab.visit("/")
-  expect standing(tab) == "Shift 1, Car 2 of 8, Tips $0.75"
-  tab.visit("/?day=3")
+test "the linked day shift that's kept is the last one played, and not just opened" with test_tabs {
+  tab = open_tab("/?day=3")
   ring_up(tab, "fan mirror")
-  tab.visit("/")
+  tab.visit("/?day=2")
+  type_keys(tab, "pain tuner")
+  tab.visit("/?day=3")
   expect standing(tab) == "Shift 3, Car 2 of 8, Tips $1.00"
+  tab.visit("/?day=2")
+  ring_up(tab, "pain tuner")
+  tab.reload()
+  expect standing(tab) == "Shift 2, Car 2 of 8, Tips $1.00"
+  tab.visit("/?day=3")
+  expect standing(tab) == "Shift 3, Car 1 of 8, Tips $0.00"
 }
 
 test "the summary shows the best tips of its own mode" with test_tabs {

@@ -17,6 +17,13 @@ pub fn linked_shift() -> (Mode, ShiftNumber)? {
   none
 }
 
+pub fn link_to(shift: Shift) -> Href {
+  match shift.mode {
+    :day => "?day={shift.number}"
+    :rush => "?rush={shift.number}"
+  }
+}
+
 pub view ShareButton(shift: Shift, ...button) {
   <button ... on.click={await copy_result(shift)}>
     <Icon name={icons.share_2}/>"Challenge a friend"
@@ -25,7 +32,7 @@ pub view ShareButton(shift: Shift, ...button) {
 
 fn copy_result(shift: Shift) {
   page = "{window.location.origin}{window.location.pathname}"
-  if await Clipboard.write("{result_of(shift)}\n{page}?{shift.mode.name}={shift.number}") {
+  if await Clipboard.write("{result_of(shift)}\n{page}{link_to(shift)}") {
     toasts.show("Copied your result, with a link to the same cars.", kind: :success)
   } else {
     toasts.show("This browser wouldn't copy your result.", kind: :error)

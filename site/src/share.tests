@@ -64,7 +64,9 @@ test "a whole day's result ends with a flag" {
 }
 
 test "a rush hour's result links to that rush hour, and the last shift is followed by the first" {
-  tab = open_tab("/?rush=999999")
+  tab = open_tab("/")
+  tab.store(:local, "logbook", `{"rush_number": 999999}`)
+  tab.visit("/?rush=999999")
   serve_car(tab, jobs_wanted(tab).lower_ascii() + " wow")
   tab.click("Challenge a friend")
   lines = (tab.copied() else "").lines()
@@ -96,4 +98,48 @@ test "a linked rush hour leads back to my own, and leaves its number alone" {
   tab.visit("/")
   tab.click("Rush hour")
   expect standing(tab) == "Shift 1, Car 1, Tips $0.00, Next in 45s"
+}
+
+test "a linked day shift stays linked through a repeat, and its summary leads back to my own" {
+  tab = open_tab("/")
+  serve_car(tab, "waiter oil")
+  tab.visit("/?day=3")
+  serve_car(tab, "fan air mirror wow")
+  tab.click("Try this one again")
+  tab.reload()
+  expect standing(tab) == "Shift 3, Car 1 of 8, Tips $0.00"
+  serve_car(tab, "fan air mirror wow")
+  tab.click("Back to my shift")
+  expect standing(tab) == "Shift 1, Car 2 of 8, Tips $0.75"
+  tab.reload()
+  expect standing(tab) == "Shift 1, Car 2 of 8, Tips $0.75"
+}
+
+test "a reload keeps a linked day shift, even after a rush hour" {
+  tab = open_tab("/?day=3")
+  serve_car(tab, "fan mirror")
+  tab.click("Rush hour")
+  serve_car(tab, "chef gains")
+  tab.reload()
+  expect standing(tab) == "Shift 3, Car 2 of 8, Tips $1.00"
+}
+
+test "a reload goes to a linked rush hour only while that's showing" {
+  tab = open_tab("/?rush=3")
+  tab.click("Day shift")
+  tab.click("Rush hour")
+  tab.reload()
+  expect standing(tab).starts_with("Shift 3, Car 1,")
+  tab.click("Day shift")
+  serve_car(tab, "waiter oil")
+  tab.reload()
+  expect standing(tab) == "Shift 1, Car 2 of 8, Tips $0.75"
+}
+
+test "a link to the shift that I'm on is my own" {
+  (link, phrase) = each(("/?day=1", "oil fair waters"), ("/?rush=1", "fan chains gas wow"))
+  tab = open_tab(link)
+  serve_car(tab, phrase)
+  tab.click("Next shift")
+  expect standing(tab).starts_with("Shift 2, Car 1")
 }

@@ -4,7 +4,7 @@ import storage
 import tab
 import ./cars { Mode, ShiftNumber }
 import ./crew
-import ./logbook { Logbook }
+import ./logbook { Attempt, Logbook }
 import ./phrase { Key }
 import ./share
 import ./shift { Shift }
@@ -13,11 +13,13 @@ import ./wording
 
 live logbook = storage.slot("logbook", Logbook {})
 
-pub var shift = opening_shift()
+var attempt = opening_attempt()
+pub live shift = @attempt.shift
+pub live is_linked = @attempt.is_linked
 pub live best_cents = @logbook.value.best_cents(@shift.mode)
 
 // The other mode's shift, which waits here with its clock stopped.
-var set_aside: Shift? = none
+var set_aside: Attempt? = none
 
 pub var is_help_open = false
 
@@ -30,10 +32,9 @@ live is_ticking = @shift.is_clock_running() and not @is_help_open and tab.visibl
 var part_second = 0s
 var ticking_since: MonotonicTime? = none
 
-fn opening_shift() -> Shift {
-  saved = @logbook.value
-  (mode, number) = share.linked_shift() else return saved.resume(:day)
-  if mode == :day and number == saved.day_number { saved.resume(:day) } else { Shift(mode, number) }
+fn opening_attempt() -> Attempt {
+  (mode, number) = share.linked_shift() else return @logbook.value.resume(:day)
+  @logbook.value.open_link(mode, number)
 }
 
 pub fn press(key: Key) {
@@ -41,7 +42,7 @@ pub fn press(key: Key) {
   claim Shift.press.calls.size == 1
   claim before Shift.press(_, pressed) { pressed == key }
 
-  if @shift.press(key) is some(refusal) { return complain(wording.explain(refusal)) }
+  if @attempt.shift.press(key) is some(refusal) { return complain(wording.explain(refusal)) }
   @complaint = none
   stitches = crew.weave(@shift.visit.car.order, @shift.visit.phrase.words())
   if key is :letter(_) and stitches.last() is some(latest) { sound.letter_taken_by(latest.takers) }
@@ -52,48 +53,66 @@ fn complain(reason: Str) {
   sound.refusal()
 }
 
-pub fn take_hint() { @shift.take_hint() }
+pub fn take_hint() { @attempt.shift.take_hint() }
 
 pub fn ring_up() {
   if @shift.stage != :serving { return }
   line = copy @shift.line
-  if not @shift.ring_up() { return complain(wording.explain_staying(@shift.visit)) }
+  if not @attempt.shift.ring_up() { return complain(wording.explain_staying(@shift.visit)) }
   @complaint = none
   save()
   sound.cash_register()
   if @shift.line > line { sound.horn() }
 }
 
-pub fn move_on() { @shift.move_on() }
+pub fn move_on() { @attempt.shift.move_on() }
 
-pub fn start_next_shift() { start(cars.number_after(@shift.number)) }
-
-pub fn repeat_shift() { start(@shift.number) }
-
-fn start(number: ShiftNumber) {
-  show(Shift(@shift.mode, number))
-  if @shift.mode == :rush { @part_second = 0s }
+// From a linked shift, this goes back to the player's own.
+pub fn start_next_shift() {
+  if @is_linked { return start(@logbook.value.resume(@shift.mode)) }
+  start(Attempt { shift: Shift(@shift.mode, cars.number_after(@shift.number)) })
   save()
+}
+
+pub fn repeat_shift() {
+  start(Attempt { ..@attempt, shift: Shift(@shift.mode, @shift.number) })
+  save()
+}
+
+fn start(take next: Attempt) {
+  show(next)
+  if @shift.mode == :rush { @part_second = 0s }
 }
 
 pub fn switch_to(mode: Mode) {
   if mode == @shift.mode { return }
   next = @set_aside.take() else @logbook.value.resume(mode)
-  @set_aside = @shift
+  @set_aside = @attempt
   show(next)
 }
 
-fn show(take next: Shift) {
-  @shift = next
+fn show(take next: Attempt) {
+  @attempt = next
   @complaint = none
+  update_address()
 }
 
 fn save() {
-  latest = copy @shift
+  latest = copy @attempt
   @logbook.change(it => it.record(latest))
+  update_address()
+}
 
-  // From here on, a reload should follow the logbook and not the link.
-  if share.linked_shift() is not none { router.replace("?") }
+// A reload follows the address, so that names a linked shift for as long as it's showing, or is this
+// tab's day shift. A link to the player's own shift is dropped, before that shift is left behind.
+fn update_address() {
+  if @is_linked {
+    router.replace(share.link_to(@shift))
+  } else if @set_aside is some(other) and other.is_linked and other.shift.mode == :day {
+    router.replace(share.link_to(other.shift))
+  } else if share.linked_shift() is not none {
+    router.replace("?")
+  }
 }
 
 pub fn set_help_open(is_open: Bool) { @is_help_open = is_open }
@@ -113,6 +132,6 @@ task keep_time {
 
 fn pass_a_second() {
   line = copy @shift.line
-  @shift.pass_a_second()
+  @attempt.shift.pass_a_second()
   if @shift.line > line { sound.horn() }
 }

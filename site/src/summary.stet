@@ -33,7 +33,9 @@ pub view Summary(shift: Shift) {
       </dl>
     </header>
     <div class="choices">
-      <button class="primary" on.click={station.start_next_shift()}>"Next shift"</button>
+      <button class="primary" on.click={station.start_next_shift()}>
+        if station.is_linked { "Back to my shift" } else { "Next shift" }
+      </button>
       <button on.click={station.repeat_shift()}>"Try this one again"</button>
       <ShareButton shift={shift} class="share"/>
     </div>
