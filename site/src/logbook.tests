@@ -161,3 +161,22 @@ test "the game goes on when the browser has no room to save it" with test_tabs {
   serve_car(tab, "tune rims rinse it")
   expect tab.texts(css(".summary dd")) == ["2", "0", "$0.85", "$0.85"]
 }
+
+test "a reload keeps the hints, with their letters and their cost" with test_tabs {
+  tab = open_tab("/")
+  for _ in 0..3 { tab.click("Hint −20¢") }
+  type_keys(tab, "ow a")
+  tab.reload()
+  expect tab.texts(css(".hint span")) == ["OW A TIL__"] and typed(tab) == ""
+  ring_up(tab, "ow a tiler")
+  expect tab.texts(css(".total span")) == ["Tip, less 3 hints", "$0.40"]
+}
+
+test "a rush hour that has shown a hint isn't dealt again" with test_tabs {
+  tab = open_tab(each("/", "/?rush=1"))
+  tab.click("Rush hour")
+  tab.click("Hint −20¢")
+  tab.reload()
+  tab.click("Rush hour")
+  expect standing(tab) == "Shift 2, Car 1, Tips $0.00, Next in 45s"
+}
