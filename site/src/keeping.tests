@@ -1,4 +1,5 @@
 // Generated play, to check what the browser keeps of it.
+import random
 import test_tabs { BrowserTab, css, open_tab }
 import ./cars { Mode }
 import ./dictionary
@@ -9,6 +10,13 @@ with test_tabs
 
 // Each of these can be done at the counter or at a summary. The last two end the shift first.
 type Step = serve_well | serve_badly | hint | go_on | try_again
+
+// Hints and good service come oftener, so that shifts get past their first car.
+fn draw_steps(seed: Int, count: Size) -> List<Step> {
+  choices = Step.all.list() + [:hint, :hint, :serve_well]
+  var rng = random.new(seed)
+  List.filled_by(count, _ => choices[rng.below(choices.size)])
+}
 
 fn is_over(tab: BrowserTab) -> Bool { tab.count(css(".summary")) == 1 }
 
@@ -53,5 +61,17 @@ test "nothing that's done on a link changes my own shifts" {
   for step in [each(Step.hint, :serve_well, :try_again), last] {
     take_step(linked, step)
     expect own_shifts(tab) == before
+  }
+}
+
+test "a day shift looks and pays the same whether or not it's reloaded" {
+  set_time_limit(120s)
+  address = each("/", "/?day=3")
+  (steady, reloaded) = (open_tab(address), open_tab(address, browser: "reloaded"))
+  for step in draw_steps(each(0..4), 8) {
+    take_step(steady, step)
+    take_step(reloaded, step)
+    reloaded.reload()
+    expect reloaded.screen() == steady.screen()
   }
 }
