@@ -46,6 +46,10 @@ The browser keeps your own day shift, your two shift numbers and your best tips 
   always opens your own shift, and so does a link to the shift that you're on.
 - The browser also keeps the linked day shift that you last played, so a reload or its link carries
   on with it. Just opening another link doesn't replace it.
+- **On a day shift, a hint is kept as soon as it's taken,** and comes back with its letters and its
+  cost. A half-typed phrase isn't kept.
+- **A rush hour doesn't survive a reload.** Once your own has shown a hint or a receipt, your next
+  visit gets the next number.
 
 ## The rules that it keeps
 

@@ -9,13 +9,14 @@ import ./visit { HintCount }
 pub data Entry { phrase: Text, hints: HintCount }
 pub Entry is Json
 
-// How far a day shift has got.
-pub data DayLog { number: ShiftNumber, entries: List<Entry> = [] }
+// How far a day shift has got. The hints are for the car after the last entry.
+pub data DayLog { number: ShiftNumber, entries: List<Entry> = [], hints: HintCount = 0 }
 pub DayLog is Json
 
 pub data Logbook {
   day_number: ShiftNumber = 1,
   day_entries: List<Entry> = [],
+  day_hints: HintCount = 0,
   best_day_cents: Size = 0,
   rush_number: ShiftNumber = 1,
   best_rush_cents: Size = 0,
@@ -30,14 +31,18 @@ pub data Attempt { shift: Shift, is_linked: Bool = false }
 
 fn Attempt.log(self) -> DayLog {
   entries = @shift.receipts.map(paid => Entry { phrase: paid.phrase.join(" "), hints: paid.hints })
-  DayLog { number: @shift.number, entries }
+  hints = if @shift.has_paid() { 0 } else { @shift.visit.hints }
+  DayLog { number: @shift.number, entries, hints }
 }
 
-fn Logbook.own_day(self) -> DayLog { DayLog { number: @day_number, entries: @day_entries } }
+fn Logbook.own_day(self) -> DayLog {
+  DayLog { number: @day_number, entries: @day_entries, hints: @day_hints }
+}
 
 fn Logbook.set_own_day(edit self, take log: DayLog) {
   @day_number = log.number
   @day_entries = log.entries
+  @day_hints = log.hints
 }
 
 pub fn Logbook.record(edit self, attempt: Attempt) {
@@ -70,10 +75,10 @@ pub fn Logbook.record(edit self, attempt: Attempt) {
     :rush => {
       // A rush hour isn't resumed, so once it has shown an answer, the next visit gets new cars.
       if not attempt.is_linked {
-        @rush_number = if shift.receipts.is_empty() {
-          shift.number
-        } else {
+        @rush_number = if shift.has_shown_an_answer() {
           cars.number_after(shift.number)
+        } else {
+          shift.number
         }
       }
 
@@ -114,7 +119,12 @@ pub fn Logbook.open_link(self, mode: Mode, number: ShiftNumber) -> Attempt {
 }
 
 fn DayLog.resume(self, is_linked: Bool) -> Attempt {
-  Attempt { shift: replay(Shift(:day, @number), @entries), is_linked }
+  var shift = replay(Shift(:day, @number), @entries)
+  if shift.receipts.size == @entries.size {
+    for _ in 0..@hints { shift.take_hint() }
+  }
+
+  Attempt { shift, is_linked }
 }
 
 // Stops at the first entry that doesn't serve its car, as may happen if the word list has changed.

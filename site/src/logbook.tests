@@ -41,6 +41,7 @@ test "saved text that's damaged or made up serves no car" with test_tabs {
     `{"day_number": -4}`,
     `{"day_entries": [{"phrase": "woaitelr", "hints": 0}]}`,
     `{"day_entries": [{"phrase": "waiter", "hints": 2}, {"phrase": "oil", "hints": 0}]}`,
+    `{"day_entries": [{"phrase": "waiter", "hints": 0}], "day_hints": 2}`,
   )
   tab = open_tab("/")
   tab.store(:local, "logbook", saved)
@@ -94,11 +95,17 @@ fn saved_and_resumed(shift: Shift) -> Shift {
   json.decode<Logbook>(json.encode(logbook)).resume(:day).shift
 }
 
-test "a day shift comes back just as it was left" (number: ShiftNumber, services: Services) {
+test "a day shift comes back just as it was left" (
+  number: ShiftNumber,
+  services: Services,
+  hints: HintCount,
+) {
   set_time_limit(120s)
-  shift = play(number, services)
+  var shift = play(number, services)
+  for _ in 0..hints { shift.take_hint() }
   resumed = saved_and_resumed(shift)
   expect resumed.receipts == shift.receipts and resumed.visit.car == shift.visit.car
+  expect resumed.visit.hints == shift.visit.hints
   expect (resumed.number, resumed.line, resumed.stage) == (number, shift.line, shift.stage)
 }
 

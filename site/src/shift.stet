@@ -229,6 +229,9 @@ pub fn Shift.move_on(edit self) {
 // Whether the latest car to reach the pump has been rung up.
 pub fn Shift.has_paid(self) -> Bool { @visit.car.place < @receipts.size }
 
+// A hint gives away part of a shortest phrase, and a receipt all of it.
+pub fn Shift.has_shown_an_answer(self) -> Bool { @visit.hints > 0 or not @receipts.is_empty() }
+
 pub fn Shift.is_gridlocked(self) -> Bool { @line > room_in_line }
 
 pub fn Shift.is_ending(self) -> Bool { @is_gridlocked() or @mode.cars == @receipts.size }

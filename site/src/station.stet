@@ -53,7 +53,10 @@ fn complain(reason: Str) {
   sound.refusal()
 }
 
-pub fn take_hint() { @attempt.shift.take_hint() }
+pub fn take_hint() {
+  @attempt.shift.take_hint()
+  save()
+}
 
 pub fn ring_up() {
   if @shift.stage != :serving { return }
