@@ -128,13 +128,31 @@ test "a rush hour's cars are kept for the next visit until it has shown an answe
   expect logbook.resume(:rush).shift == Shift(:rush, 2)
 }
 
-test "of two tabs, the later save is the one that a reload brings back" with test_tabs {
+test "a second tab follows the first, and adds to its cars" with test_tabs {
   (first, second) = (open_tab("/"), open_tab("/"))
   serve_car(first, "ow a tiler")
   serve_car(first, "trim unset")
-  serve_car(second, "waiter oil")
-  first.reload()
-  expect standing(first) == "Shift 1, Car 2 of 8, Tips $0.75"
+  expect standing(second) == "Shift 1, Car 3 of 8, Tips $2.00"
+  serve_car(second, "wig brakes")
+  for tab in [first, second] {
+    tab.reload()
+    expect standing(tab) == "Shift 1, Car 4 of 8, Tips $3.00"
+  }
+}
+
+test "an older rush hour plays on in its tab, and never sets the number back" with test_tabs {
+  (older, newer) = (open_tab("/?rush=1"), open_tab("/"))
+  serve_car(older, "chef gains")
+  type_keys(older, "boil")
+  newer.click("Rush hour")
+  newer.click("Hint −20¢")
+  serve_car(older, " seats")
+  expect standing(older).starts_with("Shift 1, Car 3, Tips $2.00")
+  serve_car(older, jobs_wanted(older).lower_ascii() + " wow wow")
+  older.click(each("Next shift", "Try this one again"))
+  newer.reload()
+  newer.click("Rush hour")
+  expect standing(newer).starts_with("Shift 3, Car 1,")
 }
 
 test "the linked day shift that's kept is the last one played, and not just opened" with test_tabs {
