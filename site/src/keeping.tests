@@ -75,3 +75,40 @@ test "a day shift looks and pays the same whether or not it's reloaded" {
     expect reloaded.screen() == steady.screen()
   }
 }
+
+test "two tabs that take turns at a day shift play it as one tab would" {
+  set_time_limit(120s)
+  (address, seed) = (each("/", "/?day=3"), each(0..3))
+  (tabs, alone) = ([open_tab(address), open_tab(address)], open_tab(address, browser: "one tab"))
+  var rng = random.new(seed)
+  for step in draw_steps(seed, 8) {
+    // That would take just one of the tabs off the linked shift.
+    if step == :go_on and address != "/" { continue }
+    take_step(tabs[rng.below(2)], step)
+    take_step(alone, step)
+    for tab in tabs { expect tab.screen() == alone.screen() }
+  }
+}
+
+// A tab that's frozen, or waiting behind the Back button, isn't told of other tabs' saves.
+test "a tab that missed some saves undoes none of them, and catches up" {
+  set_time_limit(120s)
+  (before, missed, late) = each<(List<Step>, List<Step>, Step)>(
+    ([], [:serve_well, :serve_well], :serve_badly),
+    ([], [:serve_well], :hint),
+    ([], [:hint, :hint], :hint),
+    ([], [:go_on], :serve_well),
+    ([:serve_well], [:try_again], :serve_well),
+    ([:serve_badly], [:go_on, :serve_well], :go_on),
+    ([:serve_badly], [:go_on, :serve_well], :try_again),
+    ([:serve_badly], [:try_again, :serve_well], :go_on),
+    ([:serve_badly], [:try_again, :serve_well], :try_again),
+  )
+  (behind, ahead) = (open_tab("/"), open_tab("/", browser: "ahead"))
+  for step in before { take_step(behind, step) }
+  for step in before + missed { take_step(ahead, step) }
+  newest = ahead.stored(:local, "logbook")
+  behind.store(:local, "logbook", newest, is_heard: false)
+  take_step(behind, late)
+  expect behind.stored(:local, "logbook") == newest and standing(behind) == standing(ahead)
+}
