@@ -46,6 +46,10 @@ The browser keeps your own day shift, your two shift numbers and your best tips 
   always opens your own shift, and so does a link to the shift that you're on.
 - The browser also keeps the linked day shift that you last played, so a reload or its link carries
   on with it. Just opening another link doesn't replace it.
+- **A tab follows the newest save** of the day shift that it's showing or has set aside, and drops a
+  half-typed phrase only if the car has changed. A tab that missed a save, as a frozen one may,
+  catches up at its next hint, car or new shift, in place of saving over it. A rush hour plays on in
+  its own tab, and never sets your rush number back.
 - **On a day shift, a hint is kept as soon as it's taken,** and comes back with its letters and its
   cost. A half-typed phrase isn't kept.
 - **A rush hour doesn't survive a reload.** Once your own has shown a hint or a receipt, your next

@@ -9,12 +9,19 @@ import ./visit { HintCount }
 pub data Entry { phrase: Text, hints: HintCount }
 pub Entry is Json
 
-// How far a day shift has got. The hints are for the car after the last entry.
-pub data DayLog { number: ShiftNumber, entries: List<Entry> = [], hints: HintCount = 0 }
+// How far one try at a day shift has got. The hints are for the car after the last entry.
+pub data DayLog {
+  number: ShiftNumber,
+  repeats: Size = 0,
+  entries: List<Entry> = [],
+  hints: HintCount = 0,
+}
+
 pub DayLog is Json
 
 pub data Logbook {
   day_number: ShiftNumber = 1,
+  day_repeats: Size = 0,
   day_entries: List<Entry> = [],
   day_hints: HintCount = 0,
   best_day_cents: Size = 0,
@@ -27,30 +34,73 @@ pub data Logbook {
 pub Logbook is Json
 
 // One try at a shift, which is the player's own unless it came from a link to some other.
-pub data Attempt { shift: Shift, is_linked: Bool = false }
+pub data Attempt { shift: Shift, is_linked: Bool = false, repeats: Size = 0 }
 
 fn Attempt.log(self) -> DayLog {
   entries = @shift.receipts.map(paid => Entry { phrase: paid.phrase.join(" "), hints: paid.hints })
   hints = if @shift.has_paid() { 0 } else { @shift.visit.hints }
-  DayLog { number: @shift.number, entries, hints }
+  DayLog { number: @shift.number, repeats: @repeats, entries, hints }
+}
+
+// Whether this is the same try as the other, with every car and hint that the other has.
+fn DayLog.covers(self, other: DayLog) -> Bool {
+  (@number, @repeats) == (other.number, other.repeats)
+    and @entries.starts_with(other.entries)
+    and (@entries.get(other.entries.size)?.hints else @hints) >= other.hints
+}
+
+// Whether nothing that a reload would bring back of `before` is missing from `after`. This is the
+// same idea as `covers`, said separately as a check on it.
+spec fn loses_nothing(before: DayLog, after: DayLog) -> Bool {
+  any kept in [before, before.resume(is_linked: false).log()] {
+    after.number == kept.number
+      and after.repeats == kept.repeats
+      and after.entries.size >= kept.entries.size
+      and (every place, entry in kept.entries { after.entries[place] == entry })
+      and if after.entries.size == kept.entries.size {
+        after.hints >= kept.hints
+      } else {
+        after.entries[kept.entries.size].hints >= kept.hints
+      }
+  }
 }
 
 fn Logbook.own_day(self) -> DayLog {
-  DayLog { number: @day_number, entries: @day_entries, hints: @day_hints }
+  DayLog { number: @day_number, repeats: @day_repeats, entries: @day_entries, hints: @day_hints }
 }
 
-fn Logbook.set_own_day(edit self, take log: DayLog) {
+fn Logbook.keep_day(edit self, take log: DayLog, is_linked: Bool) {
+  if is_linked {
+    @linked_day = log
+    return
+  }
+
   @day_number = log.number
+  @day_repeats = log.repeats
   @day_entries = log.entries
   @day_hints = log.hints
 }
 
+// A rush hour that another tab has already left behind doesn't move the number.
+fn Logbook.leave_rush(edit self, number: ShiftNumber) {
+  if @rush_number == number { @rush_number = cars.number_after(number) }
+}
+
+// Saves nothing if another tab has taken the same day shift further.
 pub fn Logbook.record(edit self, attempt: Attempt) {
+  spec is_behind = (old self).newer_than(attempt) is not none
+
+  // However far behind a tab is, it undoes no car, refunds no hint and sets no number back.
+  claim loses_nothing(old @own_day(), @own_day())
+  claim @rush_number == old @rush_number or @rush_number == cars.number_after(old @rush_number)
+
   // A poor shift never replaces a best one.
   claim @best_day_cents >= old @best_day_cents and @best_rush_cents >= old @best_rush_cents
 
   // A shift counts toward its own mode's best, and leaves the other mode's records alone.
-  claim if attempt.shift.mode == :day {
+  claim if is_behind {
+    identical(self, old self)
+  } else if attempt.shift.mode == :day {
     @best_day_cents == max(old @best_day_cents, attempt.shift.tip_cents())
       and @best_rush_cents == old @best_rush_cents
       and @rush_number == old @rush_number
@@ -66,25 +116,70 @@ pub fn Logbook.record(edit self, attempt: Attempt) {
     @own_day() == old @own_day() and @rush_number == old @rush_number
   }
 
+  if @newer_than(attempt) is not none { return }
   shift = attempt.shift
   match shift.mode {
     :day => {
-      if attempt.is_linked { @linked_day = attempt.log() } else { @set_own_day(attempt.log()) }
+      @keep_day(attempt.log(), attempt.is_linked)
       @best_day_cents = max(@best_day_cents, shift.tip_cents())
     }
     :rush => {
       // A rush hour isn't resumed, so once it has shown an answer, the next visit gets new cars.
-      if not attempt.is_linked {
-        @rush_number = if shift.has_shown_an_answer() {
-          cars.number_after(shift.number)
-        } else {
-          shift.number
-        }
-      }
-
+      if not attempt.is_linked and shift.has_shown_an_answer() { @leave_rush(shift.number) }
       @best_rush_cents = max(@best_rush_cents, shift.tip_cents())
     }
   }
+}
+
+// Returns the player's own shift: the next one, unless this was linked or another tab has moved on.
+pub fn Logbook.start_next(edit self, finished: Attempt) -> Attempt {
+  require finished.shift.stage == :over
+
+  (mode, number) = (finished.shift.mode, finished.shift.number)
+  if not finished.is_linked and @newer_than(finished) is none {
+    match mode {
+      :day => @keep_day(DayLog { number: cars.number_after(number) }, is_linked: false)
+      :rush => @leave_rush(number)
+    }
+  }
+
+  @resume(mode)
+}
+
+// Returns a new try at the same shift, unless another tab has moved on.
+pub fn Logbook.start_again(edit self, finished: Attempt) -> Attempt {
+  require finished.shift.stage == :over
+
+  if @newer_than(finished) is some(newer) { return newer }
+  shift = Shift(finished.shift.mode, finished.shift.number)
+  again = Attempt { shift, is_linked: finished.is_linked, repeats: finished.repeats + 1 }
+  if again.shift.mode == :day { @keep_day(again.log(), again.is_linked) }
+  again
+}
+
+// Where another tab has taken this day shift, if it has. A half-typed phrase comes along, as long
+// as the same car is still at the pump.
+pub fn Logbook.newer_than(self, attempt: Attempt) -> Attempt? {
+  if attempt.shift.mode == :rush { return none }
+  saved = if attempt.is_linked { try @linked_log(attempt.shift.number) } else { @own_day() }
+  log = attempt.log()
+  if log.covers(saved) { return none }
+
+  // An entry that no longer serves its car isn't progress, and mustn't hold up every later save.
+  var newer = saved.resume(attempt.is_linked)
+  if log.covers(newer.log()) { return none }
+
+  (was, now) = (attempt.shift.visit, newer.shift.visit.car)
+  if (saved.number, saved.repeats) == (log.number, log.repeats) and now == was.car {
+    for key in was.phrase.keys() { _ = newer.shift.press(key) }
+  }
+
+  newer
+}
+
+fn Logbook.linked_log(self, number: ShiftNumber) -> DayLog? {
+  log = try @linked_day
+  if log.number == number { log } else { none }
 }
 
 pub fn Logbook.best_cents(self, mode: Mode) -> Int {
@@ -111,10 +206,7 @@ pub fn Logbook.resume(self, mode: Mode) -> Attempt {
 
 pub fn Logbook.open_link(self, mode: Mode, number: ShiftNumber) -> Attempt {
   if number == @own_number(mode) { return @resume(mode) }
-  if mode == :day and @linked_day is some(log) and log.number == number {
-    return log.resume(is_linked: true)
-  }
-
+  if mode == :day and @linked_log(number) is some(log) { return log.resume(is_linked: true) }
   Attempt { shift: Shift(mode, number), is_linked: true }
 }
 
@@ -124,7 +216,7 @@ fn DayLog.resume(self, is_linked: Bool) -> Attempt {
     for _ in 0..@hints { shift.take_hint() }
   }
 
-  Attempt { shift, is_linked }
+  Attempt { shift, is_linked, repeats: @repeats }
 }
 
 // Stops at the first entry that doesn't serve its car, as may happen if the word list has changed.

@@ -50,13 +50,66 @@ test "saved text that's damaged or made up serves no car" with test_tabs {
   expect tab.texts(css(".hint span")).is_empty()
 }
 
-test "two tabs that play at once keep their own shifts, and the better tips" with test_tabs {
+test "a tab drops its half-typed phrase only if the car has changed" with test_tabs {
   (first, second) = (open_tab("/"), open_tab("/"))
-  type_keys(second, "oil fair")
+  type_keys(second, "oil fair ")
+  first.click("Hint −20¢")
+  expect second.texts(css(".hint span")) == ["O_ A T____"]
+  type_keys(second, "w")
+  expect second.attribute(css(".slots"), "aria-label") == "Your phrase: oil fair w"
   serve_car(first, "ow a tiler")
-  serve_car(second, " waters")
-  expect standing(first) == "Shift 1, Car 2 of 8, Tips $1.00"
-  expect second.texts(css(".summary dd")) == ["1", "0", "$0.10", "$1.00"]
+  expect standing(second) == "Shift 1, Car 2 of 8, Tips $0.80" and typed(second) == ""
+}
+
+test "a day shift that's set aside follows another tab too" with test_tabs {
+  (first, second) = (open_tab("/"), open_tab("/"))
+  type_keys(second, "oil")
+  second.click("Rush hour")
+  first.click("Hint −20¢")
+  second.click("Day shift")
+  expect typed(second) == "OIL" and second.texts(css(".hint span")) == ["O_ A T____"]
+  second.click("Rush hour")
+  serve_car(first, "ow a tiler")
+  second.click("Day shift")
+  expect standing(second) == "Shift 1, Car 2 of 8, Tips $0.80" and typed(second) == ""
+}
+
+test "a receipt stays up until another tab changes that shift, and the keys still work"
+    with test_tabs {
+  (first, second) = (open_tab("/"), open_tab("/"))
+  ring_up(first, "ow a tiler")
+  for address in ["/?rush=1", "/?day=3"] { open_tab(address).click("Hint −20¢") }
+  expect first.is_visible("Next car")
+  serve_car(second, "trim unset")
+  serve_car(first, "wig brakes")
+  expect standing(second) == "Shift 1, Car 4 of 8, Tips $3.00"
+}
+
+test "a tab that missed a hint shows it before the car pays" with test_tabs {
+  tab = open_tab("/")
+  tab.store(:local, "logbook", `{"day_hints": 3}`, is_heard: false)
+  ring_up(tab, "ow a tiler")
+  expect tab.texts(css(".hint span")) == ["OW A TIL__"] and typed(tab) == "OWATILER"
+  tab.press("enter")
+  expect tab.texts(css(".total span")) == ["Tip, less 3 hints", "$0.40"]
+}
+
+test "two tabs on different links each keep their own shift" with test_tabs {
+  (first, second) = (open_tab("/?day=3"), open_tab("/?day=2"))
+  serve_car(first, "fan mirror")
+  serve_car(second, "pain tuner")
+  expect standing(first) == "Shift 3, Car 2 of 8, Tips $1.00"
+  expect standing(second) == "Shift 2, Car 2 of 8, Tips $1.00"
+}
+
+test "a saved car that no longer serves doesn't stop later ones from being saved" with test_tabs {
+  tab = open_tab("/")
+  entries = `[{"phrase": "waiter oil", "hints": 0}, {"phrase": "trimx unset", "hints": 0}]`
+  tab.store(:local, "logbook", "\{\"day_entries\": {entries}}")
+  tab.reload()
+  serve_car(tab, "trim unset")
+  tab.reload()
+  expect standing(tab) == "Shift 1, Car 3 of 8, Tips $1.75"
 }
 
 // The player's own first shift, after one car.
@@ -90,7 +143,7 @@ fn play(number: ShiftNumber, services: [Service]) -> Shift {
 }
 
 fn saved_and_resumed(shift: Shift) -> Shift {
-  var logbook = Logbook {}
+  var logbook = Logbook { day_number: shift.number }
   logbook.record(Attempt { shift })
   json.decode<Logbook>(json.encode(logbook)).resume(:day).shift
 }
@@ -114,7 +167,7 @@ test "a whole day comes back finished, and an entry too many adds no car" {
   shift = play(12, List.filled_by(8, place => Service { spare: 1, hints: HintCount(place % 4) }))
   expect shift.stage == :over and saved_and_resumed(shift) == shift
 
-  var logbook = Logbook {}
+  var logbook = Logbook { day_number: 12 }
   logbook.record(Attempt { shift })
   logbook.day_entries.push(copy logbook.day_entries[7])
   expect logbook.resume(:day).shift == shift
@@ -122,8 +175,8 @@ test "a whole day comes back finished, and an entry too many adds no car" {
 
 test "a rush hour's cars are kept for the next visit until it has shown an answer" {
   var logbook = Logbook {}
-  logbook.record(Attempt { shift: Shift(:rush, 7) })
-  expect logbook.resume(:rush).shift == Shift(:rush, 7)
+  logbook.record(Attempt { shift: Shift(:rush, 1) })
+  expect logbook.resume(:rush).shift == Shift(:rush, 1)
   logbook.record(after_one_car(:rush, "chef gains"))
   expect logbook.resume(:rush).shift == Shift(:rush, 2)
 }
@@ -185,6 +238,15 @@ test "the game goes on when the browser has no room to save it" with test_tabs {
   expect standing(tab) == "Shift 1, Car 2 of 8, Tips $0.75"
   serve_car(tab, "tune rims rinse it")
   expect tab.texts(css(".summary dd")) == ["2", "0", "$0.85", "$0.85"]
+  tab.click("Try this one again")
+  serve_car(tab, "oil fair waters")
+  tab.click("Next shift")
+  serve_car(tab, "pain tuner")
+  expect standing(tab) == "Shift 2, Car 2 of 8, Tips $1.00"
+  tab.set_storage_full(false)
+  tab.click("Hint −20¢")
+  tab.reload()
+  expect standing(tab) == "Shift 2, Car 2 of 8, Tips $1.00"
 }
 
 test "a reload keeps the hints, with their letters and their cost" with test_tabs {

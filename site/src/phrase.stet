@@ -45,6 +45,9 @@ pub fn Phrase.letters(self) -> List<u8> {
   @finished.flat_map(word => word.bytes.list()) + @current.bytes.list()
 }
 
+// The keys that would type this phrase again, with any space at its end.
+pub fn Phrase.keys(self) -> List<Key> { keys_for((@finished + [@current]).join(" ")) }
+
 pub fn Phrase.progress(self, job: Str) -> Size {
   claim result == reached(job, 0, @typed())
 

@@ -11,7 +11,7 @@ import ./shift { Shift }
 import ./sound
 import ./wording
 
-live logbook = storage.slot("logbook", Logbook {})
+live logbook = storage.slot("logbook", Logbook {}, on.outside_change: follow_logbook())
 
 var attempt = opening_attempt()
 pub live shift = @attempt.shift
@@ -64,6 +64,7 @@ pub fn ring_up() {
   if not @attempt.shift.ring_up() { return complain(wording.explain_staying(@shift.visit)) }
   @complaint = none
   save()
+  if @shift.stage != :paying { return }
   sound.cash_register()
   if @shift.line > line { sound.horn() }
 }
@@ -72,14 +73,13 @@ pub fn move_on() { @attempt.shift.move_on() }
 
 // From a linked shift, this goes back to the player's own.
 pub fn start_next_shift() {
-  if @is_linked { return start(@logbook.value.resume(@shift.mode)) }
-  start(Attempt { shift: Shift(@shift.mode, cars.number_after(@shift.number)) })
-  save()
+  finished = copy @attempt
+  start(@logbook.change(it => it.start_next(finished)))
 }
 
 pub fn repeat_shift() {
-  start(Attempt { ..@attempt, shift: Shift(@shift.mode, @shift.number) })
-  save()
+  finished = copy @attempt
+  start(@logbook.change(it => it.start_again(finished)))
 }
 
 fn start(take next: Attempt) {
@@ -103,7 +103,16 @@ fn show(take next: Attempt) {
 fn save() {
   latest = copy @attempt
   @logbook.change(it => it.record(latest))
+
+  // A tab that was frozen may only now have found out that it's behind.
+  follow_logbook()
   update_address()
+}
+
+fn follow_logbook() {
+  saved = @logbook.value
+  if @set_aside is some(other) and saved.newer_than(other) is some(newer) { @set_aside = newer }
+  if saved.newer_than(@attempt) is some(newer) { show(newer) }
 }
 
 // A reload follows the address, so that names a linked shift for as long as it's showing, or is this
