@@ -43,3 +43,6 @@ pub fn jobs_wanted(tab: BrowserTab) -> Text {
 }
 
 pub fn standing(tab: BrowserTab) -> Text { tab.texts(css(".standing span")).join(", ") }
+
+// Whether the summary is free of the note that its shift doesn't count.
+pub fn counts(tab: BrowserTab) -> Bool { not tab.has_text(css(".summary"), "doesn't count") }

@@ -1,5 +1,5 @@
 import test_tabs { css, open_tab }
-import ./helpers { jobs_wanted, perfect_day, ring_up, serve_car, standing }
+import ./helpers { counts, jobs_wanted, perfect_day, ring_up, serve_car, standing }
 
 with test_tabs
 
@@ -48,4 +48,25 @@ test "hints come off the ledger's tips, but add no cars and don't spoil a perfec
 
   tab.click("Try this one again")
   expect standing(tab) == "Shift 3, Car 1 of 8, Tips $0.00" and jobs_wanted(tab) == "FAN AIR MIRROR"
+}
+
+test "a repeated shift pays tips but leaves the best alone, even after a reload" {
+  tab = open_tab("/")
+  serve_car(tab, "oil fair waters")
+  expect tab.texts(css(".summary dd")) == ["1", "0", "$0.10", "$0.10"] and counts(tab)
+  tab.click("Try this one again")
+  serve_car(tab, "ow a tiler")
+  tab.reload()
+  serve_car(tab, "tune rims rinse it")
+  expect tab.texts(css(".summary dd")) == ["2", "1", "$1.10", "$0.10"] and not counts(tab)
+  tab.click("Next shift")
+  serve_car(tab, "pain tuner")
+  serve_car(tab, "oil spare soda wow wow")
+  expect tab.texts(css(".summary dd")) == ["2", "1", "$1.10", "$1.10"] and counts(tab)
+}
+
+test "a linked shift pays tips but leaves the best alone" {
+  tab = open_tab("/?rush=3")
+  serve_car(tab, "valve axle wax wow")
+  expect tab.texts(css(".summary dd")) == ["1", "0", "$0.10", "$0.00"] and not counts(tab)
 }
