@@ -3,7 +3,7 @@ import random
 import test_tabs { BrowserTab, css, open_tab }
 import ./cars { Mode }
 import ./dictionary
-import ./helpers { jobs_wanted, serve_car, standing }
+import ./helpers { counts, jobs_wanted, serve_car, standing }
 import ./solver
 
 with test_tabs
@@ -111,4 +111,43 @@ test "a tab that missed some saves undoes none of them, and catches up" {
   behind.store(:local, "logbook", newest, is_heard: false)
   take_step(behind, late)
   expect behind.stored(:local, "logbook") == newest and standing(behind) == standing(ahead)
+}
+
+// How the player gets from a summary to another shift. The link is to the shift after their own.
+type Way = onward | again | link
+
+test "the best is the most that was earned on a first try at one of my own shifts" {
+  set_time_limit(120s)
+  (mode, ways) = (each(Mode.day, Mode.rush), [each(Way.all), each(Way.all)])
+  tab = open_tab("/?{mode.name}=1")
+  var own = 1, number = 1, tried = Set<Int>(), best = ""
+  for round in 0..=ways.size {
+    // Each round earns more than the last, so it would show in the best if it counted.
+    for _ in 0..round { take_step(tab, :serve_well) }
+    if mode == :day { tab.reload() }
+    while not is_over(tab) { take_step(tab, :serve_badly) }
+
+    totals = tab.texts(css(".summary dd"))
+    is_first_try = number == own and not tried.has(number)
+    if is_first_try { best = totals[2] }
+    expect standing(tab).starts_with("Shift {number},")
+    expect totals[3] == best and counts(tab) == is_first_try
+    tried.add(number)
+
+    // A rush hour moves the number on as it's played, and a day shift only as it's left.
+    if mode == :rush and number == own { own += 1 }
+    way = ways.get(round) else break
+    match way {
+      :onward => {
+        take_step(tab, :go_on)
+        if number == own { own += 1 }
+        number = own
+      }
+      :again => take_step(tab, :try_again)
+      :link => {
+        number = own + 1
+        tab.visit("/?{mode.name}={number}")
+      }
+    }
+  }
 }
