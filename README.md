@@ -54,6 +54,13 @@ The browser keeps your own day shift, your two shift numbers and your best tips 
   cost. A half-typed phrase isn't kept.
 - **A rush hour doesn't survive a reload.** Once your own has shown a hint or a receipt, your next
   visit gets the next number.
+- **Only the first try at one of your own shifts counts toward your best,** in either mode. A
+  repeated or linked shift pays tips as usual, and its summary says that it doesn't count. Nor does
+  one of your own whose hints or receipts you've already seen in this browser, by a link or in
+  another tab's rush hour.
+- The page can't know what you've seen elsewhere: in another browser, a private window or a friend's
+  game, or before its storage was cleared. A day shift saved by the earlier page, which didn't note
+  links or repeats, is taken for your own first try.
 
 ## The rules that it keeps
 

@@ -1,5 +1,6 @@
 // The cars that come by. A shift's number decides all of its cars, so two people can play the same
 // shift and compare their receipts.
+import json { Json }
 import random
 import ./jobs { Order }
 import ./orders
@@ -24,6 +25,8 @@ pub table Mode | title: Str  | cars: Int? | cars_per_level: Int {
   day          | "Day shift" | 8          | 3
   rush         | "Rush hour" | none       | 6
 }
+
+pub Mode is Json
 
 pub const last_shift = 999_999
 

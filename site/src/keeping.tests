@@ -139,8 +139,10 @@ test "the best is the most that was earned on a first try at one of my own shift
     way = ways.get(round) else break
     match way {
       :onward => {
+        // A link leads back to the player's own day shift, which is over too.
+        if mode == :day and number != own { take_step(tab, :go_on) }
         take_step(tab, :go_on)
-        if number == own { own += 1 }
+        if mode == :day { own += 1 }
         number = own
       }
       :again => take_step(tab, :try_again)

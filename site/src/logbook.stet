@@ -29,12 +29,21 @@ pub data Logbook {
   best_rush_cents: Size = 0,
   // Of the day shifts that came from links, the one that was played last.
   linked_day: DayLog? = none,
+  // The linked shifts that have shown an answer, since the player's own may reach those numbers.
+  seen_by_link: List<(Mode, ShiftNumber)> = [],
 }
 
 pub Logbook is Json
 
 // One try at a shift, which is the player's own unless it came from a link to some other.
-pub data Attempt { shift: Shift, is_linked: Bool = false, repeats: Size = 0 }
+pub data Attempt {
+  shift: Shift,
+  is_linked: Bool = false,
+  repeats: Size = 0,
+  // Whether this is a rush hour that was the first to show its answers. The logbook can't say,
+  // since its number moves on at that moment.
+  came_first: Bool = false,
+}
 
 fn Attempt.log(self) -> DayLog {
   entries = @shift.receipts.map(paid => Entry { phrase: paid.phrase.join(" "), hints: paid.hints })
@@ -86,26 +95,40 @@ fn Logbook.leave_rush(edit self, number: ShiftNumber) {
   if @rush_number == number { @rush_number = cars.number_after(number) }
 }
 
-// Saves nothing if another tab has taken the same day shift further.
-pub fn Logbook.record(edit self, attempt: Attempt) {
+// Whether this is the first try at one of the player's own shifts, as far as this browser knows.
+pub fn Logbook.counts(self, attempt: Attempt) -> Bool {
+  claim if attempt.is_linked or attempt.repeats > 0 { not result }
+
+  (mode, number) = (attempt.shift.mode, attempt.shift.number)
+  is_unseen = number == @own_number(mode) and not @seen_by_link.has((mode, number))
+  not attempt.is_linked and attempt.repeats == 0 and (attempt.came_first or is_unseen)
+}
+
+// Returns the attempt to play on with. Saves nothing if another tab has taken it further.
+pub fn Logbook.record(edit self, attempt: Attempt) -> ignorable Attempt {
   spec is_behind = (old self).newer_than(attempt) is not none
+  spec played = attempt.shift
+  claim identical(result, Attempt { ..attempt, came_first: result.came_first })
 
   // However far behind a tab is, it undoes no car, refunds no hint and sets no number back.
-  claim loses_nothing(old @own_day(), @own_day())
+  claim loses_nothing(old @own_day(), @own_day()) and @day_number == old @day_number
   claim @rush_number == old @rush_number or @rush_number == cars.number_after(old @rush_number)
 
-  // A poor shift never replaces a best one.
+  // A poor shift never replaces a best one, and a repeated or linked one never does.
   claim @best_day_cents >= old @best_day_cents and @best_rush_cents >= old @best_rush_cents
+  claim if attempt.is_linked or attempt.repeats > 0 { @has_bests_of(old self) }
 
-  // A shift counts toward its own mode's best, and leaves the other mode's records alone.
+  // A first try counts toward its own mode's best, and leaves the other mode's records alone.
+  spec earned = if (old self).counts(attempt) { played.tip_cents() } else { 0 }
   claim if is_behind {
     identical(self, old self)
-  } else if attempt.shift.mode == :day {
-    @best_day_cents == max(old @best_day_cents, attempt.shift.tip_cents())
+  } else if played.mode == :day {
+    @best_day_cents == max(old @best_day_cents, earned)
       and @best_rush_cents == old @best_rush_cents
       and @rush_number == old @rush_number
+      and (if attempt.is_linked { @linked_day } else { some(@own_day()) }) == attempt.log()
   } else {
-    @best_rush_cents == max(old @best_rush_cents, attempt.shift.tip_cents())
+    @best_rush_cents == max(old @best_rush_cents, earned)
       and @best_day_cents == old @best_day_cents
       and @own_day() == old @own_day()
       and @linked_day == old @linked_day
@@ -116,24 +139,58 @@ pub fn Logbook.record(edit self, attempt: Attempt) {
     @own_day() == old @own_day() and @rush_number == old @rush_number
   }
 
-  if @newer_than(attempt) is not none { return }
+  // Once a rush hour or a link has shown an answer, a fresh try at the same cars doesn't count.
+  claim if not is_behind and played.has_shown_an_answer() {
+    if attempt.is_linked or played.mode == :rush { not @counts(Attempt { shift: played }) }
+  }
+
+  claim @counts(result) == (old self).counts(attempt)
+
+  if @newer_than(attempt) is not none { return attempt }
   shift = attempt.shift
+  counts = @counts(attempt)
+  cents = if counts { shift.tip_cents() } else { 0 }
   match shift.mode {
     :day => {
       @keep_day(attempt.log(), attempt.is_linked)
-      @best_day_cents = max(@best_day_cents, shift.tip_cents())
+      @best_day_cents = max(@best_day_cents, cents)
     }
-    :rush => {
-      // A rush hour isn't resumed, so once it has shown an answer, the next visit gets new cars.
-      if not attempt.is_linked and shift.has_shown_an_answer() { @leave_rush(shift.number) }
-      @best_rush_cents = max(@best_rush_cents, shift.tip_cents())
-    }
+    :rush => @best_rush_cents = max(@best_rush_cents, cents)
   }
+
+  if not shift.has_shown_an_answer() { return attempt }
+  if attempt.is_linked {
+    link = (shift.mode, shift.number)
+    if not @seen_by_link.has(link) { @seen_by_link.push(link) }
+  } else if shift.mode == :rush {
+    // A rush hour isn't resumed, so the next visit gets new cars.
+    @leave_rush(shift.number)
+    return Attempt { ..attempt, came_first: counts }
+  }
+
+  attempt
+}
+
+spec fn Logbook.has_bests_of(self, other: Logbook) -> Bool {
+  @best_day_cents == other.best_day_cents and @best_rush_cents == other.best_rush_cents
+}
+
+// A new start replaces the player's day shift only from that shift's own summary, and so only once
+// every saved car has been seen there.
+spec fn Logbook.may_close_day(self, finished: Attempt) -> Bool {
+  finished.shift.mode == :day
+    and not finished.is_linked
+    and loses_nothing(@own_day(), finished.log())
 }
 
 // Returns the player's own shift: the next one, unless this was linked or another tab has moved on.
 pub fn Logbook.start_next(edit self, finished: Attempt) -> Attempt {
   require finished.shift.stage == :over
+  claim @has_bests_of(old self) and not result.is_linked
+  claim @own_day() == old @own_day()
+    or ((old self).may_close_day(finished) and @day_number == cars.number_after(old @day_number))
+  claim @rush_number == old @rush_number
+    or (not finished.is_linked and @rush_number == cars.number_after(old @rush_number))
 
   (mode, number) = (finished.shift.mode, finished.shift.number)
   if not finished.is_linked and @newer_than(finished) is none {
@@ -149,6 +206,10 @@ pub fn Logbook.start_next(edit self, finished: Attempt) -> Attempt {
 // Returns a new try at the same shift, unless another tab has moved on.
 pub fn Logbook.start_again(edit self, finished: Attempt) -> Attempt {
   require finished.shift.stage == :over
+  claim @has_bests_of(old self)
+  claim @day_number == old @day_number and @rush_number == old @rush_number
+  claim @own_day() == old @own_day() or ((old self).may_close_day(finished) and @day_repeats > 0)
+  claim if (old self).newer_than(finished) is none { not @counts(result) }
 
   if @newer_than(finished) is some(newer) { return newer }
   shift = Shift(finished.shift.mode, finished.shift.number)
@@ -205,12 +266,17 @@ pub fn Logbook.resume(self, mode: Mode) -> Attempt {
 }
 
 pub fn Logbook.open_link(self, mode: Mode, number: ShiftNumber) -> Attempt {
+  claim result.shift.number == number and result.is_linked == (number != @own_number(mode))
+
   if number == @own_number(mode) { return @resume(mode) }
   if mode == :day and @linked_log(number) is some(log) { return log.resume(is_linked: true) }
   Attempt { shift: Shift(mode, number), is_linked: true }
 }
 
 fn DayLog.resume(self, is_linked: Bool) -> Attempt {
+  claim result.shift.number == @number and result.repeats == @repeats
+  claim result.is_linked == is_linked
+
   var shift = replay(Shift(:day, @number), @entries)
   if shift.receipts.size == @entries.size {
     for _ in 0..@hints { shift.take_hint() }
@@ -221,6 +287,8 @@ fn DayLog.resume(self, is_linked: Bool) -> Attempt {
 
 // Stops at the first entry that doesn't serve its car, as may happen if the word list has changed.
 fn replay(take shift: Shift, entries: [Entry]) -> Shift {
+  claim result.number == (old shift).number
+
   for entry in entries {
     if not phrase.keys_for(entry.phrase).all(key => shift.press(key) is none) { break }
     if not shift.visit.can_leave() { break }

@@ -1,6 +1,6 @@
 import json
 import test_tabs { css, open_tab }
-import ./helpers { jobs_wanted, ring_up, serve_car, standing, type_keys, typed }
+import ./helpers { counts, jobs_wanted, ring_up, serve_car, standing, type_keys, typed }
 
 test "a reload brings back the day's tips, hints and line" with test_tabs {
   tab = open_tab("/")
@@ -266,4 +266,32 @@ test "a rush hour that has shown a hint isn't dealt again" with test_tabs {
   tab.reload()
   tab.click("Rush hour")
   expect standing(tab) == "Shift 2, Car 1, Tips $0.00, Next in 45s"
+}
+
+test "of two tabs with the same rush hour, only the first to show an answer counts" with test_tabs {
+  (first, second) = (open_tab("/?rush=1"), open_tab("/?rush=1"))
+  first.click("Hint −20¢")
+  serve_car(second, "chef gains")
+  serve_car(second, "oil bolts seats wow")
+  expect second.texts(css(".summary dd")) == ["2", "1", "$1.10", "$0.00"] and not counts(second)
+  serve_car(first, "chef gains")
+  serve_car(first, "oil bolts seats wow")
+  expect first.texts(css(".summary dd")) == ["2", "1", "$0.90", "$0.90"] and counts(first)
+}
+
+test "a game that was saved before links were kept apart opens, with its bests" with test_tabs {
+  tab = open_tab("/")
+  tab.store(
+    :local,
+    "logbook",
+    `{"day_number":3,"day_entries":[{"phrase":"fan mirror","hints":1}],"best_day_cents":85,"rush_number":3,"best_rush_cents":725}`,
+  )
+  tab.reload()
+  expect standing(tab) == "Shift 3, Car 2 of 8, Tips $0.80"
+  tab.click("Rush hour")
+  serve_car(tab, "valve axle wax wow")
+  expect tab.texts(css(".summary dd")) == ["1", "0", "$0.10", "$7.25"]
+  tab.click("Day shift")
+  serve_car(tab, "hose spare gas wow wow")
+  expect tab.texts(css(".summary dd")) == ["2", "1", "$0.90", "$0.90"]
 }

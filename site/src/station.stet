@@ -16,6 +16,7 @@ live logbook = storage.slot("logbook", Logbook {}, on.outside_change: follow_log
 var attempt = opening_attempt()
 pub live shift = @attempt.shift
 pub live is_linked = @attempt.is_linked
+pub live counts_toward_best = @logbook.value.counts(@attempt)
 pub live best_cents = @logbook.value.best_cents(@shift.mode)
 
 // The other mode's shift, which waits here with its clock stopped.
@@ -102,7 +103,7 @@ fn show(take next: Attempt) {
 
 fn save() {
   latest = copy @attempt
-  @logbook.change(it => it.record(latest))
+  @attempt = @logbook.change(it => it.record(latest))
 
   // A tab that was frozen may only now have found out that it's behind.
   follow_logbook()

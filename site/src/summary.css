@@ -11,6 +11,8 @@ dl div { padding: 8px 18px; border-radius: 12px; background: var(--panel); text-
 dt { color: var(--soft); font-size: 13px; white-space: nowrap; }
 dd { margin: 0; font-size: 24px; font-weight: 800; line-height: 1.2; }
 
+.uncounted { margin: 0; color: var(--alarm); }
+
 .choices { display: flex; flex-wrap: wrap; align-items: center; gap: 10px; }
 .choices button:not(.primary) { padding: 10px 20px; border-radius: 50px; }
 
@@ -18,7 +20,7 @@ dd { margin: 0; font-size: 24px; font-weight: 800; line-height: 1.2; }
 
 @media (max-width: 680px) {
   .summary { padding: 8px; }
-  header, .choices { justify-content: center; text-align: center; }
+  header, .uncounted, .choices { justify-content: center; text-align: center; }
   dl { width: 100%; }
   dl div { flex: 1; padding-inline: 4px; }
   dd { font-size: 20px; }

@@ -32,6 +32,12 @@ pub view Summary(shift: Shift) {
         <div><dt>"Your best"</dt><dd>{wording.dollars(station.best_cents)}</dd></div>
       </dl>
     </header>
+    if not station.counts_toward_best {
+      <p class="uncounted">
+        "This shift doesn't count toward your best, since "
+        if station.is_linked { "it came from a link." } else { "it wasn't your first try at it." }
+      </p>
+    }
     <div class="choices">
       <button class="primary" on.click={station.start_next_shift()}>
         if station.is_linked { "Back to my shift" } else { "Next shift" }

@@ -43,7 +43,7 @@ test "hints come off the ledger's tips, but add no cars and don't spoil a perfec
   expect tab.texts(css("#outcome p")) == ["No phrase is shorter. Nobody joined the line for that."]
   tab.click("Next car")
   serve_car(tab, jobs_wanted(tab).lower_ascii() + " wow")
-  expect tab.texts(css(".summary dd")) == ["2", "1", "$0.70", "$0.70"]
+  expect tab.texts(css(".summary dd")) == ["2", "1", "$0.70", "$0.00"]
   expect tab.texts(css(".ledger td:last-child")) == ["$0.60", "$0.10"]
 
   tab.click("Try this one again")
