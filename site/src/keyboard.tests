@@ -84,3 +84,11 @@ test "each letter's key types that letter, on the screen and on the keyboard" {
     tab.press("backspace")
   }
 }
+
+test "no letter is lit once the phrase is full, until one is taken back" {
+  tab = open_tab("/")
+  type_keys(tab, "oil air water wow wow wow wow a")
+  expect tab.count(css(".key[tabindex]:not(.dead-end)")) == 0
+  tab.press("backspace")
+  expect tab.count(css(".key[tabindex]:not(.dead-end)")) == 26
+}

@@ -67,3 +67,11 @@ test "the car that's drawn at the pump is the shift's own" {
     == "A wagon at the pump wants fan, air, mirror, with 2 cars in line"
   expect tab.count(css(".at-pump .paint-mint")) == 1
 }
+
+test "the sign reads JAMMED at gridlock, and the receipt still counts the cars" {
+  tab = open_tab("/")
+  type_keys(tab, "oil air water wow wow wow wow a")
+  tab.press("enter")
+  expect line(tab) == (17, ["JAMMED"])
+  expect tab.has_text(css("#outcome p"), "15 more cars joined the line")
+}
