@@ -92,3 +92,17 @@ test "no letter is lit once the phrase is full, until one is taken back" {
   tab.press("backspace")
   expect tab.count(css(".key[tabindex]:not(.dead-end)")) == 26
 }
+
+test "a letter is lit just when it would be accepted" {
+  set_time_limit(120s)
+  (words, ending) = (each(0, 5, 6), each("", "q", "wai", "wait"))
+  tab = open_tab("/")
+  type_keys(tab, "tire ".repeat(words) + ending)
+  (before, lit) = (typed(tab), tab.texts(css(".key[tabindex]:not(.dead-end)")))
+  for letter in "ABCDEFGHIJKLMNOPQRSTUVWXYZ".chars {
+    tab.press("{letter}")
+    is_accepted = typed(tab) != before
+    expect lit.has("{letter}") == is_accepted
+    if is_accepted { tab.press("backspace") }
+  }
+}

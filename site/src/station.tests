@@ -209,7 +209,8 @@ fn expect_showing(tab: BrowserTab, game: Game) {
   car = if is_rush { "{game.place + 1}" } else { "{game.place + 1} of 8" }
   clock = if is_rush { ", Next in {game.seconds else game.gap()}s" } else { "" }
   expect standing(tab) == "Shift {game.number}, Car {car}, Tips {tips}{clock}"
-  expect signs(tab)[0] == "{game.line} of 5" and tab.count(css(".waiting")) == game.line
+  expect signs(tab)[0] == if game.line > 5 { "JAMMED" } else { "{game.line} of 5" }
+  expect tab.count(css(".waiting")) == game.line
   expect tab.count(css(".counter, .checkout, .summary")) == 1
 
   had = game.jobs.map(job => game.had(job).upper_ascii())
