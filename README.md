@@ -23,7 +23,8 @@ Esc starts the phrase over, and Enter rings up the car. Only the phrase that you
 | Tip | $1.00 | $0.75 | $0.50 | $0.25 | $0.10 |
 | Cars that join the line | 0 | 0 | 1 | 2 | 3, and so on |
 
-- The line starts with two cars and has room for five. A sixth ends the shift.
+- The line starts with two cars and has room for five. A sixth ends the shift, and the sign then
+  reads JAMMED.
 - A **day shift** is eight cars, with no clock.
 - **Rush hour** has no last car, and a clock brings cars too: one every 45 seconds, which shrinks by
   2 with each car served, down to 15. The clock starts with your first letter, and waits for a
@@ -33,7 +34,7 @@ Esc starts the phrase over, and Enter rings up the car. Only the phrase that you
 - Each of up to three hints uncovers one more letter of each word in the shortest phrase, and takes
   20¢ off that car's tip, down to nothing.
 - Spaces don't count as letters. A phrase holds up to 24 letters, and may repeat a word. A letter
-  that leads to no word is refused.
+  that leads to no word is refused. A letter key is lit just when it would be accepted.
 - A shift's number decides its cars, so a link such as `?day=12` or `?rush=3` deals a friend the
   same ones.
 

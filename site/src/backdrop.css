@@ -25,6 +25,7 @@ text { text-anchor: middle; }
 .sign { fill: #fff3d6; font: italic 700 35px var(--font-heading); filter: drop-shadow(0 0 7px #ff5d4a); }
 .caption { fill: var(--soft); font: 700 16px var(--font-sans); letter-spacing: 2px; }
 .count { fill: var(--cream); font: 800 33px var(--font-sans); }
+.count.jammed { font-size: 22px; }
 .seconds { fill: #ffc24b; font: 800 23px var(--font-sans); }
 .full .signboard { fill: var(--red); }
 .full .caption, .full .seconds { fill: white; }

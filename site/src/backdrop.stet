@@ -1,5 +1,7 @@
 // The parts of the picture that stand still. The sky and the ground run far past the picture's
 // edges, so that they fill a window of any shape.
+import ./shift { Shift, room_in_line }
+import ./wording
 
 pub view Desert() {
   <defs>
@@ -77,12 +79,12 @@ view Pump(x: Int) {
   </g>
 }
 
-pub view LineSign(cars: Int, room: Int) {
-  <g class="line-sign" class.full={cars >= room} transform="translate(940 286)">
+pub view LineSign(shift: Shift) {
+  <g class="line-sign" class.full={shift.line >= room_in_line} transform="translate(940 286)">
     <rect class="post" x="-4" y="-110" width="8" height="110"/>
     <rect class="signboard" x="-62" y="-186" width="124" height="84" rx="12"/>
     <text class="caption" y="-160">"IN LINE"</text>
-    <text class="count" y="-120">"{cars} of {room}"</text>
+    <text class="count" class.jammed={shift.is_gridlocked()} y="-120">{wording.line_count(shift)}</text>
   </g>
 }
 

@@ -1,16 +1,15 @@
 // The keys on the screen. They're how a phone types, and for everyone they show which letters are
-// wanted and which lead to no word.
+// wanted and which would be refused.
 import icons { Icon }
 import ./crew { Attendant }
-import ./dictionary
 import ./phrase { Letter }
 import ./station
 import ./visit { cents_per_hint }
 import ./wording
 
 pub view Keyboard() {
-  live current = station.shift.visit.phrase.current
-  live possible = dictionary.letters_after(@current)
+  live phrase = station.shift.visit.phrase
+  live possible = @phrase.accepted_letters()
 
   // A click leaves the focus where it was, so that Space and Enter go on typing.
   <div class="keyboard" role="group" aria-label="Keyboard" on.mousedown.prevent={}>

@@ -80,6 +80,14 @@ pub spec fn Phrase.accepts(self, key: Key) -> Bool {
   }
 }
 
+pub fn Phrase.accepted_letters(self) -> Set<u8> {
+  claim every letter: Letter { result.has(letter) == @accepts(:letter(letter)) }
+
+  if @is_full() { Set() } else { dictionary.letters_after(@current) }
+}
+
+fn Phrase.is_full(self) -> Bool { @letters().size >= most_letters }
+
 // Whether this is just what an accepted key should make of the phrase before it.
 pub spec fn Phrase.follows(self, before: Phrase, key: Key) -> Bool {
   match key {
@@ -136,7 +144,7 @@ pub fn Phrase.press(edit self, key: Key) -> Refusal? {
 fn Phrase.add_letter(edit self, letter: Letter) -> Refusal? {
   claim if result is none { @typed() == old @typed() + [letter] } else { identical(self, old self) }
 
-  if @letters().size >= most_letters { return :too_long }
+  if @is_full() { return :too_long }
   var attempt = copy @current
   attempt.push(letter)
   if not begins_word(attempt) { return :dead_end(attempt) }

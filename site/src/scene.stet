@@ -16,7 +16,7 @@ pub view Scene(shift: Shift) {
     >
       <backdrop.Desert/>
       <backdrop.Office is_open={shift.stage != :over}/>
-      <backdrop.LineSign cars={shift.line} room={room_in_line}/>
+      <backdrop.LineSign shift={shift}/>
       if shift.mode == :rush { <backdrop.ClockSign seconds={shift.seconds_to_arrival()}/> }
       <backdrop.Canopy/>
       <Spaces shift={shift}/>

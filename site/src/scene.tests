@@ -1,5 +1,5 @@
 import test_tabs { BrowserTab, css, open_tab, wait }
-import ./helpers { type_keys }
+import ./helpers { ring_up, type_keys }
 
 with test_tabs
 
@@ -74,4 +74,12 @@ test "the sign reads JAMMED at gridlock, and the receipt still counts the cars" 
   tab.press("enter")
   expect line(tab) == (17, ["JAMMED"])
   expect tab.has_text(css("#outcome p"), "15 more cars joined the line")
+}
+
+test "JAMMED fits on its sign" {
+  tab = open_tab("/")
+  ring_up(tab, "oil fair waters")
+  expect line(tab) == (6, ["JAMMED"])
+  board = tab.bounding_box(css(".line-sign .signboard"))
+  expect tab.bounding_box(css(".line-sign .count")).width < board.width
 }

@@ -3,7 +3,7 @@ import ./crew { Attendant }
 import ./dictionary
 import ./orders
 import ./phrase { Refusal, most_letters }
-import ./shift { Shift }
+import ./shift { Shift, room_in_line }
 import ./visit { Visit }
 
 pub fn capital(letter: u8) -> Text { "{Char(letter)}".upper_ascii() }
@@ -13,6 +13,10 @@ pub fn in_capitals(phrase: [Text]) -> Text { phrase.join(" ").upper_ascii() }
 pub fn letters(count: Int) -> Text { count.with_noun("letter", "letters") }
 
 pub fn more_cars(count: Int) -> Text { count.with_noun("more car", "more cars") }
+
+pub fn line_count(shift: Shift) -> Text {
+  if shift.is_gridlocked() { "JAMMED" } else { "{shift.line} of {room_in_line}" }
+}
 
 pub fn dollars(cents: Int) -> Text { "${cents / 100}.{(cents % 100).zero_pad(2)}" }
 
