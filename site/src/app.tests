@@ -54,6 +54,19 @@ test "typing that isn't a word is refused, with the reason" {
   expect advice(tab).starts_with(if kept == "W" { "Type real words." } else { "Mo needs O" })
 }
 
+test "everyday words can be typed, and slurs can't" {
+  (text, kept) = each(("ad axe donut ok a", "ad axe donut ok a"), ("wop", "wo"), ("krau", "kra"))
+  tab = open_tab("/")
+  type_keys(tab, text)
+  expect tab.attribute(css(".slots"), "aria-label") == "Your phrase: {kept}"
+}
+
+test "WAIT OILER serves the first car, whose shortest phrase still has 8 letters" {
+  tab = open_tab("/")
+  helpers.ring_up(tab, "wait oiler")
+  expect tab.texts(css(".entry span")).join(", ").ends_with("Shortest, 8 letters, Tip, $0.75")
+}
+
 test "Enter says why a car can't leave" {
   tab = open_tab("/")
   type_keys(tab, "waiter")
