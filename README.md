@@ -122,11 +122,14 @@ screen reader.
 
 ## The word list
 
-site/src/words.txt has 39,896 American English words of up to eight letters, so "shortest" means
-shortest from that list. It was taken from the English spelling dictionary that comes with Vim, whose
-license needs checking before this is published. Abbreviations, slurs and obscenities were removed
-by patterns and by hand, and some remain. Edit it freely, and the tests will say if an order's
-shortest phrase has changed in length.
+site/src/words.txt has 39,890 American English words of up to eight letters, so "shortest" means
+shortest from that list. It was taken from the English spelling dictionary that comes with Vim, and
+**its license is unchecked,** which has to be put right before this is published.
+
+**The list is imperfect.** Abbreviations, slurs and obscenities were removed by patterns and by hand,
+so some remain, and some everyday words are missing. A word that also has a common, harmless sense
+stays. Edit it freely, and the tests will say if an order's shortest phrase has changed in length. A
+saved day shift that used a word that's since been removed opens at that car, with the bests intact.
 
 ## The code
 

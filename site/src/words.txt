@@ -209,6 +209,7 @@ accuses
 accusing
 accustom
 ace
+aced
 acerbate
 acerbic
 acerbity
@@ -240,6 +241,7 @@ acidity
 acidly
 acidosis
 acids
+acing
 acme
 acmes
 acne
@@ -306,6 +308,7 @@ acutely
 acuter
 acutes
 acutest
+ad
 adage
 adages
 adagio
@@ -1894,6 +1897,7 @@ awoke
 awoken
 awry
 ax
+axe
 axed
 axes
 axial
@@ -4295,6 +4299,7 @@ brooklet
 brooks
 broom
 brooms
+bros
 broth
 brothel
 brothels
@@ -6809,7 +6814,6 @@ colophon
 color
 colorant
 colored
-coloreds
 colorful
 coloring
 colorist
@@ -9881,6 +9885,7 @@ doilies
 doily
 doing
 doings
+dojo
 doldrums
 dole
 doled
@@ -9943,6 +9948,7 @@ donnish
 donor
 donors
 dons
+donut
 donuts
 doodad
 doodads
@@ -11765,6 +11771,7 @@ exerted
 exerting
 exertion
 exerts
+exes
 exeunt
 exhale
 exhaled
@@ -12190,8 +12197,6 @@ fatigues
 fating
 fatness
 fats
-fatso
-fatsos
 fatten
 fattened
 fattens
@@ -12221,6 +12226,7 @@ fauns
 fauvism
 fauvist
 fauvists
+faux
 fave
 faves
 favor
@@ -13760,8 +13766,6 @@ fry
 fryer
 fryers
 frying
-ftpers
-ftping
 fuchsia
 fuchsias
 fuddle
@@ -14263,6 +14267,7 @@ geeks
 geeky
 gees
 geese
+geez
 geezer
 geezers
 geisha
@@ -14459,10 +14464,6 @@ gimmes
 gimmick
 gimmicks
 gimmicky
-gimped
-gimping
-gimps
-gimpy
 gin
 ginger
 gingered
@@ -14795,7 +14796,6 @@ golfers
 golfing
 golfs
 gollies
-golliwog
 golly
 gonad
 gonadal
@@ -15118,6 +15118,8 @@ grenades
 grepped
 grepping
 grew
+grey
+greys
 gribble
 gribbles
 grid
@@ -15166,8 +15168,6 @@ grinder
 grinders
 grinding
 grinds
-gringo
-gringos
 grinned
 grinning
 grins
@@ -16298,6 +16298,7 @@ hewed
 hewer
 hewers
 hewing
+hewn
 hews
 hex
 hexagon
@@ -17170,6 +17171,7 @@ idolize
 idolized
 idolizes
 idols
+ids
 idyll
 idyllic
 idylls
@@ -18810,8 +18812,6 @@ kowtowed
 kowtows
 kraal
 kraals
-kraut
-krauts
 krill
 krona
 krone
@@ -19648,8 +19648,6 @@ limeades
 limed
 limerick
 limes
-limey
-limeys
 limier
 limiest
 liming
@@ -19788,6 +19786,7 @@ litanies
 litany
 litchi
 litchis
+lite
 liter
 literacy
 literal
@@ -19909,6 +19908,7 @@ location
 locator
 locators
 locavore
+loch
 loci
 lock
 lockable
@@ -20405,6 +20405,7 @@ mafia
 mafias
 mafiosi
 mafioso
+mag
 magazine
 magenta
 maggot
@@ -20431,6 +20432,7 @@ magnum
 magnums
 magpie
 magpies
+mags
 magus
 maharani
 mahatma
@@ -20541,11 +20543,9 @@ mamma
 mammal
 mammals
 mammary
-mammies
 mammon
 mammoth
 mammoths
-mammy
 man
 manacle
 manacled
@@ -21000,6 +21000,7 @@ meaty
 mecca
 meccas
 mechanic
+med
 medal
 medalist
 medals
@@ -21036,6 +21037,7 @@ medium
 mediums
 medley
 medleys
+meds
 medulla
 medullas
 medusa
@@ -21280,8 +21282,6 @@ middy
 midfield
 midge
 midges
-midget
-midgets
 midi
 midis
 midland
@@ -22087,6 +22087,7 @@ mowed
 mower
 mowers
 mowing
+mown
 mows
 moxie
 much
@@ -22843,6 +22844,7 @@ noes
 noggin
 noggins
 nohow
+noir
 noise
 noised
 noises
@@ -23356,6 +23358,8 @@ oilcan
 oilcans
 oilcloth
 oiled
+oiler
+oilers
 oilfield
 oilier
 oiliest
@@ -23372,6 +23376,7 @@ oinked
 oinking
 oinks
 ointment
+ok
 okapi
 okapis
 okay
@@ -23446,6 +23451,7 @@ oodles
 ooh
 oohed
 oohing
+oohs
 oomph
 oops
 ooze
@@ -23561,6 +23567,7 @@ orbiting
 orbits
 orbs
 orc
+orca
 orchard
 orchards
 orchid
@@ -24116,7 +24123,6 @@ palazzi
 palazzo
 pale
 paled
-paleface
 palely
 paleness
 paler
@@ -24245,8 +24251,6 @@ papers
 papery
 papilla
 papillae
-papist
-papists
 papoose
 papooses
 pappies
@@ -25814,11 +25818,8 @@ pompanos
 pompom
 pompoms
 pompous
-ponced
-ponces
 poncho
 ponchos
-poncing
 pond
 ponder
 pondered
@@ -26057,7 +26058,6 @@ pouches
 pouching
 pouffe
 pouffes
-poufs
 poultice
 poultry
 pounce
@@ -27817,8 +27817,6 @@ redials
 redid
 redirect
 redivide
-redneck
-rednecks
 redness
 redo
 redoes
@@ -29915,6 +29913,7 @@ sawhorse
 sawing
 sawmill
 sawmills
+sawn
 saws
 sawyer
 sawyers
@@ -30064,9 +30063,7 @@ scherzos
 schism
 schisms
 schist
-schizo
 schizoid
-schizos
 schlep
 schleps
 schlock
@@ -30898,8 +30895,6 @@ shed
 shedding
 sheds
 sheen
-sheenier
-sheeny
 sheep
 sheepdog
 sheepish
@@ -32635,6 +32630,7 @@ sowing
 sown
 sows
 soy
+soya
 soybean
 soybeans
 sozzled
@@ -32748,6 +32744,7 @@ spear
 speared
 spearing
 spears
+spec
 special
 specials
 specie
@@ -33357,6 +33354,7 @@ stashed
 stashes
 stashing
 stasis
+stat
 state
 stated
 stately
@@ -35508,6 +35506,7 @@ tickling
 ticklish
 ticks
 ticktock
+tics
 tidal
 tidally
 tidbit
@@ -35559,6 +35558,7 @@ tightly
 tights
 tightwad
 tigress
+tiki
 tilde
 tildes
 tile
@@ -36546,6 +36546,7 @@ tryst
 trysted
 trysting
 trysts
+tsar
 tsarists
 tsetse
 tsetses
@@ -38752,12 +38753,6 @@ welling
 wellness
 wells
 welly
-welsh
-welshed
-welsher
-welshers
-welshes
-welshing
 welt
 welted
 welter
@@ -38956,8 +38951,6 @@ whiteout
 whiter
 whites
 whitest
-whitey
-whiteys
 whither
 whiting
 whitings
@@ -39007,6 +39000,7 @@ whupped
 whupping
 whups
 why
+whys
 wick
 wicked
 wickeder
@@ -39393,7 +39387,6 @@ woozier
 wooziest
 woozily
 woozy
-wops
 word
 wordage
 wordbook
@@ -39651,6 +39644,7 @@ yawners
 yawning
 yawns
 yaws
+yay
 ye
 yea
 yeah
