@@ -1,4 +1,4 @@
-import test_tabs { BrowserTab, css, open_tab, wait }
+import test_tabs { BrowserTab, css, open_blank_tab, open_tab, role, wait }
 import ./helpers { perfect_day, serve_car, type_keys }
 
 with test_tabs
@@ -32,4 +32,23 @@ test "nothing on the counter covers anything else, at any width" {
 
     expect not tab.overflows_horizontally(css(".tray"))
   }
+}
+
+test "a car can be served on a phone that's held sideways" {
+  set_time_limit(120s)
+  (width, height) = each((844, 390), (667, 375))
+  tab = open_blank_tab()
+  tab.add_touch_screen()
+  tab.resize(width, height)
+  tab.visit("/")
+  tab.tap("Hint −20¢")
+  type_keys(tab, "waiter o")
+  wait(1s)
+  for part in tab.bounding_boxes(css(".job, .tray, .hint span, .advice, .key")) {
+    expect part.y >= 0.0 and part.y + part.height <= F64(height)
+  }
+
+  expect tab.is_visible("2 of 5")
+  for key in ["I", "L", "Ring up"] { tab.tap(role(:button, key)) }
+  expect tab.texts(css(".total span")) == ["Tip, less 1 hint", "$0.55"]
 }
