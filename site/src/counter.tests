@@ -52,3 +52,31 @@ test "a car can be served on a phone that's held sideways" {
   for key in ["I", "L", "Ring up"] { tab.tap(role(:button, key)) }
   expect tab.texts(css(".total span")) == ["Tip, less 1 hint", "$0.55"]
 }
+
+fn expect_all_in_view_sideways(tab: BrowserTab) {
+  wait(1s)
+  for (width, height) in [(568, 320), (667, 375), (740, 360), (844, 330), (844, 390), (932, 430)] {
+    tab.resize(width, height)
+    needed = ".tile, .tally, .slot, .hint span, .advice, .key, .line-count"
+    parts = tab.bounding_boxes(css("{needed}, .patch, .standing span, .top-bar button"))
+    for i, part in parts {
+      expect part.x >= 0.0 and part.x + part.width <= F64(width)
+      expect part.y >= 0.0 and part.y + part.height <= F64(height)
+      expect not parts[..i].any(earlier => earlier.overlaps(part))
+    }
+
+    expect tab.texts(css(".key")).size == 31 and tab.texts(css(".line-count b")).size == 1
+  }
+}
+
+test "all that's needed to play is in view and uncovered on any phone that's held sideways" {
+  set_time_limit(120s)
+  tab = open_longest_hint()
+  expect_all_in_view_sideways(tab)
+  type_keys(tab, "coolant struts seats waiter")
+  expect_all_in_view_sideways(tab)
+  tab.visit("/?rush=999999")
+  expect_all_in_view_sideways(tab)
+  type_keys(tab, "waitresse")
+  expect_all_in_view_sideways(tab)
+}
