@@ -17,6 +17,8 @@ been tried only in Chromium.
 
 Type on your keyboard, or on the keys on the screen. Space ends a word, Backspace takes back a key,
 Esc starts the phrase over, and Enter rings up the car. Only the phrase that you ring up counts.
+On a phone that's held sideways the picture goes, and the top bar counts the cars in line, so that
+the counter and every key are in view.
 
 | Letters over the shortest phrase | 0 | 1 | 2 | 3 | 4 or more |
 |-|-|-|-|-|-|

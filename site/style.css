@@ -59,6 +59,11 @@ button:focus-visible { outline: 2px solid var(--cream); outline-offset: 2px; }
   .desk { gap: 4px; padding: 6px 6px 10px; }
 }
 
+/* A phone that's held sideways. The views' own sheets repeat this query. */
+@media (max-height: 500px) and (orientation: landscape) {
+  .desk { gap: 4px; padding: 5px 6px 6px; }
+}
+
 @media (prefers-reduced-motion: reduce) {
   *, ::before, ::after { animation: none !important; transition: none !important; }
 }

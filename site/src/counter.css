@@ -129,3 +129,23 @@
   .tally b { display: inline; font-size: 16px; }
   .advice { min-height: 40px; margin: 0; font-size: 14px; line-height: 20px; }
 }
+
+@media (max-height: 500px) and (orientation: landscape) {
+  .counter { gap: 4px; }
+  .jobs { grid-template-columns: repeat(3, minmax(0, 1fr)); gap: 5px; }
+  .job { display: flex; align-items: center; gap: 5px; padding: 3px 5px; border-radius: 10px; }
+  .patch { position: static; flex: 0 0 36px; translate: none; padding: 0; font-size: 13px; text-align: center; }
+  .tiles { flex: 1; justify-content: start; gap: 2px; min-width: 0; }
+  .tile { flex-basis: 28px; font-size: 17px; line-height: 26px; }
+  .tray { flex-wrap: nowrap; gap: 6px; padding: 4px 8px; border-radius: 10px; }
+  .slots { flex-basis: 0; order: 0; }
+  .slot { height: 42px; margin: 0 1px; border-radius: 6px; line-height: 28px; }
+  .glyph { font-size: min(22px, 88cqw); }
+  .pips { bottom: 3px; }
+  .hint { position: static; translate: none; }
+  .hint span { padding: 0 8px; font-size: 12px; line-height: 18px; letter-spacing: 1px; }
+  .tally { flex: none; font-size: 11px; }
+  .slots + .tally { order: 1; }
+  .tally b { display: block; font-size: 18px; }
+  .advice { min-height: 18px; margin: 0; font-size: 13px; line-height: 18px; }
+}

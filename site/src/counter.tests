@@ -80,3 +80,13 @@ test "all that's needed to play is in view and uncovered on any phone that's hel
   type_keys(tab, "waitresse")
   expect_all_in_view_sideways(tab)
 }
+
+test "held sideways, the top bar counts the line as the sign would" {
+  tab = open_tab("/")
+  expect tab.texts(css(".line-count b")).is_empty()
+  tab.resize(844, 390)
+  serve_car(tab, "oil air waters")
+  expect tab.texts(css(".line-count b")) == ["4 of 5"]
+  serve_car(tab, "tune rims rinse")
+  expect tab.texts(css(".line-count.full b")) == ["JAMMED"]
+}

@@ -40,3 +40,9 @@
   .enter { display: none; }
   .key { height: 43px; }
 }
+
+/* Held sideways, the four rows share the height that the top bar and the counter leave. */
+@media (max-height: 500px) and (orientation: landscape) {
+  .keyboard { gap: 4px; width: min(100%, 720px); }
+  .key { height: clamp(26px, (100dvh - 188px) / 4, 48px); }
+}

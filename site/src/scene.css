@@ -60,3 +60,8 @@ svg {
     margin-left: calc(50% - var(--height) * 655 / 380);
   }
 }
+
+/* A phone that's held sideways needs all its height for the counter and the keys. */
+@media (max-height: 500px) and (orientation: landscape) {
+  .scene { display: none; }
+}

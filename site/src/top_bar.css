@@ -27,6 +27,9 @@ h1 { margin: 0; color: var(--cream); font: italic 700 20px var(--font-heading); 
 .standing { display: flex; gap: 22px; margin: 0 0 0 auto; color: var(--soft); font-size: 14px; }
 .standing b { color: var(--cream); font-size: 17px; font-variant-numeric: tabular-nums; }
 
+/* This stands in for the picture's sign, where there's no room for the picture. */
+.line-count { display: none; }
+
 .tools { display: flex; }
 .tools button { color: var(--cream); font-size: 14px; }
 .tools button:not(:hover) { background: none; }
@@ -42,4 +45,16 @@ h1 { margin: 0; color: var(--cream); font: italic 700 20px var(--font-heading); 
 @media (max-width: 560px) {
   h1 { position: absolute; clip-path: inset(50%); }
   .standing { gap: 8px; }
+}
+
+@media (max-height: 500px) and (orientation: landscape) {
+  h1 { position: absolute; clip-path: inset(50%); }
+  .top-bar { flex-wrap: nowrap; gap: 8px; min-height: 40px; padding: 0 6px; white-space: nowrap; }
+  .modes { flex: none; }
+  .modes :global([role="tab"]), .tools button { padding: 0 8px; font-size: 13px; }
+  .standing { flex: 1; justify-content: space-evenly; gap: 8px; order: 0; }
+  .standing, .line-count { margin: 0; font-size: 11px; line-height: 14px; text-align: center; }
+  .standing b, .line-count b { display: block; font-size: 14px; line-height: 18px; }
+  .line-count { display: block; padding: 1px 10px; border-radius: 8px; background: var(--panel); }
+  .line-count.full { background: var(--red); color: white; }
 }

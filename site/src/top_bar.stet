@@ -2,7 +2,7 @@
 import icons { Icon }
 import widgets/tabs
 import ./cars { Mode }
-import ./shift { Shift }
+import ./shift { Shift, room_in_line }
 import ./sound
 import ./station
 import ./wording
@@ -28,6 +28,9 @@ pub view TopBar() {
       if station.shift.mode == :rush {
         <span role="timer">"Next in " <b>"{station.shift.seconds_to_arrival()}s"</b></span>
       }
+    </p>
+    <p class="line-count" class.full={station.shift.line >= room_in_line}>
+      "In line " <b>{wording.line_count(station.shift)}</b>
     </p>
     <div class="tools">
       <button class="ghost" on.click={station.set_help_open(true)}>"How to play"</button>
