@@ -1,6 +1,6 @@
-import test_tabs { css, open_tab }
+import test_tabs { css, open_tab, wait }
 import ./cars { car_at }
-import ./helpers { jobs_wanted, perfect_day, serve_car, standing }
+import ./helpers { jobs_wanted, perfect_day, ring_up, serve_car, standing }
 
 with test_tabs
 
@@ -142,4 +142,17 @@ test "a link to the shift that I'm on is my own" {
   serve_car(tab, phrase)
   tab.click("Next shift")
   expect standing(tab).starts_with("Shift 2, Car 1")
+}
+
+test "keeping the link in the address doesn't move the focus" {
+  tab = open_tab("/?day=3")
+  tab.press_in("Hint −20¢", "enter")
+  wait(1s)
+  expect tab.is_focused("Hint −20¢")
+  ring_up(tab, "fan mirror")
+  wait(1s)
+  expect tab.is_focused("Next car")
+  tab.press_in("Day shift", "right")
+  wait(1s)
+  expect tab.is_focused("Rush hour") and tab.address() == "/?day=3"
 }
