@@ -95,8 +95,19 @@ not about what the page draws. They don't rule out a crash or a hang.
   pace above. (`Shift.move_on`, `Shift.pass_a_second`)
 - A shift's mode and number decide its cars, whatever the player does, and each order comes from
   the right list for its place: quick, regular or tricky. (The claims on `Shift`, and `car_at`)
-- Recording a shift never lowers a best score, and leaves the other mode's records alone.
-  (`Logbook.record`)
+- The letters that the keys are told to light are just those that would be accepted.
+  (`Phrase.accepted_letters`)
+- **No save, from any tab or link, undoes a car or a hint on your own day shift, or sets a shift
+  number back.** Only that shift's own summary replaces it, with the next shift or a repeat, and a
+  number only moves to the next one, which after 999999 is 1. A try that has all that's saved of
+  your day shift is always saved. Here "saved" means what a reload brings back, and bringing it back
+  is only tested. (`Logbook.record`, `start_next`, `start_again` and `newer_than`)
+- A link is your own shift just when it has your number. A linked shift changes neither your day
+  shift nor your shift numbers. (`Logbook.open_link`, and the same three saves)
+- **Nothing lowers a best, and no repeated or linked shift raises one.** Once a link or a rush hour
+  has shown an answer, that save leaves a fresh try at the same cars not counting. That first tries
+  do count, and that a repeat is still known as one after a reload, are only tested.
+  (`Logbook.record`, `Logbook.counts`)
 
 `station.press` is also proved to hand the shift each key once, on the assumption that the page's
 runtime behaves as Stet's experimental model says.
@@ -111,7 +122,12 @@ These are only tested.
 - Which letters a hint uncovers, and adding up a shift's tips.
 - That the clock counts just the time that's played. It waits for a receipt, the help, the other
   mode and a hidden tab, and goes on from where it was.
-- Saving and links. Generated day shifts are saved and brought back.
+- **That a day shift's car pays the same whether or not you reload.** Generated day shifts are saved
+  and brought back, and drawn play is compared with and without a reload after each step.
+- That the page saves at each hint and car, keeps the right address, and follows other tabs. Two
+  tabs take turns and must show what one would, and one that missed saves must undo none. A browser
+  has no lock on its storage, so of two saves within a few milliseconds, one may still be lost.
+- The layout on phones, upright and sideways, in Chromium and not on a real phone.
 - That Enter reaches the game unless a working button has the focus, and that a long press of Space,
   Enter or Esc does what a short one does.
 - Which key on the keyboard is which key in the game, and all that the page draws. Page tests read

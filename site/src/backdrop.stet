@@ -84,7 +84,9 @@ pub view LineSign(shift: Shift) {
     <rect class="post" x="-4" y="-110" width="8" height="110"/>
     <rect class="signboard" x="-62" y="-186" width="124" height="84" rx="12"/>
     <text class="caption" y="-160">"IN LINE"</text>
-    <text class="count" class.jammed={shift.is_gridlocked()} y="-120">{wording.line_count(shift)}</text>
+    <text class="count" class.jammed={shift.is_gridlocked()} y="-120">
+      {wording.line_count(shift)}
+    </text>
   </g>
 }
 

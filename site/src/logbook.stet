@@ -221,6 +221,12 @@ pub fn Logbook.start_again(edit self, finished: Attempt) -> Attempt {
 // Where another tab has taken this day shift, if it has. A half-typed phrase comes along, as long
 // as the same car is still at the pump.
 pub fn Logbook.newer_than(self, attempt: Attempt) -> Attempt? {
+  // A rush hour plays on, and so does a day shift of the player's own that lacks nothing saved.
+  claim if attempt.shift.mode == :rush { result is none }
+  claim if attempt.shift.mode == :day and not attempt.is_linked {
+    (result is none) == loses_nothing(@own_day(), attempt.log())
+  }
+
   if attempt.shift.mode == :rush { return none }
   saved = if attempt.is_linked { try @linked_log(attempt.shift.number) } else { @own_day() }
   log = attempt.log()

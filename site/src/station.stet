@@ -116,8 +116,9 @@ fn follow_logbook() {
   if saved.newer_than(@attempt) is some(newer) { show(newer) }
 }
 
-// A reload follows the address, so that names a linked shift for as long as it's showing, or is this
-// tab's day shift. A link to the player's own shift is dropped, before that shift is left behind.
+// A reload follows the address, so that names a linked shift for as long as it's showing, or is
+// this tab's day shift. A link to the player's own shift is dropped, before that shift is left
+// behind.
 fn update_address() {
   if @is_linked {
     router.replace(share.link_to(@shift))
