@@ -9,7 +9,7 @@ It's a web page of HTML and SVG, written in Stet. Stet's pages are experimental,
 been tried only in Chromium.
 
     stet run --watch    # serves it at http://127.0.0.1:8080
-    stet test           # takes about three minutes, and some of the tests need Chromium
+    stet test           # takes about ten minutes, and some of the tests need Chromium
     stet prove
     stet release        # writes the site to site/dist
 

@@ -58,20 +58,22 @@ fn DayLog.covers(self, other: DayLog) -> Bool {
     and (@entries.get(other.entries.size)?.hints else @hints) >= other.hints
 }
 
-// Whether nothing that a reload would bring back of `before` is missing from `after`. This is the
-// same idea as `covers`, said separately as a check on it.
+// This is the same idea as `covers`, said separately as a check on it.
+spec fn is_all_in(before: DayLog, after: DayLog) -> Bool {
+  after.number == before.number
+    and after.repeats == before.repeats
+    and after.entries.size >= before.entries.size
+    and (every place, entry in before.entries { after.entries[place] == entry })
+    and if after.entries.size == before.entries.size {
+      after.hints >= before.hints
+    } else {
+      after.entries[before.entries.size].hints >= before.hints
+    }
+}
+
+// Whether nothing that a reload would bring back of `before` is missing from `after`.
 spec fn loses_nothing(before: DayLog, after: DayLog) -> Bool {
-  any kept in [before, before.resume(is_linked: false).log()] {
-    after.number == kept.number
-      and after.repeats == kept.repeats
-      and after.entries.size >= kept.entries.size
-      and (every place, entry in kept.entries { after.entries[place] == entry })
-      and if after.entries.size == kept.entries.size {
-        after.hints >= kept.hints
-      } else {
-        after.entries[kept.entries.size].hints >= kept.hints
-      }
-  }
+  is_all_in(before, after) or is_all_in(before.resume(is_linked: false).log(), after)
 }
 
 fn Logbook.own_day(self) -> DayLog {
@@ -224,7 +226,7 @@ pub fn Logbook.newer_than(self, attempt: Attempt) -> Attempt? {
   // A rush hour plays on, and so does a day shift of the player's own that lacks nothing saved.
   claim if attempt.shift.mode == :rush { result is none }
   claim if attempt.shift.mode == :day and not attempt.is_linked {
-    (result is none) == loses_nothing(@own_day(), attempt.log())
+    if is_all_in(@own_day(), attempt.log()) { result is none }
   }
 
   if attempt.shift.mode == :rush { return none }
@@ -233,7 +235,7 @@ pub fn Logbook.newer_than(self, attempt: Attempt) -> Attempt? {
   if log.covers(saved) { return none }
 
   // An entry that no longer serves its car isn't progress, and mustn't hold up every later save.
-  var newer = saved.resume(attempt.is_linked)
+  var newer = saved.catch_up(attempt) else saved.resume(attempt.is_linked)
   if log.covers(newer.log()) { return none }
 
   (was, now) = (attempt.shift.visit, newer.shift.visit.car)
@@ -283,12 +285,33 @@ fn DayLog.resume(self, is_linked: Bool) -> Attempt {
   claim result.shift.number == @number and result.repeats == @repeats
   claim result.is_linked == is_linked
 
-  var shift = replay(Shift(:day, @number), @entries)
-  if shift.receipts.size == @entries.size {
-    for _ in 0..@hints { shift.take_hint() }
-  }
+  Attempt { shift: @play_on(Shift(:day, @number)), is_linked, repeats: @repeats }
+}
 
-  Attempt { shift, is_linked, repeats: @repeats }
+// Each car takes a search to deal, so a tab that's only behind plays just the ones that it lacks.
+fn DayLog.catch_up(self, behind: Attempt) -> Attempt? {
+  if not @covers(behind.log()) { return none }
+  caught_up = Attempt { ..behind, shift: @play_on(behind.shift) }
+  if caught_up.log() == self { caught_up } else { none }
+}
+
+// Takes the shift from a point that this log passed through to where it has got.
+fn DayLog.play_on(self, take from: Shift) -> Shift {
+  claim result.number == (old from).number
+
+  from.move_on()
+  _ = from.press(:clear)
+  missing = @entries[from.receipts.size..]
+  var shift = replay(from, missing)
+  if shift.receipts.size == @entries.size { take_hints_up_to(edit shift, @hints) }
+  shift
+}
+
+fn take_hints_up_to(edit shift: Shift, count: HintCount) {
+  claim shift.number == (old shift).number
+
+  taken = copy shift.visit.hints
+  for _ in taken..count { shift.take_hint() }
 }
 
 // Stops at the first entry that doesn't serve its car, as may happen if the word list has changed.
@@ -298,7 +321,7 @@ fn replay(take shift: Shift, entries: [Entry]) -> Shift {
   for entry in entries {
     if not phrase.keys_for(entry.phrase).all(key => shift.press(key) is none) { break }
     if not shift.visit.can_leave() { break }
-    for _ in 0..entry.hints { shift.take_hint() }
+    take_hints_up_to(edit shift, entry.hints)
     if not shift.ring_up() { break }
     shift.move_on()
   }

@@ -162,6 +162,20 @@ test "a day shift comes back just as it was left" (
   expect (resumed.number, resumed.line, resumed.stage) == (number, shift.line, shift.stage)
 }
 
+test "a shift that's behind catches up to just what a reload would bring back" {
+  set_time_limit(120s)
+  (hints, is_paying) = each((0, false), (1, false), (1, true))
+  served = each(0..3)
+  services = List.filled(3, Service { spare: 2, hints: 1 })
+  var shift = play(12, services[..served]), ahead = play(12, services)
+  ahead.take_hint()
+  if hints == 1 { shift.take_hint() }
+  for key in phrase.keys_for("a a " + shift.visit.benchmark.join(" ")) { _ = shift.press(key) }
+  if is_paying { expect shift.ring_up() }
+  log = Attempt { shift: ahead }.log()
+  expect log.catch_up(Attempt { shift }) == log.resume(is_linked: false)
+}
+
 test "a whole day comes back finished, and an entry too many adds no car" {
   set_time_limit(120s)
   shift = play(12, List.filled_by(8, place => Service { spare: 1, hints: HintCount(place % 4) }))
