@@ -99,9 +99,9 @@ not about what the page draws. They don't rule out a crash or a hang.
   (`Phrase.accepted_letters`)
 - **No save, from any tab or link, undoes a car or a hint on your own day shift, or sets a shift
   number back.** Only that shift's own summary replaces it, with the next shift or a repeat, and a
-  number only moves to the next one, which after 999999 is 1. A try that has all that's saved of
-  your day shift is always saved. Here "saved" means what a reload brings back, and bringing it back
-  is only tested. (`Logbook.record`, `start_next`, `start_again` and `newer_than`)
+  number only moves to the next one, which after 999999 is 1. A try that has every car and hint
+  in the save is never refused. What's protected is what a reload would bring back, and bringing it
+  back is only tested. (`Logbook.record`, `start_next`, `start_again` and `newer_than`)
 - A link is your own shift just when it has your number. A linked shift changes neither your day
   shift nor your shift numbers. (`Logbook.open_link`, and the same three saves)
 - **Nothing lowers a best, and no repeated or linked shift raises one.** Once a link or a rush hour
