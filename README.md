@@ -40,6 +40,31 @@ the counter and every key are in view.
 - A shift's number decides its cars, so a link such as `?day=12` or `?rush=3` deals a friend the
   same ones.
 
+## The coach
+
+A *finish* is a phrase that you could ring up after typing only more letters and spaces, or none, so
+it has at most 24 letters. The *best finish* has the fewest letters, then the fewest words, and then
+comes first alphabetically, word by word. The *on-track part* is the longest start of your phrase,
+spaces included, that has a finish as short as the shortest phrase.
+
+- **Coach** takes 50¢ off this car's tip, on top of any hints, down to nothing. After every key it
+  gives the best finish's length, as "9 from here" or "No finish from here", and strikes out your
+  letters beyond the on-track part. It says "On track" if that part is all that you've typed, "Start
+  over to tie" if it's empty, and otherwise names it, as in "Back up to TRIM". A space at the end of
+  the part isn't shown.
+- The button then becomes **Show me**, which costs the whole tip. In place of those three messages,
+  the coach names one key and rings it on the keyboard: the best finish's next letter or Space, or
+  Ring up once it's all typed. It names Backspace if there's no finish, or the best is more than one
+  letter over. You may still press any key.
+- **Every receipt that's over the shortest teaches, for free.** It gives the on-track part and that
+  part's best finish, as in "On track through RIM TUN: RIM TUNS BE", or else says "No shortest
+  phrase starts with W".
+- The receipt's tip line says what the coach took from what the hints had left, which may be less
+  than 50¢. A coached car, at either step, isn't called or counted perfect. Its row in the summary
+  says that it was coached, and its square in a shared result is ⬜. Its tip counts toward your best,
+  and its letters over bring cars, like any other's.
+- Each car starts without a coach. The coach neither starts nor stops the clock.
+
 ## Your shifts, links and best tips
 
 The browser keeps your own day shift, your two shift numbers and your best tips in each mode.
@@ -51,10 +76,13 @@ The browser keeps your own day shift, your two shift numbers and your best tips 
   on with it. Just opening another link doesn't replace it.
 - **A tab follows the newest save** of the day shift that it's showing or has set aside, and drops a
   half-typed phrase only if the car has changed. A tab that missed a save, as a frozen one may,
-  catches up at its next hint, car or new shift, in place of saving over it. A rush hour plays on in
-  its own tab, and never sets your rush number back.
+  catches up at its next hint, coach, car or new shift, in place of saving over it. If it's still at
+  the same car, the hints and the coaching that either tab bought are all kept. A rush hour plays on
+  in its own tab, and never sets your rush number back.
 - **On a day shift, a hint is kept as soon as it's taken,** and comes back with its letters and its
   cost. A half-typed phrase isn't kept.
+- **Coach and Show me are kept as hints are,** through Esc, a change of mode, a day shift's reload
+  and other tabs. Each counts as a hint in the two rules below.
 - **A rush hour doesn't survive a reload.** Once your own has shown a hint or a receipt, your next
   visit gets the next number.
 - **Only the first try at one of your own shifts counts toward your best,** in either mode. A
