@@ -1,10 +1,16 @@
 import test_tabs { BrowserTab, css }
+import ./jobs { Order }
+import ./solver { Plans }
 
 // The shortest phrases for the eight cars of day shift 1.
 pub const perfect_day: List<Text> = [
   "ow a tiler", "trim unset", "wig brakes", "shrimp nose", "patch faint", "wait choker",
   "widen treads", "cool seat runts",
 ]
+
+pub fn shortest_phrase(order: Order, list: [Text]) -> List<Text>? {
+  Plans(order, list).shortest_phrase(order, list)
+}
 
 // Types on a real keyboard.
 pub fn type_keys(tab: BrowserTab, text: Str) {

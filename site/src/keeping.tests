@@ -4,7 +4,6 @@ import test_tabs { BrowserTab, css, open_tab }
 import ./cars { Mode }
 import ./dictionary
 import ./helpers { counts, jobs_wanted, serve_car, standing }
-import ./solver
 
 with test_tabs
 
@@ -39,7 +38,7 @@ fn take_step(tab: BrowserTab, step: Step) {
 
 fn shortest_for(jobs: Str) -> Text {
   [first, second, third] = jobs.split(' ').list() else panic("a car has three jobs")
-  best = solver.shortest_phrase([copy first, copy second, copy third], dictionary.words)
+  best = helpers.shortest_phrase([copy first, copy second, copy third], dictionary.words)
   (best else panic("no phrase")).join(" ")
 }
 

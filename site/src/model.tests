@@ -2,7 +2,7 @@
 // It shares only the word list, the dealing of cars and the proved search with the real code.
 import ./cars { Mode }
 import ./dictionary
-import ./solver
+import ./helpers
 
 pub type Screen = counter | receipt | summary
 
@@ -30,7 +30,7 @@ pub fn Game.new(mode: Mode, number: Int) -> Game {
 
 fn Game.pull_in(edit self) {
   order = cars.car_at(@mode, @number, @served).order
-  best = solver.shortest_phrase(order, dictionary.words) else panic("no phrase")
+  best = helpers.shortest_phrase(order, dictionary.words) else panic("no phrase")
   self = Game { ..self, place: @served, jobs: order.list(), best, text: "", hints: 0 }
   @screen = :counter
 }

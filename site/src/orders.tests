@@ -1,9 +1,9 @@
 import ./dictionary
-import ./solver
+import ./helpers
 
 fn shortest_length(order: Order) -> Int {
   best =
-    solver.shortest_phrase(order, dictionary.words) else panic("no phrase serves {order.join(" ")}")
+    helpers.shortest_phrase(order, dictionary.words) else panic("no phrase serves {order.join(" ")}")
   best.join("").size
 }
 

@@ -1,7 +1,8 @@
 // Finds the shortest phrase for a car. The three attendants' progress is one state, and a word can
 // only move it forward. So the search starts from the finished state and works backward, choosing
 // the best first word for each state from the plans that it has already made for later ones.
-import ./jobs { Order, length_of, letters_of, reached, serves }
+// The plans are kept, so that a phrase which has been started can be finished without a new search.
+import ./jobs { Order, continues, length_of, letters_of, reached, serves }
 
 part proofs/solver
 
@@ -14,17 +15,85 @@ type Plan { words: List<Text>, letters: Int }
 // moves[done][i] is where word i of the list takes an attendant who has had `done` letters.
 type Moves = List<List<Size>>
 
+// The best plan for every state of one order. They're frozen, so that copies of a shift share them.
+pub type Plans { by_state: Frozen<List<Plan?>> }
+
+pub spec fn Plans.are_for(self, order: Order, list: [Text]) -> Bool {
+  opaque
+
+  are_best_from(0, order, list, @by_state.value)
+}
+
+pub fn Plans.new(order: Order, list: [Text]) -> Plans {
+  claim result.are_for(order, list)
+
+  Plans { by_state: Frozen.of(plan_every_state(order, list)) }
+}
+
 // Returns a phrase with the fewest letters that serves the order, or none if no phrase does. Among
-// those, it prefers the fewest words.
-pub fn shortest_phrase(order: Order, list: [Text]) -> List<Text>? {
+// those, it prefers the fewest words, and then the words that come first in the list.
+pub fn Plans.shortest_phrase(self, order: Order, list: [Text]) -> List<Text>? {
+  proved require @are_for(order, list)
   claim if result is some(best) { serves(best, order, list) }
   claim every rival: List<Text> {
     if serves(rival, order, list) { result is some(best) and length_of(best) <= length_of(rival) }
   }
 
-  plans = plan_every_state(order, list)
+  plans = @by_state.value
   proof first_plan_is_shortest(order, list, plans)
   plans[0]?.words
+}
+
+// The same, among the phrases that begin with these finished words and the start of another.
+pub fn Plans.shortest_from(
+  self,
+  order: Order,
+  list: [Text],
+  finished: [Text],
+  current: Str,
+) -> List<Text>? {
+  proved require @are_for(order, list) and every word in finished { list.has(word) }
+  claim if result is some(best) {
+    continues(best, finished, current) and serves(best, order, list)
+  }
+
+  claim every rival: List<Text> {
+    if continues(rival, finished, current) and serves(rival, order, list) {
+      result is some(best) and length_of(best) <= length_of(rival)
+    }
+  }
+
+  var state = 0
+  for word in finished { state = state_after(order, state, word) }
+
+  plans = @by_state.value
+  rest = try if current.is_empty() {
+    plans[state]
+  } else {
+    best_plan_starting(current, order, state, list, plans)
+  }
+
+  finished.list() + rest.words
+}
+
+fn state_after(order: Order, state: Int, word: Str) -> Int {
+  jobs.advance_through(order[0], state / 100, word) * 100
+    + jobs.advance_through(order[1], state / 10 % 10, word) * 10
+    + jobs.advance_through(order[2], state % 10, word)
+}
+
+// Tries each word that begins this way as the first one, even if it helps nobody.
+fn best_plan_starting(start: Str, order: Order, state: Int, list: [Text], plans: [Plan?]) -> Plan? {
+  var best: Plan? = none
+  for word in list {
+    if not word.starts_with(start) { continue }
+    rest = plans[state_after(order, state, word)] else continue
+    letters = word.size + rest.letters
+    if best is some(plan) and not is_better(letters, rest.words.size + 1, plan) { continue }
+    best = Plan { words: [copy word] + rest.words, letters }
+  }
+
+  best
 }
 
 fn plan_every_state(order: Order, list: [Text]) -> List<Plan?> {

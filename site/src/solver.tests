@@ -1,4 +1,5 @@
 import ./dictionary
+import ./helpers { shortest_phrase }
 
 test "the sedan's three jobs fit in eight letters" {
   expect shortest_phrase(["oil", "air", "water"], dictionary.words) == ["ow", "a", "tiler"]
@@ -53,5 +54,62 @@ test "agrees with trying every phrase" (wanted: [List<Letter>; 3], offered: [Lis
     expect letters.is_empty() or not can_serve("", order, list, letters.size - 1)
   } else {
     expect order.join("").bytes.any(letter => not list.join("").has(letter))
+  }
+}
+
+fn finish_of(order: Order, list: [Text], finished: [Text], current: Str) -> List<Text>? {
+  Plans(order, list).shortest_from(order, list, finished, current)
+}
+
+test "a finish keeps the spaces that were typed, and may lengthen the last word" {
+  (order, list): (Order, List<Text>) = (["ab", "b", "bc"], ["a", "abc", "bc", "xx"])
+  expect finish_of(order, list, [], "a") == ["abc"]
+  expect finish_of(order, list, ["a"], "") == ["a", "bc"]
+  expect finish_of(order, list, ["abc"], "") == ["abc"]
+  expect finish_of(order, list, [], "q") is none
+}
+
+test "a word that has been started is finished, even if it helps nobody" {
+  (order, list): (Order, List<Text>) = (["ab", "b", "bc"], ["abc", "xx"])
+  expect finish_of(order, list, [], "x") == ["xx", "abc"]
+  expect finish_of(order, list, ["abc"], "x") == ["abc", "xx"]
+}
+
+// Every phrase that adds exactly `budget` letters to these words.
+fn phrases_after(words: [Text], list: [Text], budget: Int) -> List<List<Text>> {
+  if budget == 0 { return [words.list()] }
+  list
+    .filter(word => word.size <= budget)
+    .flat_map(word => phrases_after(words.list() + [copy word], list, budget - word.size))
+}
+
+test "a finish has the fewest letters, then the fewest words, then comes first" (
+  wanted: [List<Letter>; 3],
+  offered: [List<Letter>; 4],
+  typed: List<u8>,
+  started: List<Letter>,
+) {
+  order: Order = [text_of(wanted[0], 2), text_of(wanted[1], 2), text_of(wanted[2], 1)]
+  var list = (offered.map(letters => text_of(letters, 3)) + ["ab", "ba", "c"]).sorted()
+  list.retain(word => not word.is_empty())
+  finished = typed.first_items(2).map(pick => copy list[Int(pick) % list.size])
+  current = text_of(started, 2)
+  found = finish_of(order, list, finished, current)
+  if not list.any(word => word.starts_with(current)) {
+    expect found is none
+    return
+  }
+
+  var budget = 0
+  loop {
+    finishes = phrases_after(finished, list, budget).filter(phrase => {
+      phrase[finished.size..].join(" ").starts_with(current)
+        and order.all(job => holds(phrase.join(""), job))
+    })
+
+    budget += 1
+    if finishes.is_empty() { continue }
+    expect found == finishes.min_by(phrase => (phrase.size, phrase.list()))
+    return
   }
 }

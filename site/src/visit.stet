@@ -3,7 +3,7 @@ import ./cars { Car }
 import ./dictionary
 import ./jobs { is_shortest, length_of, letter_count, serves }
 import ./phrase { Key, Phrase, Refusal }
-import ./solver
+import ./solver { Plans }
 
 pub const most_hints = 3
 pub const cents_per_hint = 20
@@ -12,10 +12,12 @@ pub type HintCount = Int where 0 <= it <= most_hints
 
 pub type Visit {
   pub readonly car: Car,
+  pub readonly plans: Plans,
   pub readonly benchmark: List<Text>,
   pub readonly phrase: Phrase = Phrase(),
   pub readonly hints: HintCount = 0,
 }
+  claim @plans.are_for(@car.order, dictionary.words)
   claim is_shortest(@benchmark, @car.order, dictionary.words)
 
 // Only Visit.ring_up makes one of these.
@@ -31,9 +33,10 @@ pub type Receipt {
 pub fn Visit.new(car: Car) -> Visit {
   claim result.car == car and result.phrase.typed_words().is_empty() and result.hints == 0
 
-  benchmark = solver.shortest_phrase(car.order, dictionary.words)
+  plans = Plans(car.order, dictionary.words)
+  benchmark = plans.shortest_phrase(car.order, dictionary.words)
     else panic("every job is a word, so typing the jobs out would serve this car")
-  Visit { car, benchmark }
+  Visit { car, plans, benchmark }
 }
 
 pub fn Visit.press(edit self, key: Key) -> Refusal? {
