@@ -1,7 +1,7 @@
 // What the player has typed for the car at the pump. It only ever changes at its end, since a
 // letter that was put in the middle could move an attendant several letters at once.
 import ./dictionary { begins_word, is_word }
-import ./jobs { letters_of, reached, spells }
+import ./jobs { continues, letters_of, reached, spells }
 
 // This is as many letters as the counter can show, and more than any order needs.
 pub const most_letters = 24
@@ -32,6 +32,14 @@ pub spec fn Phrase.typed_words(self) -> [Text] {
 }
 
 pub spec fn Phrase.typed(self) -> [u8] { letters_of(@finished) + @current.bytes }
+
+pub fn Phrase.is_empty(self) -> Bool { @finished.is_empty() and @current.is_empty() }
+
+// Whether typing only more letters and spaces, or none, makes this phrase from that start.
+pub spec fn Phrase.begins_with(self, start: Phrase) -> Bool {
+  start.finished.size <= @finished.size
+    and continues(@finished + [@current], start.finished, start.current)
+}
 
 pub fn Phrase.words(self) -> List<Text> {
   claim result == @typed_words()

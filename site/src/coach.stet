@@ -1,0 +1,64 @@
+// What can still be made of the phrase that the player has started. README.md defines the terms.
+import ./dictionary
+import ./jobs { continues, length_of, letter_count, serves }
+import ./phrase { Phrase, most_letters }
+import ./visit { Visit }
+
+// The limit is written out, as a check on `most_letters`.
+pub spec fn is_finish(finish: [Text], start: Phrase, visit: Visit) -> Bool {
+  continues(finish, start.finished, start.current)
+    and serves(finish, visit.car.order, dictionary.words)
+    and length_of(finish) <= 24
+}
+
+// Whether this start has a finish that's no more than `spare` letters over the shortest phrase.
+pub spec fn can_finish_within(spare: Int, start: Phrase, visit: Visit) -> Bool {
+  any finish: List<Text> {
+    is_finish(finish, start, visit) and length_of(finish) <= length_of(visit.benchmark) + spare
+  }
+}
+
+pub fn best_finish(start: Phrase, visit: Visit) -> List<Text>? {
+  // Some finish has this many letters, and none has fewer.
+  claim if result is some(best) { is_finish(best, start, visit) }
+  claim every rival: List<Text> {
+    if is_finish(rival, start, visit) {
+      result is some(best) and length_of(best) <= length_of(rival)
+    }
+  }
+
+  best = try shortest_from(start.finished, start.current, visit)
+  if letter_count(best) <= most_letters { best } else { none }
+}
+
+fn shortest_from(finished: [Text], current: Str, visit: Visit) -> List<Text>? {
+  proved require every word in finished { dictionary.words.has(word) }
+
+  visit.plans.shortest_from(visit.car.order, dictionary.words, finished, current)
+}
+
+fn is_on_track(start: Phrase, visit: Visit) -> Bool {
+  claim result == can_finish_within(0, start, visit)
+
+  // Finishing a word takes a pass over the list, so first see if the earlier ones have gone wrong.
+  ties(shortest_from(start.finished, "", visit), visit) and ties(best_finish(start, visit), visit)
+}
+
+fn ties(finish: List<Text>?, visit: Visit) -> Bool {
+  finish is some(words) and letter_count(words) <= letter_count(visit.benchmark)
+}
+
+pub fn on_track_part(visit: Visit) -> Phrase {
+  claim visit.phrase.begins_with(result)
+  claim result.is_empty() or can_finish_within(0, result, visit)
+  claim every start: Phrase {
+    if visit.phrase.begins_with(start) and can_finish_within(0, start, visit) {
+      result.begins_with(start)
+    }
+  }
+
+  var part = visit.phrase
+  while not part.is_empty() and not is_on_track(part, visit) { _ = part.press(:backspace) }
+
+  part
+}
