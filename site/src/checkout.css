@@ -18,6 +18,7 @@
 .entry :last-child { text-align: right; }
 .heading { font-weight: 700; }
 .phrase { padding: 2px 0 9px; border-top: 2px dashed #c9c6bb; }
+.lesson { margin: 0; padding: 6px 0; border-top: 2px dashed #c9c6bb; font-weight: 700; text-transform: none; }
 .total { border-top: 2px solid var(--ink); font-size: 20px; font-weight: 700; }
 
 .outcome { flex: 0 1 310px; }

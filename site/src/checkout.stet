@@ -10,7 +10,7 @@ pub view Checkout(shift: Shift) {
   receipt = shift.receipt_showing() else return
 
   <section class="checkout" aria-label="Receipt">
-    <Paper receipt={receipt}/>
+    <Paper receipt={receipt} lesson={wording.lesson(shift.visit)}/>
     <div class="outcome">
       <div id="outcome">
         <h2>{praise(receipt.spare_letters())}</h2>
@@ -46,7 +46,7 @@ fn effect_on_line(shift: Shift, receipt: Receipt) -> Text {
   "{wording.more_cars(joined)} joined the line{ending}."
 }
 
-view Paper(receipt: Receipt) {
+view Paper(receipt: Receipt, lesson: Text?) {
   live room = max(weave.width_of(receipt.phrase), weave.width_of(receipt.benchmark))
 
   <article class="paper">
@@ -56,6 +56,7 @@ view Paper(receipt: Receipt) {
     </p>
     <Entry title="Yours" phrase={receipt.phrase} order={receipt.car.order} room={@room}/>
     <Entry title="Shortest" phrase={receipt.benchmark} order={receipt.car.order} room={@room}/>
+    if lesson is some(words) { <p class="lesson">{words}</p> }
     <p class="entry total">
       <span>{tip_label(receipt)}</span><span>{wording.dollars(receipt.tip_cents())}</span>
     </p>

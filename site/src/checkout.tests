@@ -157,3 +157,30 @@ test "a long phrase isn't cut off, and the shortest is drawn to the same scale" 
     expect tab.attribute(css("[aria-label='{phrase}']"), "viewBox") == "0 0 648 88"
   }
 }
+
+test "a receipt that's over the shortest says how far the phrase was on track, for free" {
+  tab = open_tab("/")
+  ring_up(tab, "waiter oil")
+  expect tab.texts(css(".total span")) == ["Tip", "$0.75"]
+  expect tab.texts(css(".lesson")) == ["No shortest phrase starts with W"]
+  tab.press("enter")
+  ring_up(tab, "rim tunes be")
+  expect tab.texts(css(".total span")) == ["Tip", "$0.75"]
+  expect drawn(tab, "Shortest").0 == "trim unset"
+  expect tab.texts(css(".lesson")) == ["On track through RIM TUN: RIM TUNS BE"]
+  tab.press("enter")
+  ring_up(tab, "wig brakes")
+  expect tab.texts(css(".total span")) == ["Tip", "$1.00"] and tab.count(css(".lesson")) == 0
+}
+
+test "the on-track part may end in a space, or be a whole shortest phrase" {
+  (phrase, lesson) = each(
+    ("ow a be tiler ", "On track through OW A: OW A TILER"),
+    ("ow a tilers", "On track through OW A TILER: OW A TILER"),
+    ("ow a tiler a", "On track through OW A TILER: OW A TILER"),
+    ("oil fair water wow wow wow wow", "On track through O: OW A TILER"),
+  )
+  tab = open_tab("/")
+  ring_up(tab, phrase)
+  expect tab.texts(css(".lesson")) == [lesson]
+}

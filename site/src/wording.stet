@@ -1,4 +1,5 @@
 // How the page puts things into words.
+import ./coach
 import ./crew { Attendant }
 import ./dictionary
 import ./orders
@@ -83,4 +84,16 @@ fn verdict(shift: Shift) -> Text {
   }
 
   "{letters(spare)} over. Ringing this up would bring {more_cars(at_stake)} into the line."
+}
+
+// Where a phrase that's over the shortest went wrong, and how it could have gone on from there.
+pub fn lesson(visit: Visit) -> Text? {
+  if visit.spare_letters() <= 0 { return none }
+  part = coach.on_track_part(visit)
+  if part.is_empty() {
+    return "No shortest phrase starts with {capital(visit.phrase.letters()[0])}"
+  }
+
+  finish = coach.best_finish(part, visit) else panic("a part that's on track has a finish")
+  "On track through {in_capitals(part.words())}: {in_capitals(finish)}"
 }
