@@ -91,7 +91,7 @@ pub fn Shift.press(edit self, key: Key) -> Refusal? {
   }
 
   // Typing costs nothing and refunds nothing.
-  claim @visit.hints == (old @visit).hints
+  claim @visit.hints == (old @visit).hints and @visit.coaching == (old @visit).coaching
   claim identical(self, Shift { ..old self, visit: @visit, countdown: @countdown })
 
   // A rush hour's first letter starts the clock, and no later key winds it back.
@@ -154,9 +154,27 @@ pub fn Shift.take_hint(edit self) {
   spec is_on_offer = old @stage == :serving and (old @visit).has_hint_left()
   claim @visit.hints == (old @visit).hints + (if is_on_offer { 1 } else { 0 })
   claim identical(@visit.phrase, (old @visit).phrase) and @visit.car == (old @visit).car
+  claim @visit.coaching == (old @visit).coaching
   claim identical(self, Shift { ..old self, visit: @visit })
 
   if @stage == :serving { @visit.take_hint() }
+}
+
+// Buys the coach's next step.
+pub fn Shift.take_coaching(edit self) {
+  // It can't be bought once the car has paid.
+  claim if @stage == :serving {
+    @visit.coaching == if (old @visit).coaching == :off { :coach } else { :show_me }
+  } else {
+    identical(self, old self)
+  }
+
+  // It types nothing, changes no hint, and neither starts nor stops the clock.
+  claim identical(@visit.phrase, (old @visit).phrase) and @visit.car == (old @visit).car
+  claim @visit.hints == (old @visit).hints
+  claim identical(self, Shift { ..old self, visit: @visit })
+
+  if @stage == :serving { @visit.take_coaching() }
 }
 
 // Sends the car at the pump on its way. Returns false if it isn't ready to go.
@@ -198,10 +216,10 @@ pub fn Shift.receipt_showing(self) -> read Receipt? {
 pub fn Shift.move_on(edit self) {
   claim @receipts == old @receipts
 
-  // A car that hasn't paid stays at the pump, and the next one starts with nothing typed.
+  // A car that hasn't paid stays at the pump, and the next one starts with nothing typed or bought.
   claim if old @stage != :paying { identical(self, old self) }
   claim if old @stage == :paying and @stage == :serving {
-    @visit.phrase.typed_words().is_empty() and @visit.hints == 0
+    @visit.phrase.typed_words().is_empty() and @visit.hints == 0 and @visit.coaching == :off
   }
 
   // The shift goes on, with one car fewer in line, unless the street is blocked or the day is done.
@@ -229,8 +247,12 @@ pub fn Shift.move_on(edit self) {
 // Whether the latest car to reach the pump has been rung up.
 pub fn Shift.has_paid(self) -> Bool { @visit.car.place < @receipts.size }
 
-// A hint gives away part of a shortest phrase, and a receipt all of it.
-pub fn Shift.has_shown_an_answer(self) -> Bool { @visit.hints > 0 or not @receipts.is_empty() }
+// A hint or the coach gives away part of a shortest phrase, and a receipt all of it.
+pub fn Shift.has_shown_an_answer(self) -> Bool {
+  claim if @visit.coaching != :off { result }
+
+  @visit.hints > 0 or @visit.coaching != :off or not @receipts.is_empty()
+}
 
 pub fn Shift.is_gridlocked(self) -> Bool { @line > room_in_line }
 

@@ -83,3 +83,14 @@ test "a rush hour has no last car, and its cars come faster down to one in 15 se
 
   expect shift.stage == :serving and gaps[..3] == [45, 43, 41] and gaps[14..] == [17, 15, 15, 15]
 }
+
+test "the coach is for one car, and can't be bought once that has paid" {
+  var shift = Shift(:day, 1)
+  shift.take_coaching()
+  enter(edit shift, "waiter boil")
+  expect shift.ring_up() and shift.line == 3
+  shift.take_coaching()
+  expect shift.visit.coaching == :coach and shift.receipts[0].coaching == :coach
+  shift.move_on()
+  expect shift.visit.coaching == :off
+}

@@ -7,8 +7,12 @@ import ./solver { Plans }
 
 pub const most_hints = 3
 pub const cents_per_hint = 20
+pub const cents_for_coach = 50
 
 pub type HintCount = Int where 0 <= it <= most_hints
+
+// The coach is bought in two steps, in this order.
+pub type Coaching = off | coach | show_me
 
 pub type Visit {
   pub readonly car: Car,
@@ -16,6 +20,7 @@ pub type Visit {
   pub readonly benchmark: List<Text>,
   pub readonly phrase: Phrase = Phrase(),
   pub readonly hints: HintCount = 0,
+  pub readonly coaching: Coaching = :off,
 }
   claim @plans.are_for(@car.order, dictionary.words)
   claim is_shortest(@benchmark, @car.order, dictionary.words)
@@ -26,12 +31,14 @@ pub type Receipt {
   pub readonly phrase: List<Text>,
   pub readonly benchmark: List<Text>,
   pub readonly hints: HintCount,
+  pub readonly coaching: Coaching,
 }
   claim serves(@phrase, @car.order, dictionary.words)
   claim is_shortest(@benchmark, @car.order, dictionary.words)
 
 pub fn Visit.new(car: Car) -> Visit {
   claim result.car == car and result.phrase.typed_words().is_empty() and result.hints == 0
+  claim result.coaching == :off
 
   plans = Plans(car.order, dictionary.words)
   benchmark = plans.shortest_phrase(car.order, dictionary.words)
@@ -40,7 +47,7 @@ pub fn Visit.new(car: Car) -> Visit {
 }
 
 pub fn Visit.press(edit self, key: Key) -> Refusal? {
-  // A key changes only the phrase, so starting over doesn't refund the hints that have been read.
+  // A key changes only the phrase, so starting over refunds neither the hints nor the coach.
   claim identical(self, Visit { ..old self, phrase: @phrase })
 
   @phrase.press(key)
@@ -58,6 +65,13 @@ pub fn Visit.take_hint(edit self) {
   claim identical(self, Visit { ..old self, hints: @hints })
 
   if @has_hint_left() { @hints += 1 }
+}
+
+pub fn Visit.take_coaching(edit self) {
+  claim @coaching == if old @coaching == :off { :coach } else { :show_me }
+  claim identical(self, Visit { ..old self, coaching: @coaching })
+
+  @coaching = if @coaching == :off { :coach } else { :show_me }
 }
 
 // Each hint uncovers one more letter of every word in the benchmark, as in "o_ a t____".
@@ -88,12 +102,13 @@ pub fn Visit.spare_letters(self) -> Int {
 }
 
 // Whether the receipt has this car, the phrase that was typed for it, the benchmark that the
-// counter and the hints showed, and the hints that were taken.
+// counter and the hints showed, and the hints and coaching that were taken.
 pub spec fn Receipt.is_for(self, visit: Visit) -> Bool {
   @car == visit.car
     and @phrase == visit.phrase.typed_words()
     and @benchmark == visit.benchmark
     and @hints == visit.hints
+    and @coaching == visit.coaching
 }
 
 // Returns none unless all three jobs are complete and the last word is in the list.
@@ -102,7 +117,13 @@ pub fn Visit.ring_up(self) -> Receipt? {
   claim if result is some(receipt) { receipt.is_for(self) }
 
   if not @can_leave() { return none }
-  Receipt { car: @car, phrase: @phrase.words(), benchmark: @benchmark, hints: @hints }
+  Receipt {
+    car: @car,
+    phrase: @phrase.words(),
+    benchmark: @benchmark,
+    hints: @hints,
+    coaching: @coaching,
+  }
 }
 
 // How many more letters the player used than the benchmark does.
@@ -124,15 +145,42 @@ table cents_for(spare_letters: Int) -> Int {
 }
 
 pub fn Receipt.tip_cents(self) -> Int {
-  // Hints can use up a tip, but never take from what earlier cars paid.
+  // Hints and the coach can use up a tip, but never take from what earlier cars paid.
   claim result >= 0
 
-  // Only a shortest phrase with no hints earns the whole dollar, and nothing earns more.
+  // Only a shortest phrase with no help earns the whole dollar, and nothing earns more.
   spec spare = length_of(@phrase) - length_of(@benchmark)
-  claim result <= 100 and (result == 100) == (spare == 0 and @hints == 0)
+  claim result <= 100 and (result == 100) == (spare == 0 and @hints == 0 and @coaching == :off)
 
-  // Each spare letter costs a quarter, down to a dime, and then each hint costs 20¢.
-  claim result == max(max(100 - 25 * spare, 10) - 20 * @hints, 0)
+  // Each spare letter costs a quarter, down to a dime. Then each hint costs 20¢, the coach 50¢, and
+  // Show me all that's left.
+  spec earned = max(100 - 25 * spare, 10)
+  claim result == match @coaching {
+    :off => max(earned - 20 * @hints, 0)
+    :coach => max(earned - 20 * @hints - 50, 0)
+    :show_me => 0
+  }
 
+  @cents_after_hints() - @coach_cents()
+}
+
+fn Receipt.cents_after_hints(self) -> Int {
   max(cents_for(@spare_letters()) - @hints * cents_per_hint, 0)
+}
+
+pub fn Receipt.coach_cents(self) -> Int {
+  // This is just what the tip would have been without the coach, less what it is.
+  spec spare = length_of(@phrase) - length_of(@benchmark)
+  spec uncoached = max(max(100 - 25 * spare, 10) - 20 * @hints, 0)
+  claim result == match @coaching {
+    :off => 0
+    :coach => min(uncoached, 50)
+    :show_me => uncoached
+  }
+
+  match @coaching {
+    :off => 0
+    :coach => min(@cents_after_hints(), cents_for_coach)
+    :show_me => @cents_after_hints()
+  }
 }

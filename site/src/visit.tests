@@ -60,3 +60,22 @@ test "a hint that would show nothing new isn't sold" {
   for _ in 0..3 { visit.take_hint() }
   expect visit.hint() == "ox" and visit.hints == 2 and not visit.has_hint_left()
 }
+
+test "the coach takes 50¢ of what the hints leave, and Show me takes all of it" {
+  (text, hints, steps, taken, tip) = each(
+    ("ow a tiler", 0, 0, 0, 100),
+    ("ow a tiler", 0, 1, 50, 50),
+    ("ow a tiler", 1, 1, 50, 30),
+    ("ow a tiler", 3, 1, 40, 0),
+    ("waiter oil", 0, 1, 50, 25),
+    ("boil air water", 0, 1, 10, 0),
+    ("boil air water", 1, 1, 0, 0),
+    ("ow a tiler", 0, 2, 100, 0),
+    ("waiter oil", 1, 2, 55, 0),
+    ("waiter oil", 1, 3, 55, 0),
+  )
+  var visit = sedan_after(text)
+  for _ in 0..steps { visit.take_coaching() }
+  for _ in 0..hints { visit.take_hint() }
+  expect visit.ring_up()?.coach_cents() == taken and visit.ring_up()?.tip_cents() == tip
+}
