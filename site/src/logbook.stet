@@ -4,17 +4,19 @@ import json { Json }
 import ./cars { Mode, ShiftNumber }
 import ./phrase
 import ./shift { Shift }
-import ./visit { HintCount }
+import ./visit { Coaching, HintCount }
 
-pub data Entry { phrase: Text, hints: HintCount }
+pub data Entry { phrase: Text, hints: HintCount, coaching: Coaching = :off }
 pub Entry is Json
 
-// How far one try at a day shift has got. The hints are for the car after the last entry.
+// How far one try at a day shift has got. The hints and the coaching are for the car after the last
+// entry.
 pub data DayLog {
   number: ShiftNumber,
   repeats: Size = 0,
   entries: List<Entry> = [],
   hints: HintCount = 0,
+  coaching: Coaching = :off,
 }
 
 pub DayLog is Json
@@ -24,6 +26,7 @@ pub data Logbook {
   day_repeats: Size = 0,
   day_entries: List<Entry> = [],
   day_hints: HintCount = 0,
+  day_coaching: Coaching = :off,
   best_day_cents: Size = 0,
   rush_number: ShiftNumber = 1,
   best_rush_cents: Size = 0,
@@ -46,16 +49,22 @@ pub data Attempt {
 }
 
 fn Attempt.log(self) -> DayLog {
-  entries = @shift.receipts.map(paid => Entry { phrase: paid.phrase.join(" "), hints: paid.hints })
+  entries = @shift.receipts.map(paid => {
+    Entry { phrase: paid.phrase.join(" "), hints: paid.hints, coaching: paid.coaching }
+  })
+
   hints = if @shift.has_paid() { 0 } else { @shift.visit.hints }
-  DayLog { number: @shift.number, repeats: @repeats, entries, hints }
+  coaching = if @shift.has_paid() { Coaching.off } else { @shift.visit.coaching }
+  DayLog { number: @shift.number, repeats: @repeats, entries, hints, coaching }
 }
 
-// Whether this is the same try as the other, with every car and hint that the other has.
+// Whether this is the same try as the other, with every car, hint and step of coaching that the
+// other has.
 fn DayLog.covers(self, other: DayLog) -> Bool {
   (@number, @repeats) == (other.number, other.repeats)
     and @entries.starts_with(other.entries)
     and (@entries.get(other.entries.size)?.hints else @hints) >= other.hints
+    and Int(@entries.get(other.entries.size)?.coaching else @coaching) >= Int(other.coaching)
 }
 
 // This is the same idea as `covers`, said separately as a check on it.
@@ -65,10 +74,15 @@ spec fn is_all_in(before: DayLog, after: DayLog) -> Bool {
     and after.entries.size >= before.entries.size
     and (every place, entry in before.entries { after.entries[place] == entry })
     and if after.entries.size == before.entries.size {
-      after.hints >= before.hints
+      after.hints >= before.hints and keeps(before.coaching, after.coaching)
     } else {
       after.entries[before.entries.size].hints >= before.hints
+        and keeps(before.coaching, after.entries[before.entries.size].coaching)
     }
+}
+
+spec fn keeps(before: Coaching, after: Coaching) -> Bool {
+  before == :off or after == before or after == :show_me
 }
 
 // Whether nothing that a reload would bring back of `before` is missing from `after`.
@@ -77,7 +91,13 @@ spec fn loses_nothing(before: DayLog, after: DayLog) -> Bool {
 }
 
 fn Logbook.own_day(self) -> DayLog {
-  DayLog { number: @day_number, repeats: @day_repeats, entries: @day_entries, hints: @day_hints }
+  DayLog {
+    number: @day_number,
+    repeats: @day_repeats,
+    entries: @day_entries,
+    hints: @day_hints,
+    coaching: @day_coaching,
+  }
 }
 
 fn Logbook.keep_day(edit self, take log: DayLog, is_linked: Bool) {
@@ -90,6 +110,7 @@ fn Logbook.keep_day(edit self, take log: DayLog, is_linked: Bool) {
   @day_repeats = log.repeats
   @day_entries = log.entries
   @day_hints = log.hints
+  @day_coaching = log.coaching
 }
 
 // A rush hour that another tab has already left behind doesn't move the number.
@@ -112,7 +133,8 @@ pub fn Logbook.record(edit self, attempt: Attempt) -> ignorable Attempt {
   spec played = attempt.shift
   claim identical(result, Attempt { ..attempt, came_first: result.came_first })
 
-  // However far behind a tab is, it undoes no car, refunds no hint and sets no number back.
+  // However far behind a tab is, it undoes no car, refunds no hint or coach and sets no number
+  // back.
   claim loses_nothing(old @own_day(), @own_day()) and @day_number == old @day_number
   claim @rush_number == old @rush_number or @rush_number == cars.number_after(old @rush_number)
 
@@ -220,8 +242,8 @@ pub fn Logbook.start_again(edit self, finished: Attempt) -> Attempt {
   again
 }
 
-// Where another tab has taken this day shift, if it has. A half-typed phrase comes along, as long
-// as the same car is still at the pump.
+// Where another tab has taken this day shift, if it has. As long as the same car is still at the
+// pump, a half-typed phrase comes along, and so does any help that only this tab has bought.
 pub fn Logbook.newer_than(self, attempt: Attempt) -> Attempt? {
   // A rush hour plays on, and so does a day shift of the player's own that lacks nothing saved.
   claim if attempt.shift.mode == :rush { result is none }
@@ -241,6 +263,7 @@ pub fn Logbook.newer_than(self, attempt: Attempt) -> Attempt? {
   (was, now) = (attempt.shift.visit, newer.shift.visit.car)
   if (saved.number, saved.repeats) == (log.number, log.repeats) and now == was.car {
     for key in was.phrase.keys() { _ = newer.shift.press(key) }
+    take_help_up_to(edit newer.shift, was.hints, was.coaching)
   }
 
   newer
@@ -303,15 +326,17 @@ fn DayLog.play_on(self, take from: Shift) -> Shift {
   _ = from.press(:clear)
   missing = @entries[from.receipts.size..]
   var shift = replay(from, missing)
-  if shift.receipts.size == @entries.size { take_hints_up_to(edit shift, @hints) }
+  if shift.receipts.size == @entries.size { take_help_up_to(edit shift, @hints, @coaching) }
   shift
 }
 
-fn take_hints_up_to(edit shift: Shift, count: HintCount) {
+fn take_help_up_to(edit shift: Shift, hints: HintCount, coaching: Coaching) {
   claim shift.number == (old shift).number
 
   taken = copy shift.visit.hints
-  for _ in taken..count { shift.take_hint() }
+  steps_taken = Int(shift.visit.coaching)
+  for _ in taken..hints { shift.take_hint() }
+  for _ in steps_taken..Int(coaching) { shift.take_coaching() }
 }
 
 // Stops at the first entry that doesn't serve its car, as may happen if the word list has changed.
@@ -321,7 +346,7 @@ fn replay(take shift: Shift, entries: [Entry]) -> Shift {
   for entry in entries {
     if not phrase.keys_for(entry.phrase).all(key => shift.press(key) is none) { break }
     if not shift.visit.can_leave() { break }
-    take_hints_up_to(edit shift, entry.hints)
+    take_help_up_to(edit shift, entry.hints, entry.coaching)
     if not shift.ring_up() { break }
     shift.move_on()
   }

@@ -124,8 +124,8 @@ test "each mode has its own best" {
   expect (logbook.best_cents(:day), logbook.best_cents(:rush)) == (75, 100)
 }
 
-// How a car is served: with its benchmark, after some spare letters and hints.
-data Service { spare: u8 where it <= 3, hints: HintCount }
+// How a car is served: with its benchmark, after some spare letters, hints and coaching.
+data Service { spare: u8 where it <= 3, hints: HintCount, coaching: Coaching = :off }
 type Services = List<Service> where it.size <= 8
 
 fn play(number: ShiftNumber, services: [Service]) -> Shift {
@@ -133,6 +133,7 @@ fn play(number: ShiftNumber, services: [Service]) -> Shift {
   for service in services {
     if shift.stage == :over { break }
     for _ in 0..service.hints { shift.take_hint() }
+    for _ in 0..Int(service.coaching) { shift.take_coaching() }
     text = "a ".repeat(service.spare) + shift.visit.benchmark.join(" ")
     for key in phrase.keys_for(text) { expect shift.press(key) is none }
     expect shift.ring_up()
@@ -152,13 +153,15 @@ test "a day shift comes back just as it was left" (
   number: ShiftNumber,
   services: Services,
   hints: HintCount,
+  coaching: Coaching,
 ) {
   set_time_limit(120s)
   var shift = play(number, services)
   for _ in 0..hints { shift.take_hint() }
+  for _ in 0..Int(coaching) { shift.take_coaching() }
   resumed = saved_and_resumed(shift)
   expect resumed.receipts == shift.receipts and resumed.visit.car == shift.visit.car
-  expect resumed.visit.hints == shift.visit.hints
+  expect resumed.visit.hints == shift.visit.hints and resumed.visit.coaching == shift.visit.coaching
   expect (resumed.number, resumed.line, resumed.stage) == (number, shift.line, shift.stage)
 }
 
@@ -308,4 +311,37 @@ test "a game that was saved before links were kept apart opens, with its bests" 
   tab.click("Day shift")
   serve_car(tab, "hose spare gas wow wow")
   expect tab.texts(css(".summary dd")) == ["2", "1", "$0.90", "$0.90"]
+}
+
+fn first_car_with(hints: HintCount, coaching: Coaching) -> Attempt {
+  var shift = Shift(:day, 1)
+  take_help_up_to(edit shift, hints, coaching)
+  Attempt { shift }
+}
+
+test "of two tabs at one car, neither loses a hint or a step of coaching to the other" {
+  set_time_limit(120s)
+  helps: List<(HintCount, Coaching)> = [
+    (0, :off), (1, :off), (0, :coach), (2, :coach), (1, :show_me),
+  ]
+  (saved, late) = (each(helps), each(helps))
+  var logbook = Logbook {}
+  logbook.record(first_car_with(saved.0, saved.1))
+  behind = first_car_with(late.0, late.1)
+  logbook.record(behind)
+  expect logbook.day_hints >= saved.0 and Int(logbook.day_coaching) >= Int(saved.1)
+
+  logbook.record(logbook.newer_than(behind) else behind)
+  expect logbook.day_hints == max(saved.0, late.0)
+  expect Int(logbook.day_coaching) == max(Int(saved.1), Int(late.1))
+}
+
+test "a game that was saved before there was a coach opens, with no car coached" {
+  logbook = json.decode<Logbook>(
+    `{"day_number":1,"day_repeats":0,"day_entries":[{"phrase":"waiter oil","hints":1}],"day_hints":2,"best_day_cents":85,"rush_number":3,"best_rush_cents":725,"linked_day":{"number":3,"repeats":0,"entries":[{"phrase":"fan mirror","hints":0}],"hints":1},"seen_by_link":[["day",3]]}`
+  )
+  (own, linked) = (logbook.resume(:day).shift, logbook.open_link(:day, 3).shift)
+  expect (own.tip_cents(), own.visit.hints, own.visit.coaching) == (55, 2, :off)
+  expect (linked.tip_cents(), linked.visit.hints, linked.visit.coaching) == (100, 1, :off)
+  expect (logbook.best_cents(:day), logbook.best_cents(:rush)) == (85, 725)
 }

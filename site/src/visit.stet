@@ -1,4 +1,5 @@
 // One car's stop at the pump, from its order to its receipt.
+import json { Json }
 import ./cars { Car }
 import ./dictionary
 import ./jobs { is_shortest, length_of, letter_count, serves }
@@ -13,6 +14,7 @@ pub type HintCount = Int where 0 <= it <= most_hints
 
 // The coach is bought in two steps, in this order.
 pub type Coaching = off | coach | show_me
+pub Coaching is Json
 
 pub type Visit {
   pub readonly car: Car,
