@@ -1,8 +1,11 @@
 // What can still be made of the phrase that the player has started. README.md defines the terms.
 import ./dictionary
 import ./jobs { continues, length_of, letter_count, serves }
-import ./phrase { Phrase, most_letters }
+import ./phrase { Key, Letter, Phrase, most_letters }
+import ./shift
 import ./visit { Visit }
+
+pub type Move = press(Key) | ring_up
 
 // The limit is written out, as a check on `most_letters`.
 pub spec fn is_finish(finish: [Text], start: Phrase, visit: Visit) -> Bool {
@@ -61,4 +64,44 @@ pub fn on_track_part(visit: Visit) -> Phrase {
   while not part.is_empty() and not is_on_track(part, visit) { _ = part.press(:backspace) }
 
   part
+}
+
+// The key that Show me names.
+pub fn next_move(visit: Visit) -> Move {
+  spec typed = visit.phrase
+
+  // It backs up just when every finish would bring a car, and otherwise never takes a key back.
+  claim (result == :press(:backspace)) == not can_finish_within(1, typed, visit)
+
+  // It names Ring up only when the car can leave, and no car would join the line for it.
+  claim if result == :ring_up {
+    serves(typed.typed_words(), visit.car.order, dictionary.words) and shift.cars_owed(visit) == 0
+  }
+
+  // Any other key is accepted and brings Ring up nearer, so following them can't go on forever.
+  claim if result is :press(key) and length_of(visit.benchmark) <= 24 {
+    typed.accepts(key) and every after: Phrase {
+      if after.follows(typed, key) { 0 <= distance(after, visit) < distance(typed, visit) }
+    }
+  }
+
+  finish = best_finish(visit.phrase, visit) else return :press(:backspace)
+  if letter_count(finish) > letter_count(visit.benchmark) + 1 { return :press(:backspace) }
+  at = visit.phrase.finished.size
+  word = finish.get(at) else return :ring_up
+  if word.bytes.get(visit.phrase.current.size) is some(letter) {
+    return :press(:letter(Letter(letter)))
+  }
+
+  if at + 1 < finish.size { :press(:space) } else { :ring_up }
+}
+
+// No more keys than this are named before Ring up: a Backspace for each key of a phrase that has
+// gone wrong, and then a letter and a space for each letter that there's room for.
+pub spec fn distance(typed: Phrase, visit: Visit) -> Int {
+  if can_finish_within(1, typed, visit) {
+    2 * (24 - typed.typed().size) + (if typed.current.is_empty() { 0 } else { 1 })
+  } else {
+    50 + typed.typed().size + typed.finished.size
+  }
 }

@@ -1,3 +1,5 @@
+import random
+import ./orders
 import ./phrase { keys_for }
 import ./cars
 
@@ -41,4 +43,52 @@ test "a phrase can be on track without being the start of the benchmark" {
   part = on_track_part(visit)
   expect visit.benchmark == ["trim", "unset"] and spelled(part) == "rim tun"
   expect best_finish(part, visit) == ["rim", "tuns", "be"]
+}
+
+// Presses each key that Show me names, and returns them, with "<" for Backspace.
+fn follow(edit visit: Visit) -> Text {
+  var keys = ""
+  while next_move(visit) is :press(key) {
+    expect visit.press(key) is none and keys.size < 100
+    keys.add(match key {
+      :letter(letter) => "{Char(letter)}"
+      :space => " "
+      :backspace => "<"
+      :clear => panic("Show me never starts over")
+    })
+  }
+
+  keys
+}
+
+test "Show me backs up until a finish brings no cars, and then spells the best one" {
+  (text, keys) = each(
+    ("", "ow a tiler"),
+    ("oil air", "<<<waiter"),
+    ("ow at file", "r"),
+    ("ow a tile ", "or"),
+    ("wait", " oiler"),
+    ("ow a tiler ", ""),
+    ("ow a tiler a", ""),
+    ("ow a tiler x", "<"),
+  )
+  var visit = visit_after(text)
+  expect follow(edit visit) == keys
+}
+
+test "following Show me from any phrase serves any car, at most one letter over" {
+  set_time_limit(120s)
+  all = [orders.first_order] + orders.quick + orders.regular + orders.tricky
+  (place, order) = each(List.filled_by(all.size, at => (at, copy all[at])))
+  fresh = Visit(cars.Car { ..cars.car_at(:day, 1, 0), order })
+  var rng = random.new(place)
+  for round in 0..6 {
+    // Some of the benchmark, and then drawn words, of which the last may be cut short.
+    words = List.filled_by(round, _ => copy dictionary.words[rng.below(dictionary.words.size)])
+    start = fresh.benchmark.join(" ").first_bytes(rng.below(12))
+    var visit = copy fresh
+    for key in keys_for(start + words.join(" ")) { _ = visit.press(key) }
+    _ = follow(edit visit)
+    expect visit.ring_up() is some(receipt) and receipt.spare_letters() <= 1
+  }
 }
