@@ -12,6 +12,7 @@
   --soft: #c3cfdb;
   --red: #d0362b;
   --green: #8fe3a8;
+  --amber: #ffd76a;
   --alarm: #ffa496;
   --font-size: 16px;
   --radius: 10px;

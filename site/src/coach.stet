@@ -7,6 +7,9 @@ import ./visit { Visit }
 
 pub type Move = press(Key) | ring_up
 
+// What the coach shows: the best finish's length, the on-track part, and Show me's key.
+pub data Guidance { from_here: Int?, on_track: Phrase, move: Move? }
+
 // The limit is written out, as a check on `most_letters`.
 pub spec fn is_finish(finish: [Text], start: Phrase, visit: Visit) -> Bool {
   continues(finish, start.finished, start.current)
@@ -21,8 +24,33 @@ pub spec fn can_finish_within(spare: Int, start: Phrase, visit: Visit) -> Bool {
   }
 }
 
+pub fn guidance_for(visit: Visit) -> Guidance? {
+  // Nothing is given away until it has been bought.
+  claim (result is none) == (visit.coaching == :off)
+  claim if result is some(shown) { (shown.move is not none) == (visit.coaching == :show_me) }
+
+  // The number "from here" is exact: some finish has that many letters, and none has fewer.
+  claim if result is some(shown) and shown.from_here is some(letters) {
+    any finish: List<Text> {
+      is_finish(finish, visit.phrase, visit) and length_of(finish) == letters
+    }
+  }
+
+  claim every finish: List<Text> {
+    if result is some(shown) and is_finish(finish, visit.phrase, visit) {
+      shown.from_here is some(letters) and letters <= length_of(finish)
+    }
+  }
+
+  if visit.coaching == :off { return none }
+  Guidance {
+    from_here: best_finish(visit.phrase, visit).map(finish => letter_count(finish)),
+    on_track: on_track_part(visit),
+    move: if visit.coaching == :show_me { next_move(visit) } else { none },
+  }
+}
+
 pub fn best_finish(start: Phrase, visit: Visit) -> List<Text>? {
-  // Some finish has this many letters, and none has fewer.
   claim if result is some(best) { is_finish(best, start, visit) }
   claim every rival: List<Text> {
     if is_finish(rival, start, visit) {

@@ -85,6 +85,11 @@
 .slot.typed { background: var(--ink); color: var(--cream); animation: pop 0.18s ease-out; }
 .slot.typed.spare { background: #6b5a3c; }
 .slot.typed.costly { background: #96261f; }
+
+/* A letter that's off track is struck out, and its slot is ringed with dashes. */
+.slot.astray { outline: 2px dashed var(--amber); outline-offset: -4px; }
+.astray .glyph { text-decoration: line-through 0.1em var(--amber); }
+
 .slot.starts-word:not(:first-child), .caret.apart { margin-left: min(20px, 2.6cqw); }
 
 .pips { position: absolute; inset: auto 2px 7px; display: flex; justify-content: center; gap: 2px; }
@@ -108,6 +113,12 @@
 .advice { min-height: 24px; margin: 5px 0 0; color: var(--soft); text-align: center; }
 .advice.ready { color: var(--green); font-weight: 600; }
 .advice.complaint, .advice.warning { color: var(--alarm); font-weight: 600; }
+
+.coach { display: flex; justify-content: center; gap: 6px; margin: 4px 0 0; font: 700 15px/22px var(--font-sans); }
+.coach span { padding: 0 12px; border: 2px solid var(--cream); border-radius: 7px; background: #17694a; text-align: center; }
+.from-here { flex: none; }
+.coach .detour { border-color: var(--amber); background: var(--amber); color: var(--ink); }
+.coach .named { border-color: var(--cream); background: var(--cream); color: var(--ink); }
 
 @keyframes pop { from { scale: 1.25; } }
 @keyframes blink { 50% { opacity: 0; } }

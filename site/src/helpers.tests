@@ -21,6 +21,14 @@ pub fn type_keys(tab: BrowserTab, text: Str) {
 
 pub fn advice(tab: BrowserTab) -> Text { tab.texts(css(".advice")).join("|") }
 
+pub const coach_button = "Coach −50¢"
+pub const show_me_button = "Show me −whole tip"
+
+// What the coach says, as in "8 from here, On track".
+pub fn coaching(tab: BrowserTab) -> Text { tab.texts(css(".coach span")).join(", ") }
+
+pub fn marked(tab: BrowserTab) -> Text { tab.texts(css(".slot.astray")).join("") }
+
 pub fn typed(tab: BrowserTab) -> Text { tab.texts(css(".slot.typed")).join("") }
 
 // The letters that each attendant has had, as in "O/AI/WA".

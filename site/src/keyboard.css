@@ -23,8 +23,12 @@
 .key.dead-end, .key:disabled { background: var(--panel); color: #74879c; }
 .key.broad { flex-grow: 1; }
 .key.bar { flex-grow: 3; font-size: 15px; }
-.key.action { flex: 0 0 calc(25% - 4px); font-size: 15px; }
+.key.action { flex: 0 0 calc(24% - 4px); font-size: 15px; }
 .key.ready { background: var(--red); color: white; }
+.key small { color: inherit; font-size: 12px; }
+
+/* The key that Show me names is the only light one, and the only one with a ring round it. */
+.key.named { z-index: 1; background: var(--cream); box-shadow: 0 0 0 2px var(--ink), 0 0 0 4px var(--cream); color: var(--ink); }
 
 .pips { position: absolute; inset: auto 4px 3px; display: flex; gap: 2px; }
 .pips i { flex: 1; height: 4px; border-radius: 2px; background: var(--crew); }

@@ -1,15 +1,19 @@
 // The keys on the screen. They're how a phone types, and for everyone they show which letters are
 // wanted and which would be refused.
 import icons { Icon }
+import ./coach { Move }
 import ./crew { Attendant }
 import ./phrase { Letter }
 import ./station
-import ./visit { cents_per_hint }
+import ./visit { cents_for_coach, cents_per_hint }
 import ./wording
+
+live named: Move? = station.guidance?.move
 
 pub view Keyboard() {
   live phrase = station.shift.visit.phrase
   live possible = @phrase.accepted_letters()
+  live coaching = station.shift.visit.coaching
 
   // A click leaves the focus where it was, so that Space and Enter go on typing.
   <div class="keyboard" role="group" aria-label="Keyboard" on.mousedown.prevent={}>
@@ -25,7 +29,12 @@ pub view Keyboard() {
         <Icon name={icons.rotate_ccw}/>
       </button>
       <Letters letters="zxcvbnm" possible={@possible}/>
-      <button class="key broad" aria-label="Backspace" on.click={station.press(:backspace)}>
+      <button
+        class="key broad"
+        class.named={@named == :press(:backspace)}
+        aria-label="Backspace"
+        on.click={station.press(:backspace)}
+      >
         <Icon name={icons.delete}/>
       </button>
     </div>
@@ -37,10 +46,28 @@ pub view Keyboard() {
       >
         "Hint −{cents_per_hint}¢"
       </button>
-      <button class="key bar" on.click={station.press(:space)}>"Space"</button>
+      <button
+        class="key action"
+        disabled={@coaching == :show_me}
+        on.click={station.take_coaching()}
+      >
+        if @coaching == :off {
+          "Coach −{cents_for_coach}¢"
+        } else {
+          <span>"Show me " <small>"−whole tip"</small></span>
+        }
+      </button>
+      <button
+        class="key bar"
+        class.named={@named == :press(:space)}
+        on.click={station.press(:space)}
+      >
+        "Space"
+      </button>
       <button
         class="key action"
         class.ready={station.shift.visit.can_leave()}
+        class.named={@named == :ring_up}
         on.click={station.ring_up()}
       >
         "Ring up"
@@ -56,6 +83,7 @@ view Letters(letters: Str, possible: Set<u8>) {
     <button
       class="key"
       class.dead-end={not possible.has(letter)}
+      class.named={@named == :press(:letter(letter))}
       tabindex="-1"
       on.click={station.press(:letter(letter))}
     >

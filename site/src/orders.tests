@@ -2,8 +2,8 @@ import ./dictionary
 import ./helpers
 
 fn shortest_length(order: Order) -> Int {
-  best =
-    helpers.shortest_phrase(order, dictionary.words) else panic("no phrase serves {order.join(" ")}")
+  best = helpers.shortest_phrase(order, dictionary.words)
+    else panic("no phrase serves {order.join(" ")}")
   best.join("").size
 }
 

@@ -3,6 +3,7 @@ import router
 import storage
 import tab
 import ./cars { Mode, ShiftNumber }
+import ./coach
 import ./crew
 import ./logbook { Attempt, Logbook }
 import ./phrase { Key }
@@ -18,6 +19,10 @@ pub live shift = @attempt.shift
 pub live is_linked = @attempt.is_linked
 pub live counts_toward_best = @logbook.value.counts(@attempt)
 pub live best_cents = @logbook.value.best_cents(@shift.mode)
+
+// The guidance follows just the visit, so that a tick of the clock doesn't work it out again.
+live visit = @shift.visit
+pub live guidance = coach.guidance_for(@visit)
 
 // The other mode's shift, which waits here with its clock stopped.
 var set_aside: Attempt? = none
@@ -56,6 +61,11 @@ fn complain(reason: Str) {
 
 pub fn take_hint() {
   @attempt.shift.take_hint()
+  save()
+}
+
+pub fn take_coaching() {
+  @attempt.shift.take_coaching()
   save()
 }
 
@@ -102,12 +112,19 @@ fn show(take next: Attempt) {
 }
 
 fn save() {
+  record_attempt()
+
+  // A tab that was frozen may only now have found out that it's behind. Once it has caught up, any
+  // help that it has just bought for the same car still has to be saved.
+  was_behind = @logbook.value.newer_than(@attempt) is not none
+  follow_logbook()
+  if was_behind { record_attempt() }
+  update_address()
+}
+
+fn record_attempt() {
   latest = copy @attempt
   @attempt = @logbook.change(it => it.record(latest))
-
-  // A tab that was frozen may only now have found out that it's behind.
-  follow_logbook()
-  update_address()
 }
 
 fn follow_logbook() {

@@ -1,9 +1,9 @@
 // How the page puts things into words.
-import ./coach
+import ./coach { Guidance, Move }
 import ./crew { Attendant }
 import ./dictionary
 import ./orders
-import ./phrase { Refusal, most_letters }
+import ./phrase { Phrase, Refusal, most_letters }
 import ./shift { Shift, room_in_line }
 import ./visit { Visit }
 
@@ -84,6 +84,27 @@ fn verdict(shift: Shift) -> Text {
   }
 
   "{letters(spare)} over. Ringing this up would bring {more_cars(at_stake)} into the line."
+}
+
+pub fn from_here(guidance: Guidance) -> Text {
+  if guidance.from_here is some(count) { "{count} from here" } else { "No finish from here" }
+}
+
+pub fn direction(guidance: Guidance, typed: Phrase) -> Text {
+  if guidance.move is some(move) { return "Press {key_name(move)}" }
+  if guidance.on_track == typed { return "On track" }
+  if guidance.on_track.is_empty() { return "Start over to tie" }
+  "Back up to {in_capitals(guidance.on_track.words())}"
+}
+
+fn key_name(move: Move) -> Text {
+  match move {
+    :press(:letter(letter)) => capital(letter)
+    :press(:space) => "Space"
+    :press(:backspace) => "Backspace"
+    :press(:clear) => "Start over"
+    :ring_up => "Ring up"
+  }
 }
 
 // Where a phrase that's over the shortest went wrong, and how it could have gone on from there.
