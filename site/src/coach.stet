@@ -65,7 +65,8 @@ pub fn best_finish(start: Phrase, visit: Visit) -> List<Text>? {
 fn shortest_from(finished: [Text], current: Str, visit: Visit) -> List<Text>? {
   proved require every word in finished { dictionary.words.has(word) }
 
-  visit.plans.shortest_from(visit.car.order, dictionary.words, finished, current)
+  section = dictionary.section_for(current)
+  visit.plans.shortest_from(visit.car.order, dictionary.words, finished, current, section)
 }
 
 fn is_on_track(start: Phrase, visit: Visit) -> Bool {

@@ -15,6 +15,14 @@ expect not is_word("") and not is_word("wai") and not is_word("rpm")
 expect begins_word("") and begins_word("wai") and begins_word("waiter")
 expect not begins_word("wq") and not begins_word("waiterz")
 
+test "a section has just the words that share a first letter" {
+  for letter in "abcdefghijklmnopqrstuvwxyz A~".chars {
+    expect section_for("{letter}q") == words.filter(word => word.starts_with("{letter}"))
+  }
+
+  expect section_for("").size == words.size and section_for("é").is_empty()
+}
+
 test "the letters after some text are just those that keep it the start of a word" {
   text = each("", "q", "wat", "waiter", "waitress", "zz")
   for letter in "abcdefghijklmnopqrstuvwxyz".bytes {

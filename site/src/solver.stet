@@ -45,14 +45,21 @@ pub fn Plans.shortest_phrase(self, order: Order, list: [Text]) -> List<Text>? {
 }
 
 // The same, among the phrases that begin with these finished words and the start of another.
+// That word is looked for only in `section`, which may be any part of the list that has them all.
 pub fn Plans.shortest_from(
   self,
   order: Order,
   list: [Text],
   finished: [Text],
   current: Str,
+  section: [Text],
 ) -> List<Text>? {
   proved require @are_for(order, list) and every word in finished { list.has(word) }
+  proved require every word in section { list.has(word) }
+  proved require every word in list {
+    if word.starts_with(current) { section.has(word) }
+  }
+
   claim if result is some(best) {
     continues(best, finished, current) and serves(best, order, list)
   }
@@ -70,7 +77,7 @@ pub fn Plans.shortest_from(
   rest = try if current.is_empty() {
     plans[state]
   } else {
-    best_plan_starting(current, order, state, list, plans)
+    best_plan_starting(current, order, state, section, plans)
   }
 
   finished.list() + rest.words

@@ -58,7 +58,7 @@ test "agrees with trying every phrase" (wanted: [List<Letter>; 3], offered: [Lis
 }
 
 fn finish_of(order: Order, list: [Text], finished: [Text], current: Str) -> List<Text>? {
-  Plans(order, list).shortest_from(order, list, finished, current)
+  Plans(order, list).shortest_from(order, list, finished, current, list)
 }
 
 test "a finish keeps the spaces that were typed, and may lengthen the last word" {
