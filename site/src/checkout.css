@@ -21,6 +21,9 @@
 .lesson { margin: 0; padding: 6px 0; border-top: 2px dashed #c9c6bb; font-weight: 700; text-transform: none; }
 .total { border-top: 2px solid var(--ink); font-size: 20px; font-weight: 700; }
 
+.total.coached { align-items: center; }
+.total.coached :first-child { font-size: 0.7em; }
+
 .outcome { flex: 0 1 310px; }
 h2 { margin: 0; color: var(--cream); font: italic 700 30px/1.15 var(--font-heading); }
 .outcome p { margin: 10px 0 20px; color: var(--soft); }

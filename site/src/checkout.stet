@@ -13,7 +13,7 @@ pub view Checkout(shift: Shift) {
     <Paper receipt={receipt} lesson={wording.lesson(shift.visit)}/>
     <div class="outcome">
       <div id="outcome">
-        <h2>{praise(receipt.spare_letters())}</h2>
+        <h2>{praise(receipt.spare_letters(), receipt.is_coached())}</h2>
         <p>{comparison(receipt)} " " {effect_on_line(shift, receipt)}</p>
       </div>
       <button class="primary" autofocus aria-describedby="outcome" on.click={station.move_on()}>
@@ -23,11 +23,12 @@ pub view Checkout(shift: Shift) {
   </section>
 }
 
-table praise(spare_letters: Int) -> Str {
-  0    => "Perfect service!"
-  1    => "Nicely done!"
-  2    => "Not bad."
-  else => "The long way around."
+table praise(spare_letters: Int, is_coached: Bool) -> Str {
+  0 | false => "Perfect service!"
+  0 | true  => "Well coached!"
+  1 | _     => "Nicely done!"
+  2 | _     => "Not bad."
+  _ | _     => "The long way around."
 }
 
 fn comparison(receipt: Receipt) -> Text {
@@ -57,14 +58,20 @@ view Paper(receipt: Receipt, lesson: Text?) {
     <Entry title="Yours" phrase={receipt.phrase} order={receipt.car.order} room={@room}/>
     <Entry title="Shortest" phrase={receipt.benchmark} order={receipt.car.order} room={@room}/>
     if lesson is some(words) { <p class="lesson">{words}</p> }
-    <p class="entry total">
+    <p class="entry total" class.coached={receipt.is_coached()}>
       <span>{tip_label(receipt)}</span><span>{wording.dollars(receipt.tip_cents())}</span>
     </p>
   </article>
 }
 
 fn tip_label(receipt: Receipt) -> Text {
-  if receipt.hints == 0 { "Tip" } else { "Tip, less {receipt.hints.with_noun("hint", "hints")}" }
+  var costs = List<Text>()
+  if receipt.hints > 0 { costs.push(receipt.hints.with_noun("hint", "hints")) }
+  if receipt.is_coached() {
+    costs.push("{wording.price(receipt.coach_cents())} for the coach")
+  }
+
+  if costs.is_empty() { "Tip" } else { "Tip, less {costs.join(" and ")}" }
 }
 
 view Entry(title: Str, phrase: List<Text>, order: Order, room: Int) {

@@ -1,6 +1,8 @@
 // The coach, as the page shows it.
 import test_tabs { BrowserTab, css, open_tab, role }
-import ./helpers { coach_button, coaching, marked, ring_up, show_me_button, type_keys, typed }
+import ./helpers {
+  coach_button, coaching, marked, ring_up, serve_car, show_me_button, type_keys, typed,
+}
 
 with test_tabs
 
@@ -19,7 +21,8 @@ test "the coach follows each key, and marks the letters that are off track" {
   expect coaching(tab) == "9 from here, Back up to OW A TILE" and marked(tab) == ""
   tab.press("backspace")
   ring_up(tab, "r")
-  expect tab.texts(css(".total span"))[1] == "$0.50"
+  expect tab.texts(css(".total span")) == ["Tip, less 50¢ for the coach", "$0.50"]
+  expect tab.is_visible("Well coached!") and not tab.screen().lower_ascii().contains("perfect")
 }
 
 test "the coach starts from what's typed, outlasts Esc, and knows when there's no finish" {
@@ -60,7 +63,7 @@ test "Show me backs up only as far as it must, and costs the whole tip" {
   expect typed(tab) == "OILAIR" and marked(tab) == "ILAIR" and tab.is_disabled(show_me_button)
   expect follow_show_me(tab) == "Backspace, Backspace, Backspace, W, A, I, T, E, R, Ring up"
   expect tab.count(css(".weave[aria-label='oil waiter']")) == 1
-  expect tab.texts(css(".total span"))[1] == "$0.00"
+  expect tab.texts(css(".total span")) == ["Tip, less 75¢ for the coach", "$0.00"]
   expect tab.has_text(css("#outcome"), "Nobody joined the line")
   expect tab.texts(css(".lesson")) == ["On track through O: OW A TILER"]
 }
@@ -71,7 +74,8 @@ test "Show me outlasts a reload but not its car, and follows a key that it didn'
   tab.click(show_me_button)
   tab.reload()
   expect follow_show_me(tab) == "O, W, Space, A, Space, T, I, L, E, R, Ring up"
-  expect tab.texts(css(".total span"))[1] == "$0.00"
+  expect tab.texts(css(".total span")) == ["Tip, less $1.00 for the coach", "$0.00"]
+  expect tab.is_visible("Well coached!")
   tab.click("Next car")
   expect coaching(tab) == "" and tab.count(css(".named")) == 0
   tab.click(coach_button)
@@ -90,4 +94,41 @@ test "Space and Enter still work after both steps were bought from the keyboard"
   expect coaching(tab) == "9 from here, Press Space"
   ring_up(tab, " oil")
   expect tab.is_visible("Next car")
+}
+
+test "a coached car's tip counts, but the car isn't perfect, in any tab" {
+  (first, second) = (open_tab("/"), open_tab("/"))
+  first.click("Hint −20¢")
+  first.click(coach_button)
+  expect second.texts(css(".hint span")) == ["O_ A T____"]
+  expect coaching(second) == "8 from here, On track"
+  second.reload()
+  ring_up(second, "ow a tiler")
+  expect second.texts(css(".total span")) == ["Tip, less 1 hint and 50¢ for the coach", "$0.30"]
+  second.press("enter")
+  serve_car(second, "trim unset")
+  second.click(coach_button)
+  ring_up(second, "wig brakes wow wow wow")
+  expect second.texts(css(".total span")) == ["Tip, less 10¢ for the coach", "$0.00"]
+  second.press("enter")
+  for tab in [first, second] {
+    expect tab.is_visible("Gridlock!")
+    expect tab.texts(css(".summary dd")) == ["3", "1", "$1.30", "$1.30"]
+    expect tab.texts(css(".ledger td:nth-child(3)"))
+      == ["OW A TILER coached", "TRIM UNSET", "WIG BRAKES WOW WOW WOW coached"]
+    tab.click("Challenge a friend")
+    expect (tab.copied() else "").lines()[1] == "⬜🟩⬜🚧 $1.30 in tips"
+  }
+}
+
+test "a car that Show me served is marked as coached too" {
+  tab = open_tab("/")
+  tab.click(coach_button)
+  tab.click(show_me_button)
+  serve_car(tab, "ow a tiler")
+  serve_car(tab, "tune rims rinse wow")
+  expect tab.texts(css(".summary dd")) == ["2", "0", "$0.10", "$0.10"]
+  expect tab.texts(css(".ledger td:nth-child(3)")) == ["OW A TILER coached", "TUNE RIMS RINSE WOW"]
+  tab.click("Challenge a friend")
+  expect (tab.copied() else "").lines()[1] == "⬜🟥🚧 $0.10 in tips"
 }

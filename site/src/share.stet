@@ -41,15 +41,18 @@ fn copy_result(shift: Shift) {
 
 // This has a square for each car, and gives away no phrase.
 fn result_of(shift: Shift) -> Text {
-  squares = shift.receipts.map(receipt => copy square(receipt.spare_letters())).join("")
+  squares = shift.receipts
+    .map(receipt => copy square(receipt.spare_letters(), receipt.is_coached()))
+    .join("")
   ending = if shift.is_gridlocked() { "🚧" } else { "🏁" }
   "Full Service Typing: {shift.mode.title} {shift.number}\n"
     + "{squares}{ending} {wording.dollars(shift.tip_cents())} in tips"
 }
 
-table square(spare_letters: Int) -> Str {
-  0    => "🟩"
-  1    => "🟨"
-  2    => "🟧"
-  else => "🟥"
+table square(spare_letters: Int, is_coached: Bool) -> Str {
+  _ | true => "⬜"
+  0 | _    => "🟩"
+  1 | _    => "🟨"
+  2 | _    => "🟧"
+  _ | _    => "🟥"
 }

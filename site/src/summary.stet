@@ -8,7 +8,7 @@ import ./visit { Receipt }
 import ./wording
 
 pub view Summary(shift: Shift) {
-  live perfect = shift.receipts.count(receipt => receipt.spare_letters() == 0)
+  live perfect = shift.receipts.count(receipt => receipt.is_perfect())
 
   <section class="summary" aria-labelledby="ending">
     // The focus doesn't start on a button, since one Enter too many would skip all of this.
@@ -49,7 +49,16 @@ pub view Summary(shift: Shift) {
   </section>
 }
 
-pub data Row { car: Int, jobs: Text, yours: Text, shortest: Text, over: Int, tip: Int }
+pub data Row {
+  car: Int,
+  jobs: Text,
+  yours: Text,
+  shortest: Text,
+  over: Int,
+  tip: Int,
+  is_coached: Bool,
+}
+
 pub Row is fields.Fields
 
 fn row_for(receipt: Receipt) -> Row {
@@ -60,6 +69,7 @@ fn row_for(receipt: Receipt) -> Row {
     shortest: wording.in_capitals(receipt.benchmark),
     over: receipt.spare_letters(),
     tip: receipt.tip_cents(),
+    is_coached: receipt.is_coached(),
   }
 }
 
@@ -78,6 +88,10 @@ view Ledger(receipts: List<Receipt>) {
   <data_table.Table table={@table} label="Receipts" empty="No car was served." class="ledger">
     view cell(row, field) {
       match field {
+        "yours" if row.is_coached => {
+          "{row.yours} "
+          <span class="badge">"coached"</span>
+        }
         "tip" => "{wording.dollars(row.tip)}"
         else => "{@table.cell_text(row, field)}"
       }

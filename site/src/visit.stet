@@ -138,6 +138,15 @@ pub fn Receipt.spare_letters(self) -> Int {
   letter_count(@phrase) - letter_count(@benchmark)
 }
 
+// A hint doesn't spoil a perfect phrase, but the coach does.
+pub fn Receipt.is_perfect(self) -> Bool {
+  claim result == (length_of(@phrase) == length_of(@benchmark) and @coaching == :off)
+
+  @spare_letters() == 0 and not @is_coached()
+}
+
+pub fn Receipt.is_coached(self) -> Bool { @coaching != :off }
+
 table cents_for(spare_letters: Int) -> Int {
   0    => 100
   1    => 75

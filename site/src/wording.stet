@@ -21,6 +21,10 @@ pub fn line_count(shift: Shift) -> Text {
 
 pub fn dollars(cents: Int) -> Text { "${cents / 100}.{(cents % 100).zero_pad(2)}" }
 
+pub fn price(cents: Int) -> Text {
+  if cents < 100 { "{cents}¢" } else { dollars(cents) }
+}
+
 pub fn explain(refusal: Refusal) -> Text {
   match refusal {
     :dead_end(attempt) => explain_dead_end(attempt)
