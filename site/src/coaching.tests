@@ -1,5 +1,5 @@
 // The coach, as the page shows it.
-import test_tabs { BrowserTab, css, open_tab, role }
+import test_tabs { BrowserTab, css, open_tab, wait }
 import ./helpers {
   coach_button, coaching, marked, ring_up, serve_car, show_me_button, type_keys, typed,
 }
@@ -131,4 +131,40 @@ test "a car that Show me served is marked as coached too" {
   expect tab.texts(css(".ledger td:nth-child(3)")) == ["OW A TILER coached", "TUNE RIMS RINSE WOW"]
   tab.click("Challenge a friend")
   expect (tab.copied() else "").lines()[1] == "⬜🟥🚧 $0.10 in tips"
+}
+
+test "the coach stays with its own mode's car, and counts as having seen an answer" {
+  tab = open_tab("/")
+  tab.click("Rush hour")
+  tab.click(coach_button)
+  wait(60s)
+  expect helpers.standing(tab) == "Shift 1, Car 1, Tips $0.00, Next in 45s"
+  tab.click("Day shift")
+  expect coaching(tab) == "" and tab.is_enabled(coach_button)
+  tab.click("Rush hour")
+  expect coaching(tab) == "9 from here, On track"
+  tab.reload()
+  tab.click("Rush hour")
+  expect helpers.standing(tab).starts_with("Shift 2,") and coaching(tab) == ""
+
+  tab.visit("/?day=2")
+  tab.click(coach_button)
+  tab.visit("/")
+  serve_car(tab, "oil fair waters")
+  expect helpers.counts(tab)
+  tab.click("Next shift")
+  serve_car(tab, "tune air paint wow wow")
+  expect tab.is_visible("Gridlock!") and not helpers.counts(tab)
+}
+
+test "the clock runs on through both steps" {
+  tab = open_tab("/?rush=1")
+  type_keys(tab, "a")
+  for button in [coach_button, show_me_button] {
+    wait(1700ms)
+    tab.click(button)
+  }
+
+  wait(1700ms)
+  expect helpers.standing(tab).ends_with("Next in 40s")
 }

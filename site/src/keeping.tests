@@ -3,12 +3,14 @@ import random
 import test_tabs { BrowserTab, css, open_tab }
 import ./cars { Mode }
 import ./dictionary
-import ./helpers { counts, jobs_wanted, serve_car, standing }
+import ./helpers {
+  coach_button, coaching, counts, jobs_wanted, serve_car, show_me_button, standing,
+}
 
 with test_tabs
 
 // Each of these can be done at the counter or at a summary. The last two end the shift first.
-type Step = serve_well | serve_badly | hint | go_on | try_again
+type Step = serve_well | serve_badly | hint | coach | go_on | try_again
 
 // Hints and good service come oftener, so that shifts get past their first car.
 fn draw_steps(seed: Int, count: Size) -> List<Step> {
@@ -32,6 +34,11 @@ fn take_step(tab: BrowserTab, step: Step) {
   match step {
     :serve_well => serve_car(tab, shortest_for(jobs))
     :serve_badly => serve_car(tab, "{jobs} wow")
+    :coach => if tab.is_visible(coach_button) {
+      tab.click(coach_button)
+    } else if tab.is_enabled(show_me_button) {
+      tab.click(show_me_button)
+    }
     else => if tab.is_enabled("Hint −20¢") { tab.click("Hint −20¢") }
   }
 }
@@ -45,7 +52,7 @@ fn shortest_for(jobs: Str) -> Text {
 // The day shift that the plain address opens, and the number of the rush hour that it offers.
 fn own_shifts(tab: BrowserTab) -> (Text, Text) {
   tab.visit("/")
-  day = "{standing(tab)}: {tab.texts(css(".tile, .hint, .count, .ledger")).join(" ")}"
+  day = "{standing(tab)}: {tab.texts(css(".tile, .hint, .coach, .count, .ledger")).join(" ")}"
   tab.click("Rush hour")
   (day, standing(tab))
 }
@@ -96,6 +103,9 @@ test "a tab that missed some saves undoes none of them, and catches up" {
     ([], [:serve_well, :serve_well], :serve_badly),
     ([], [:serve_well], :hint),
     ([], [:hint, :hint], :hint),
+    ([], [:coach, :coach], :coach),
+    ([], [:serve_well], :coach),
+    ([], [:coach, :serve_well], :hint),
     ([], [:go_on], :serve_well),
     ([:serve_well], [:try_again], :serve_well),
     ([:serve_badly], [:go_on, :serve_well], :go_on),
@@ -110,6 +120,36 @@ test "a tab that missed some saves undoes none of them, and catches up" {
   behind.store(:local, "logbook", newest, is_heard: false)
   take_step(behind, late)
   expect behind.stored(:local, "logbook") == newest and standing(behind) == standing(ahead)
+}
+
+test "a tab that missed a hint or the coach, and buys the other, keeps both" {
+  (missed, late) = each((Step.hint, Step.coach), (Step.coach, Step.hint))
+  address = each("/", "/?day=3")
+  (behind, ahead) = (open_tab(address), open_tab(address, browser: "ahead"))
+  take_step(ahead, missed)
+  behind.store(:local, "logbook", ahead.stored(:local, "logbook"), is_heard: false)
+  for tab in [behind, ahead] { take_step(tab, late) }
+  expect behind.screen() == ahead.screen()
+  behind.reload()
+  expect behind.screen() == ahead.screen() and coaching(behind).ends_with("On track")
+}
+
+test "a coached car pays the same whether or not it's reloaded after each purchase" {
+  set_time_limit(120s)
+  (steps, tips) = each<(List<Step>, Text)>(
+    ([:coach], "$0.50"),
+    ([:coach, :hint], "$0.30"),
+    ([:hint, :coach, :hint], "$0.10"),
+    ([:coach, :coach], "$0.00"),
+  )
+  (address, is_reloaded) = (each("/", "/?day=3"), each(false, true))
+  tab = open_tab(address)
+  for step in steps + [:serve_well] {
+    take_step(tab, step)
+    if is_reloaded { tab.reload() }
+  }
+
+  expect standing(tab).ends_with("Car 2 of 8, Tips {tips}") and coaching(tab) == ""
 }
 
 // How the player gets from a summary to another shift. The link is to the shift after their own.

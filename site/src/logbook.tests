@@ -94,6 +94,16 @@ test "a tab that missed a hint shows it before the car pays" with test_tabs {
   expect tab.texts(css(".total span")) == ["Tip, less 3 hints", "$0.40"]
 }
 
+test "a tab that missed the coach shows it before the car pays" with test_tabs {
+  (step, shown, tip) = each(("coach", "On track", "$0.50"), ("show_me", "Press Ring up", "$0.00"))
+  tab = open_tab("/")
+  tab.store(:local, "logbook", "\{\"day_coaching\": \"{step}\"}", is_heard: false)
+  ring_up(tab, "ow a tiler")
+  expect helpers.coaching(tab) == "8 from here, {shown}" and typed(tab) == "OWATILER"
+  tab.press("enter")
+  expect tab.texts(css(".total span"))[1] == tip
+}
+
 test "two tabs on different links each keep their own shift" with test_tabs {
   (first, second) = (open_tab("/?day=3"), open_tab("/?day=2"))
   serve_car(first, "fan mirror")
