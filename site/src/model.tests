@@ -15,6 +15,8 @@ pub data Game {
   // The keys that were accepted, as in "ow a ti".
   text: Text = "",
   hints: Int = 0,
+  // 1 for Coach, and 2 for Show me.
+  coach_steps: Int = 0,
   served: Int = 0,
   cents: Int = 0,
   line: Int = 2,
@@ -31,7 +33,16 @@ pub fn Game.new(mode: Mode, number: Int) -> Game {
 fn Game.pull_in(edit self) {
   order = cars.car_at(@mode, @number, @served).order
   best = helpers.shortest_phrase(order, dictionary.words) else panic("no phrase")
-  self = Game { ..self, place: @served, jobs: order.list(), best, text: "", hints: 0 }
+  self = Game {
+    ..self,
+    place: @served,
+    jobs: order.list(),
+    best,
+    text: "",
+    hints: 0,
+    coach_steps: 0,
+  }
+
   @screen = :counter
 }
 
@@ -91,7 +102,10 @@ fn Game.ring_up(edit self) {
   if @jobs.any(job => @had(job) != job) { return }
   if @last_word() != "" and not dictionary.words.has(@last_word()) { return }
   over = @letters().size - @fewest()
-  @cents += max(([100, 75, 50, 25].get(over) else 10) - 20 * @hints, 0)
+  if @coach_steps < 2 {
+    @cents += max(([100, 75, 50, 25].get(over) else 10) - 20 * @hints - 50 * @coach_steps, 0)
+  }
+
   @line += max(over - 1, 0)
   @served += 1
   @screen = :receipt
@@ -103,4 +117,101 @@ pub fn Game.tick(edit self) {
   @seconds = if left == 1 { @gap() } else { left - 1 }
   if left == 1 { @line += 1 }
   if @line == 6 { @screen = :summary }
+}
+
+// The coach's answers for one car. This has its own search, which tries every word at every turn
+// and remembers the best ending for each way that the jobs can stand.
+pub type Tutor { jobs: List<Text>, endings: Map<[Int; 3], List<Text>> = Map() }
+
+pub fn Tutor.new(game: Game) -> Tutor { Tutor { jobs: game.jobs } }
+
+fn rank(phrase: List<Text>) -> (Int, Int, List<Text>) {
+  (phrase.join("").size, phrase.size, phrase)
+}
+
+fn Tutor.after(self, before: [Int; 3], letters: Str) -> [Int; 3] {
+  var done = before
+  for letter in letters.bytes {
+    for who, job in @jobs {
+      if job.bytes.get(done[who]) == letter { done[who] += 1 }
+    }
+  }
+
+  done
+}
+
+// The best words to add, of which the first has to begin with `start`.
+fn Tutor.ending(edit self, done: [Int; 3], start: Str) -> List<Text> {
+  if start == "" and done.sum() == @jobs.join("").size { return [] }
+  if start == "" and @endings.get(done) is some(known) { return known }
+  var best = List<Text>()
+  for word in dictionary.words {
+    next = @after(done, word)
+    if not word.starts_with(start) or (start == "" and next == done) { continue }
+    ending = [copy word] + @ending(next, "")
+    if best.is_empty() or rank(ending) < rank(best) { best = ending }
+  }
+
+  if start == "" { @endings[done] = best }
+  best
+}
+
+fn Tutor.best_finish(edit self, text: Str) -> Text? {
+  var words = text.split(' ').map(word => copy word)
+  last = words.pop() else ""
+  finish = words + @ending(@after([0, 0, 0], words.join("")), last)
+  if finish.join("").size <= 24 { finish.join(" ") } else { none }
+}
+
+fn letters_in(text: Str) -> Int { text.replace(" ", "").size }
+
+fn Tutor.on_track(edit self, game: Game) -> Text {
+  var longest = ""
+  for size in 0..=game.text.size {
+    start = game.text.first_bytes(size)
+    if @best_finish(start) is some(finish) and letters_in(finish) == game.fewest() {
+      longest = start
+    }
+  }
+
+  longest
+}
+
+pub fn Tutor.marked(edit self, game: Game) -> Text {
+  game.letters()[letters_in(@on_track(game))..].upper_ascii()
+}
+
+pub fn Tutor.key(edit self, game: Game) -> Text {
+  finish = @best_finish(game.text) else return "Backspace"
+  if letters_in(finish) > game.fewest() + 1 { return "Backspace" }
+  if finish == game.text.trim() { return "Ring up" }
+  next = "{Char(finish[game.text.size])}"
+  if next == " " { "Space" } else { next.upper_ascii() }
+}
+
+pub fn Tutor.says(edit self, game: Game) -> Text {
+  count = @best_finish(game.text).map(finish => "{letters_in(finish)}") else "No finish"
+  part = @on_track(game)
+  message = if game.coach_steps == 2 {
+    "Press {@key(game)}"
+  } else if part == game.text {
+    "On track"
+  } else if part == "" {
+    "Start over to tie"
+  } else {
+    "Back up to {part.trim().upper_ascii()}"
+  }
+
+  "{count} from here, {message}"
+}
+
+pub fn Tutor.lesson(edit self, game: Game) -> Text? {
+  if game.letters().size == game.fewest() { return none }
+  part = @on_track(game)
+  if part == "" {
+    return "No shortest phrase starts with {game.text.first_bytes(1).upper_ascii()}"
+  }
+
+  finish = @best_finish(part) else panic("no finish")
+  "On track through {part.trim().upper_ascii()}: {finish.upper_ascii()}"
 }

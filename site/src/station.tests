@@ -1,7 +1,8 @@
+import random
 import test_tabs { BrowserTab, css, open_tab, wait }
 import ./crew { Attendant }
 import ./helpers { advice, jobs_wanted, pips, progress, standing, type_keys, typed }
-import ./model { Game }
+import ./model { Game, Tutor }
 import ./phrase { Letter }
 
 with test_tabs
@@ -146,6 +147,7 @@ type Move =
   | backspace
   | escape
   | hint
+  | coach
   | enter
   | type_job(Attendant)
   | type_benchmark
@@ -182,6 +184,10 @@ fn make_move(tab: BrowserTab, edit game: Game, edit other: Game, move: Move) {
     :hint => if game.has_hint() {
       tab.click("Hint −20¢")
       game.hints += 1
+    }
+    :coach => if game.screen == :counter and game.coach_steps < 2 {
+      tab.click([helpers.coach_button, helpers.show_me_button][game.coach_steps])
+      game.coach_steps += 1
     }
     :enter => {
       tab.press("enter")
@@ -224,6 +230,10 @@ fn expect_showing(tab: BrowserTab, game: Game) {
       expect tab.texts(css(".hint span")).join("").bytes.count(byte => byte is 'A'..='Z')
         == game.best.sum(word => min(word.size, game.hints))
       expect tab.is_enabled("Hint −20¢") == game.has_hint()
+      expect tab.is_visible(helpers.coach_button) == (game.coach_steps == 0)
+      expect tab.count(css(".coach")) == min(game.coach_steps, 1)
+      expect tab.count(css(".key.named")) == game.coach_steps / 2
+      if game.coach_steps == 0 { expect helpers.marked(tab) == "" }
     }
     :receipt => {
       expect tab.texts(css(".heading span"))[1] == game.jobs.join(", ")
@@ -252,6 +262,51 @@ fn play(mode: Mode, number: ShiftNumber, moves: [Move]) -> BrowserTab {
 test "the page agrees with a plain model" (mode: Mode, number: ShiftNumber, moves: Moves) {
   set_time_limit(120s)
   _ = play(mode, number, moves)
+}
+
+fn move_for(key: Str) -> Move {
+  match key {
+    "Backspace" => :backspace
+    "Space" => :space
+    "Ring up" => :enter
+    else => :letter(Letter(key.lower_ascii()[0]))
+  }
+}
+
+// Keys are a mix of the best ones and stray ones, so that the phrase leaves the track and comes
+// back.
+test "the coach, Show me and the receipt's lesson agree with the model" {
+  set_time_limit(240s)
+  (mode, number, place) =
+    each<(Mode, ShiftNumber, Int)>((:day, 1, 1), (:day, 3, 0), (:rush, 1, 0), (:day, 1, 6))
+  tab = open_tab("/?{mode.name}={number}")
+  var game = Game(mode, number), other = copy game, rng = random.new(number + place)
+  for _ in 0..place {
+    for move in [Move.serve, :enter] { make_move(tab, edit game, edit other, move) }
+  }
+
+  var tutor = Tutor(game)
+  for turn in 0..200 {
+    if game.screen != :counter { break }
+    best = move_for(tutor.key(game))
+    strays = [Move.space, :backspace, :letter(Letter('a' + u8(rng.below(26)))), :type_job(:dot)]
+    move = if turn == 0 or turn == 50 {
+      Move.coach
+    } else if turn < 80 and (best == :enter or rng.below(4) == 0) {
+      strays[rng.below(if turn % 25 < 20 { 3 } else { 4 })]
+    } else {
+      best
+    }
+
+    make_move(tab, edit game, edit other, move)
+    expect_showing(tab, game)
+    if game.screen != :counter { break }
+    expect helpers.coaching(tab) == tutor.says(game) and helpers.marked(tab) == tutor.marked(game)
+    if game.coach_steps == 2 { expect tab.name_of(css(".key.named")) == tutor.key(game) }
+  }
+
+  expect tab.has_text(css("#outcome"), "Nobody joined the line")
+  expect tab.texts(css(".lesson")).first() == tutor.lesson(game)
 }
 
 test "the page agrees with the model on a full phrase" {
