@@ -57,7 +57,7 @@ button:focus-visible { outline: 2px solid var(--cream); outline-offset: 2px; }
 .desk > * { min-width: 0; }
 
 @media (max-width: 680px) {
-  .desk { gap: 4px; padding: 6px 6px 10px; }
+  .desk { gap: 4px; padding: 6px 6px 4px; }
 }
 
 /* A phone that's held sideways. The views' own sheets repeat this query. */

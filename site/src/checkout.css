@@ -42,11 +42,16 @@ h2 { margin: 0; color: var(--cream); font: italic 700 30px/1.15 var(--font-headi
   .outcome p { margin: 2px 8px 10px; font-size: 14px; }
 }
 
+/* On a short screen, the lines close up to make room for the lesson and the coach's price. */
+@media (max-width: 680px) and (max-height: 740px), (max-height: 500px) and (orientation: landscape) {
+  .checkout { row-gap: 6px; }
+  .entry, .lesson { padding: 2px 0; line-height: 1.25; }
+  .phrase { padding-bottom: 3px; }
+}
+
 @media (max-height: 500px) and (orientation: landscape) {
   .checkout { flex-direction: row; gap: 24px; }
   .paper { flex: 0 1 330px; padding: 2px 14px 10px; font-size: 12px; }
-  .entry { padding: 4px 0; }
-  .phrase { padding-bottom: 4px; }
   .total { font-size: 16px; }
   .outcome { flex: 0 1 260px; text-align: left; }
   h2 { font-size: 22px; }

@@ -86,9 +86,13 @@
 .slot.typed.spare { background: #6b5a3c; }
 .slot.typed.costly { background: #96261f; }
 
-/* A letter that's off track is struck out, and its slot is ringed with dashes. */
-.slot.astray { outline: 2px dashed var(--amber); outline-offset: -4px; }
-.astray .glyph { text-decoration: line-through 0.1em var(--amber); }
+/* A letter that's off track is capped with hazard stripes, so that it doesn't take color to see it. */
+.slot.typed.astray {
+  background-image: repeating-linear-gradient(-45deg, var(--amber) 0 3px, var(--ink) 3px 6px);
+  background-size: 100% 16%;
+  background-repeat: no-repeat;
+  color: var(--amber);
+}
 
 .slot.starts-word:not(:first-child), .caret.apart { margin-left: min(20px, 2.6cqw); }
 
@@ -139,6 +143,12 @@
   .slots + .tally { order: 1; }
   .tally b { display: inline; font-size: 16px; }
   .advice { min-height: 40px; margin: 0; font-size: 14px; line-height: 20px; }
+  .coach { gap: 4px; margin: 0 0 2px; font-size: 12px; line-height: 18px; }
+  .coach span { padding: 0 5px; }
+
+  /* The picture can't get any smaller, so the job cards give the coach its row. */
+  .coached .job { padding-block: 2px; }
+  .coached .tile { line-height: 26px; }
 }
 
 @media (max-height: 500px) and (orientation: landscape) {
@@ -159,4 +169,6 @@
   .slots + .tally { order: 1; }
   .tally b { display: block; font-size: 18px; }
   .advice { min-height: 18px; margin: 0; font-size: 13px; line-height: 18px; }
+  .coach { margin: 0 0 2px; font-size: 13px; line-height: 16px; }
+  .coach span { padding: 0 10px; }
 }

@@ -11,7 +11,7 @@ import ./wording
 pub view Counter() {
   live visit = station.shift.visit
 
-  <section class="counter" aria-label="The car at the pump">
+  <section class="counter" class.coached={@visit.coaching != :off} aria-label="The car at the pump">
     <ul class="jobs">
       for attendant in Attendant.all { <JobCard attendant={attendant} visit={@visit}/> }
     </ul>

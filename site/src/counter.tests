@@ -57,7 +57,7 @@ fn expect_all_in_view_sideways(tab: BrowserTab) {
   wait(1s)
   for (width, height) in [(568, 320), (667, 375), (740, 360), (844, 330), (844, 390), (932, 430)] {
     tab.resize(width, height)
-    needed = ".tile, .tally, .slot, .hint span, .advice, .key, .line-count"
+    needed = ".tile, .tally, .slot, .hint span, .advice, .coach span, .key, .line-count"
     parts = tab.bounding_boxes(css("{needed}, .patch, .standing span, .top-bar button"))
     for i, part in parts {
       expect part.x >= 0.0 and part.x + part.width <= F64(width)
@@ -65,7 +65,7 @@ fn expect_all_in_view_sideways(tab: BrowserTab) {
       expect not parts[..i].any(earlier => earlier.overlaps(part))
     }
 
-    expect tab.texts(css(".key")).size == 31 and tab.texts(css(".line-count b")).size == 1
+    expect tab.texts(css(".key")).size == 32 and tab.texts(css(".line-count b")).size == 1
   }
 }
 
@@ -74,6 +74,8 @@ test "all that's needed to play is in view and uncovered on any phone that's hel
   tab = open_longest_hint()
   expect_all_in_view_sideways(tab)
   type_keys(tab, "coolant struts seats waiter")
+  expect_all_in_view_sideways(tab)
+  tab.click(helpers.coach_button)
   expect_all_in_view_sideways(tab)
   tab.visit("/?rush=999999")
   expect_all_in_view_sideways(tab)
@@ -89,4 +91,68 @@ test "held sideways, the top bar counts the line as the sign would" {
   expect tab.texts(css(".line-count b")) == ["4 of 5"]
   serve_car(tab, "tune rims rinse")
   expect tab.texts(css(".line-count.full b")) == ["JAMMED"]
+}
+
+// Everything on the counter or the receipt, and above it, has to show with no scrolling.
+fn expect_all_fits_a_phone(tab: BrowserTab) {
+  wait(3s)
+  for (width, height) in [(360, 640), (844, 390), (667, 375)] {
+    tab.resize(width, height)
+    line = if width < height { ".line-sign" } else { ".line-count" }
+    counter = ".job, .tally, .slot, .hint span, .advice, .coach span, .key"
+    receipt = ".paper, .outcome h2, .outcome p, .outcome button"
+    parts = tab.bounding_boxes(css("{line}, {counter}, {receipt}, .standing span, .top-bar button"))
+    for i, part in parts {
+      expect part.x >= 0.0 and part.x + part.width <= F64(width)
+      expect part.y >= 0.0 and part.y + part.height <= F64(height)
+      expect not parts[..i].any(earlier => earlier.overlaps(part))
+    }
+
+    expect tab.bounding_box(css("html")).height <= F64(height)
+    expect tab.texts(css(line)).size == 1 and not tab.overflows_horizontally(css("html"))
+    if tab.count(css(".keyboard")) == 0 { continue }
+    for place in [1, 2, 4] {
+      expect not tab.overflows_horizontally(css(".keys:last-child .key:nth-child({place})"))
+    }
+  }
+}
+
+test "the coach, Show me and their receipt fit a phone, upright or sideways" {
+  set_time_limit(120s)
+  tab = open_tab("/")
+  tab.click("Hint −20¢")
+  expect_all_fits_a_phone(tab)
+  tab.click(helpers.coach_button)
+  type_keys(tab, "ow at file")
+  expect helpers.coaching(tab) == "9 from here, Back up to OW A"
+  expect_all_fits_a_phone(tab)
+  tab.click(helpers.show_me_button)
+  expect helpers.coaching(tab) == "9 from here, Press R"
+  expect_all_fits_a_phone(tab)
+  helpers.ring_up(tab, "r")
+  expect tab.is_visible("On track through OW A: OW A TILER")
+  expect_all_fits_a_phone(tab)
+}
+
+test "the coach's longest messages and the longest receipt fit a phone too" {
+  set_time_limit(120s)
+  tab = open_longest_hint()
+  tab.click(helpers.coach_button)
+  type_keys(tab, "cool seat runts wow wow wow wr")
+  expect helpers.coaching(tab) == "No finish from here, Back up to COOL SEAT RUNTS"
+  expect_all_fits_a_phone(tab)
+  tab.press("escape")
+  helpers.ring_up(tab, "cool seat runts " + each("a", "it", "wow wow wow we"))
+  expect tab.is_visible("On track through COOL SEAT RUNTS: COOL SEAT RUNTS")
+  expect_all_fits_a_phone(tab)
+}
+
+test "buying the coach leaves the bottom row of keys where it was" {
+  set_time_limit(120s)
+  (width, height) = each((360, 640), (1280, 800))
+  tab = open_tab("/")
+  tab.resize(width, height)
+  before = tab.bounding_box("Ring up")
+  tab.click(helpers.coach_button)
+  expect tab.bounding_box("Ring up") == before
 }

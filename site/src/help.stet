@@ -3,7 +3,7 @@ import widgets/dialog
 import ./dictionary
 import ./jobs { Order }
 import ./shift { room_in_line }
-import ./visit { cents_per_hint }
+import ./visit { cents_for_coach, cents_per_hint }
 import ./weave { Weave }
 
 // No car asks for this, so the example gives nothing away.
@@ -33,6 +33,13 @@ pub view Help(on.close) {
         <b>"Try things. "</b>
         "Only the phrase that you ring up counts. It needn't make sense, and spaces are free. "
         "A hint costs {cents_per_hint}¢ of the tip."
+      </li>
+      <li>
+        <b>"Ask the coach. "</b>
+        "For {cents_for_coach}¢ of the tip, it says how short your phrase can still turn out, and marks "
+        "the letters that rule out a tie with the shortest. Show me then names each key, for the "
+        "whole tip. A coached car isn't counted as perfect. Any long phrase's receipt says where it "
+        "went off track, for free."
       </li>
       <li>
         <b>"Pick your pace. "</b>

@@ -41,3 +41,10 @@ test "closing the help with a long press of Esc keeps the phrase" {
   tab.key_up("escape")
   expect not tab.is_visible("Back to work") and typed(tab) == "WAITER"
 }
+
+test "the help explains both steps of the coach, with their prices" {
+  tab = open_tab("/")
+  tab.click("How to play")
+  expect tab.has_text(css(".help"), "Ask the coach. For 50¢ of the tip")
+  expect tab.has_text(css(".help"), "Show me then names each key, for the whole tip.")
+}

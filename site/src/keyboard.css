@@ -23,9 +23,9 @@
 .key.dead-end, .key:disabled { background: var(--panel); color: #74879c; }
 .key.broad { flex-grow: 1; }
 .key.bar { flex-grow: 3; font-size: 15px; }
-.key.action { flex: 0 0 calc(24% - 4px); font-size: 15px; }
+.key.action { flex: 0 0 calc(25% - 4px); font-size: 15px; }
 .key.ready { background: var(--red); color: white; }
-.key small { color: inherit; font-size: 12px; }
+.key small { color: inherit; font-size: 11px; }
 
 /* The key that Show me names is the only light one, and the only one with a ring round it. */
 .key.named { z-index: 1; background: var(--cream); box-shadow: 0 0 0 2px var(--ink), 0 0 0 4px var(--cream); color: var(--ink); }
@@ -42,11 +42,16 @@
 
 @media (max-width: 680px) {
   .enter { display: none; }
-  .key { height: 43px; }
+  .key { height: 42px; }
+  .key.action { flex: 0 0 24%; font-size: 13px; line-height: 15px; }
+  .key small { display: block; }
 }
 
 /* Held sideways, the four rows share the height that the top bar and the counter leave. */
 @media (max-height: 500px) and (orientation: landscape) {
   .keyboard { gap: 4px; width: min(100%, 720px); }
   .key { height: clamp(26px, (100dvh - 188px) / 4, 48px); }
+  .coached .key { height: clamp(26px, (100dvh - 210px) / 4, 48px); }
+  .key.action { font-size: 14px; }
+  .key small { display: inline; }
 }

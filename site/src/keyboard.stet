@@ -16,7 +16,13 @@ pub view Keyboard() {
   live coaching = station.shift.visit.coaching
 
   // A click leaves the focus where it was, so that Space and Enter go on typing.
-  <div class="keyboard" role="group" aria-label="Keyboard" on.mousedown.prevent={}>
+  <div
+    class="keyboard"
+    class.coached={@coaching != :off}
+    role="group"
+    aria-label="Keyboard"
+    on.mousedown.prevent={}
+  >
     <div class="keys"><Letters letters="qwertyuiop" possible={@possible}/></div>
     <div class="keys"><Letters letters="asdfghjkl" possible={@possible}/></div>
     <div class="keys">

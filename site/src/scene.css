@@ -11,8 +11,12 @@
   --cactus: #3f8f6b;
   --pane: #c4e6e6;
   --glow: 0;
+  --coach-room: 0px;
   overflow: hidden;
 }
+
+/* The picture gives the coach its row, so that the keys stay where they were. */
+.scene.coached { --coach-room: 30px; }
 
 .scene.dusk {
   --sky-high: #2b2a5e;
@@ -32,7 +36,7 @@
 svg {
   display: block;
   width: 100%;
-  height: clamp(170px, min(100dvh - 485px, 30vw), 520px);
+  height: clamp(170px, min(100dvh - 485px - var(--coach-room), 30vw), 520px);
   overflow: visible;
 }
 
@@ -47,7 +51,7 @@ svg {
 @keyframes arrive { from { translate: 1800px; opacity: 0; } 20% { opacity: 1; } }
 
 @media (max-height: 740px) {
-  svg { height: clamp(170px, min(100dvh - 441px, 30vw), 520px); }
+  svg { height: clamp(170px, min(100dvh - 441px - var(--coach-room), 30vw), 520px); }
 }
 
 /* A phone shows just the pump and the front of the line. */

@@ -7,7 +7,7 @@ import ./crew_art { AttendantArt }
 import ./shift { Shift, room_in_line }
 
 pub view Scene(shift: Shift) {
-  <div class="scene" class.dusk={shift.mode == :rush}>
+  <div class="scene" class.dusk={shift.mode == :rush} class.coached={shift.visit.coaching != :off}>
     <svg
       viewBox="0 0 1400 380"
       preserveAspectRatio="xMidYMax meet"

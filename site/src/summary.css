@@ -17,6 +17,7 @@ dd { margin: 0; font-size: 24px; font-weight: 800; line-height: 1.2; }
 .choices button:not(.primary) { padding: 10px 20px; border-radius: 50px; }
 
 .ledger { --row-background: var(--asphalt); font-size: 14px; }
+.coached { padding: 0 8px; border-radius: 50px; background: var(--cream); color: var(--ink); font-size: 12px; }
 
 @media (max-width: 680px) {
   .summary { padding: 8px; }

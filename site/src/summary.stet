@@ -90,7 +90,7 @@ view Ledger(receipts: List<Receipt>) {
       match field {
         "yours" if row.is_coached => {
           "{row.yours} "
-          <span class="badge">"coached"</span>
+          <span class="coached">"coached"</span>
         }
         "tip" => "{wording.dollars(row.tip)}"
         else => "{@table.cell_text(row, field)}"
