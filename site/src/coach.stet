@@ -5,6 +5,8 @@ import ./phrase { Key, Letter, Phrase, most_letters }
 import ./shift
 import ./visit { Visit }
 
+part proofs/coach
+
 pub type Move = press(Key) | ring_up
 
 // What the coach shows: the best finish's length, the on-track part, and Show me's key.
@@ -114,8 +116,10 @@ pub fn next_move(visit: Visit) -> Move {
     }
   }
 
+  proof backing_up_gets_nearer(visit)
   finish = best_finish(visit.phrase, visit) else return :press(:backspace)
   if letter_count(finish) > letter_count(visit.benchmark) + 1 { return :press(:backspace) }
+  proof spelling_gets_nearer(finish, visit)
   at = visit.phrase.finished.size
   word = finish.get(at) else return :ring_up
   if word.bytes.get(visit.phrase.current.size) is some(letter) {

@@ -29,6 +29,12 @@ fn is_in_section(at: Int, word: Str, starts: [Size; 257]) -> Bool {
   not word.is_empty() and starts[word[0]] <= at < starts[Int(word[0]) + 1]
 }
 
+pub proof fn no_word_is_empty() {
+  claim every word in words { word.size > 0 }
+
+  prove every at, word in words { is_in_section(at, word, sections.starts) }
+}
+
 // Each key takes several searches, so they look only at the words that share the text's first
 // letter.
 pub fn section_for(text: Str) -> [Text] {
@@ -61,7 +67,13 @@ pub fn letters_after(text: Str) -> Set<u8> {
   }
 
   var letters = Set<u8>()
-  for word in section_for(text) {
+  section = section_for(text)
+  for at, word in section {
+    invariant every letter: u8 {
+      letters.has(letter)
+        == any seen in section[..at] { seen.bytes.starts_with(text.bytes + [letter]) }
+    }
+
     if word.size > text.size and word.starts_with(text) { letters.add(word[text.size]) }
   }
 

@@ -89,7 +89,8 @@ pub spec fn is_shortest(phrase: [Text], order: Order, list: [Text]) -> Bool {
 
 // Whether typing on can make this phrase from some finished words and the start of another.
 pub spec fn continues(phrase: [Text], finished: [Text], current: [u8]) -> Bool {
-  phrase.starts_with(finished)
+  phrase.size >= finished.size
+    and phrase[..finished.size] == finished
     and (current.is_empty()
       or (phrase.size > finished.size and phrase[finished.size].bytes.starts_with(current)))
 }

@@ -70,29 +70,35 @@ pub fn Plans.shortest_from(
     }
   }
 
-  var state = 0
-  for word in finished { state = state_after(order, state, word) }
-
   plans = @by_state.value
-  rest = try if current.is_empty() {
+  state = state_after(order, 0, finished.flat_map(word => word.bytes.list()))
+  rest = if current.is_empty() {
     plans[state]
   } else {
     best_plan_starting(current, order, state, section, plans)
   }
 
-  finished.list() + rest.words
+  proof best_ending_makes_shortest(order, list, plans, finished, current, section, rest)
+  finished.list() + (try rest).words
 }
 
-fn state_after(order: Order, state: Int, word: Str) -> Int {
-  jobs.advance_through(order[0], state / 100, word) * 100
-    + jobs.advance_through(order[1], state / 10 % 10, word) * 10
-    + jobs.advance_through(order[2], state % 10, word)
+fn state_after(order: Order, state: Int, letters: [u8]) -> Int {
+  claim result == after(order, state, letters)
+
+  jobs.advance_through(order[0], state / 100, letters) * 100
+    + jobs.advance_through(order[1], state / 10 % 10, letters) * 10
+    + jobs.advance_through(order[2], state % 10, letters)
 }
 
 // Tries each word that begins this way as the first one, even if it helps nobody.
 fn best_plan_starting(start: Str, order: Order, state: Int, list: [Text], plans: [Plan?]) -> Plan? {
+  proved require is_possible(order, state) and plans.size == state_count
+  claim leads_best(start, order, state, list, plans, result)
+
   var best: Plan? = none
-  for word in list {
+  for i, word in list {
+    invariant leads_best(start, order, state, list[..i], plans, best)
+
     if not word.starts_with(start) { continue }
     rest = plans[state_after(order, state, word)] else continue
     letters = word.size + rest.letters

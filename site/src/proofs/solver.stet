@@ -105,3 +105,111 @@ proof fn first_plan_is_shortest(order: Order, list: [Text], plans: [Plan?]) {
     no_rival_is_shorter(order, list, plans, 0, rival)
   }
 }
+
+// Whether the plan is a word that begins this way and then that word's own plan, and no other such
+// word leads to a shorter one.
+spec fn leads_best(
+  start: [u8],
+  order: Order,
+  state: Int,
+  list: [Text],
+  plans: [Plan?],
+  found: Plan?,
+) -> Bool {
+  (if found is some(plan) {
+    plan.words.first() is some(word)
+      and list.has(word)
+      and word.bytes.starts_with(start)
+      and plans.get(after(order, state, word)) is some(some(rest))
+      and plan.words[1..] == rest.words
+      and plan.letters == word.size + rest.letters
+  })
+    and every word in list {
+      if word.bytes.starts_with(start)
+          and plans.get(after(order, state, word)) is some(some(rest)) {
+        found is some(plan) and plan.letters <= word.size + rest.letters
+      }
+    }
+}
+
+// A phrase serves the order just when its ending finishes from where its first words lead.
+proof fn serving_in_two_parts(order: Order, list: [Text], first: [Text], ending: [Text]) {
+  require every word in first { list.has(word) }
+  claim serves(first + ending, order, list)
+    == (finishes(order, after(order, 0, letters_of(first)), ending)
+      and every word in ending { list.has(word) })
+
+  spec (head, tail) = (letters_of(first), letters_of(ending))
+  serving_is_finishing(order, list, first + ending)
+  word_by_word(order, 0, first + ending)
+  word_by_word(order, after(order, 0, head), ending)
+  prove letters_of(first + ending) == head + tail
+  jobs.progress_carries_over(order[0], 0, head, tail)
+  jobs.progress_carries_over(order[1], 0, head, tail)
+  jobs.progress_carries_over(order[2], 0, head, tail)
+}
+
+proof fn no_ending_is_shorter(
+  order: Order,
+  list: [Text],
+  plans: [Plan?],
+  state: Int,
+  ending: [Text],
+) {
+  require are_best_from(0, order, list, plans) and is_possible(order, state) and ending.size > 0
+  require finishes(order, state, ending) and every word in ending { list.has(word) }
+  claim plans.get(after(order, state, ending[0])) is some(some(rest))
+    and ending[0].size + rest.letters <= length_of(ending)
+
+  no_rival_is_shorter(order, list, plans, after(order, state, ending[0]), ending[1..])
+}
+
+proof fn best_ending_makes_shortest(
+  order: Order,
+  list: [Text],
+  plans: [Plan?],
+  finished: [Text],
+  current: [u8],
+  section: [Text],
+  found: Plan?,
+) {
+  spec state = after(order, 0, letters_of(finished))
+
+  require are_best_from(0, order, list, plans) and every word in finished { list.has(word) }
+  require every word in section { list.has(word) }
+  require every word in list {
+    if word.bytes.starts_with(current) { section.has(word) }
+  }
+
+  require if current.is_empty() {
+    plans.get(state) == some(found)
+  } else {
+    leads_best(current, order, state, section, plans, found)
+  }
+
+  claim if found is some(plan) {
+    continues(finished + plan.words, finished, current)
+      and serves(finished + plan.words, order, list)
+  } by {
+    prove is_sound(order, state, list, found)
+    serving_in_two_parts(order, list, finished, found?.words else [])
+  }
+
+  claim every rival: List<Text> {
+    if continues(rival, finished, current) and serves(rival, order, list) {
+      found is some(plan) and length_of(finished + plan.words) <= length_of(rival)
+    }
+  } by {
+    spec ending = rival[finished.size..]
+    prove rival == finished + ending
+    prove is_sound(order, state, list, found)
+    serving_in_two_parts(order, list, finished, ending)
+    if current.is_empty() {
+      no_rival_is_shorter(order, list, plans, state, ending)
+    } else {
+      prove is_possible(order, state) and finishes(order, state, ending)
+      prove ending.size > 0 and section.has(ending[0]) and ending[0].bytes.starts_with(current)
+      no_ending_is_shorter(order, list, plans, state, ending)
+    }
+  }
+}
