@@ -97,6 +97,7 @@ fn best_plan_starting(start: Str, order: Order, state: Int, list: [Text], plans:
 
   var best: Plan? = none
   for i, word in list {
+    // None of the words so far starts a shorter plan than the best one.
     invariant leads_best(start, order, state, list[..i], plans, best)
 
     if not word.starts_with(start) { continue }

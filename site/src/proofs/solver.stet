@@ -141,7 +141,6 @@ proof fn serving_in_two_parts(order: Order, list: [Text], first: [Text], ending:
 
   spec (head, tail) = (letters_of(first), letters_of(ending))
   serving_is_finishing(order, list, first + ending)
-  word_by_word(order, 0, first + ending)
   word_by_word(order, after(order, 0, head), ending)
   prove letters_of(first + ending) == head + tail
   jobs.progress_carries_over(order[0], 0, head, tail)
@@ -191,6 +190,7 @@ proof fn best_ending_makes_shortest(
     continues(finished + plan.words, finished, current)
       and serves(finished + plan.words, order, list)
   } by {
+    // The plan finishes from where the typed words lead, so the two together serve the car.
     prove is_sound(order, state, list, found)
     serving_in_two_parts(order, list, finished, found?.words else [])
   }
@@ -202,13 +202,10 @@ proof fn best_ending_makes_shortest(
   } by {
     spec ending = rival[finished.size..]
     prove rival == finished + ending
-    prove is_sound(order, state, list, found)
     serving_in_two_parts(order, list, finished, ending)
     if current.is_empty() {
       no_rival_is_shorter(order, list, plans, state, ending)
     } else {
-      prove is_possible(order, state) and finishes(order, state, ending)
-      prove ending.size > 0 and section.has(ending[0]) and ending[0].bytes.starts_with(current)
       no_ending_is_shorter(order, list, plans, state, ending)
     }
   }
