@@ -101,23 +101,37 @@ not about what the page draws. They don't rule out a crash or a hang.
 - **One keystroke advances each attendant by at most one letter.** A letter that's accepted advances
   everyone who needs it next, and nobody else. It's refused just when no listed word goes on that
   way, or the phrase has 24 letters. Space, Backspace and Esc do what's described above, and no key
-  changes the hints, the line or the receipts. (`Phrase.press`, `Shift.press`)
+  changes the hints, the coach, the line or the receipts. (`Phrase.press`, `Shift.press`)
 - The pips under the phrase and the beads on a receipt follow the same rule, so an attendant's
   beads spell just as much of their job as they've had. (`crew.weave`, `beads_spell_the_job`)
 - **A car leaves only when all its jobs are complete and the last word is valid.** The car being
   served can be rung up exactly when every word typed is in the list and each job's letters appear
-  in order. No car pulls in until each one before it has its own receipt, and neither a hint nor the
+  in order. No car pulls in until each one before it has its own receipt, and no hint, coach or
   clock sends one away. (`Shift.ring_up`, and the claims on `Shift`)
-- A receipt holds that car's order, the phrase that was typed for it and the hints that were taken,
-  and ringing up leaves the earlier receipts as they were. The one to show is the one for the car
-  that has just paid. (`Shift.ring_up`, `Shift.receipt_showing`)
+- A receipt holds that car's order, the phrase that was typed for it and the hints and coaching that
+  were taken, and ringing up leaves the earlier receipts as they were. The one to show is the one for
+  the car that has just paid. (`Shift.ring_up`, `Shift.receipt_showing`)
 - **The receipt's benchmark really serves that car in the fewest letters.** It's made of listed
   words and spells all three jobs, and no phrase of listed words, of any length, does so in fewer
-  letters. This is proved of the search itself. (`shortest_phrase`, and the claims on `Receipt`)
+  letters. This is proved of the search itself. (`Plans.shortest_phrase`, and the claims on
+  `Receipt`)
+- **The number "from here" is exact.** Some finish has that many letters and none has fewer, and
+  there's no number just when there's no finish. The counter is given nothing until the coach is
+  bought, and no key until Show me is. (`coach.guidance_for`)
+- The on-track part is the longest start of your phrase that has a finish as short as the shortest
+  phrase, and it's empty if none has. (`coach.on_track_part`)
+- **From any phrase, pressing each key that Show me names serves the car, and brings no cars into
+  the line.** Each key is accepted and brings Ring up nearer, and Ring up is named only when the car
+  can leave at most one letter over. Backspace is named just when no finish is that short. This is
+  for a car whose shortest phrase fits in 24 letters, which is only tested of the 97 orders. A rush
+  hour's clock still runs meanwhile. (`coach.next_move`, and proofs/coach)
+- Buying the coach types nothing, changes no hint, and neither starts nor stops the clock. Each car
+  starts without one, and a coached car's receipt isn't a perfect one. (`Shift.take_coaching`,
+  `Shift.move_on`, `Receipt.is_perfect`)
 - Each car's tip, and the cars that join the line, are as the table above says, with 20¢ off for
-  each hint. So a shortest phrase never makes the line grow, a tip is never negative, and the cars
-  that join are the ones that were warned of. (`Receipt.tip_cents`, `Shift.ring_up`,
-  `Shift.cars_at_stake`)
+  each hint, 50¢ for the coach and all of it for Show me. So a shortest phrase never makes the line
+  grow, a tip is never negative, and the cars that join are the ones that were warned of.
+  (`Receipt.tip_cents`, `Receipt.coach_cents`, `Shift.ring_up`, `Shift.cars_at_stake`)
 - A shift ends just when a sixth car is in line, or a day's eighth car has paid, once any receipt
   has been put away. Only rush hour has a clock, and given one tick a second, it brings cars at the
   pace above. (`Shift.move_on`, `Shift.pass_a_second`)
@@ -125,11 +139,12 @@ not about what the page draws. They don't rule out a crash or a hang.
   the right list for its place: quick, regular or tricky. (The claims on `Shift`, and `car_at`)
 - The letters that the keys are told to light are just those that would be accepted.
   (`Phrase.accepted_letters`)
-- **No save, from any tab or link, undoes a car or a hint on your own day shift, or sets a shift
-  number back.** Only that shift's own summary replaces it, with the next shift or a repeat, and a
-  number only moves to the next one, which after 999999 is 1. A try that has every car and hint
-  in the save is never refused. What's protected is what a reload would bring back, and bringing it
-  back is only tested. (`Logbook.record`, `start_next`, `start_again` and `newer_than`)
+- **No save, from any tab or link, undoes a car, a hint or a step of the coach on your own day
+  shift, or sets a shift number back.** Only that shift's own summary replaces it, with the next
+  shift or a repeat, and a number only moves to the next one, which after 999999 is 1. A try that
+  has every car, hint and step in the save is never refused. What's protected is what a reload would
+  bring back, and bringing it back is only tested.
+  (`Logbook.record`, `start_next`, `start_again` and `newer_than`)
 - A link is your own shift just when it has your number. A linked shift changes neither your day
   shift nor your shift numbers. (`Logbook.open_link`, and the same three saves)
 - **Nothing lowers a best, and no repeated or linked shift raises one.** Once a link or a rush hour
@@ -148,20 +163,27 @@ These are only tested.
 - The shuffle: no order comes twice in a day, or in a rush hour's first 44 cars, and two shifts
   still deal the cars that they always have.
 - Which letters a hint uncovers, and adding up a shift's tips.
+- That of the shortest finishes, the best has the fewest words and then comes first. It's compared
+  with trying every phrase from small lists.
+- The coach's messages, marks and ringed key, the receipt's lesson, and how the receipt, the summary
+  and a shared result show a coached car. Drawn keys on four cars are also compared with a plain
+  model that has its own search.
 - That the clock counts just the time that's played. It waits for a receipt, the help, the other
   mode and a hidden tab, and goes on from where it was.
 - **That a day shift's car pays the same whether or not you reload.** Generated day shifts are saved
-  and brought back, and drawn play is compared with and without a reload after each step.
-- That the page saves at each hint and car, keeps the right address, and follows other tabs. Two
-  tabs take turns and must show what one would, and one that missed saves must undo none. A browser
-  has no lock on its storage, so of two saves within a few milliseconds, one may still be lost.
+  and brought back, and drawn play is compared with and without a reload after each step. Both
+  include hints and the coach.
+- That the page saves at each hint, coach and car, keeps the right address, and follows other tabs.
+  Two tabs take turns and must show what one would, and one that missed saves must undo none. A
+  browser has no lock on its storage, so of two saves within a few milliseconds, one may still be
+  lost.
 - The layout on phones, upright and sideways, in Chromium and not on a real phone.
 - That Enter reaches the game unless a working button has the focus, and that a long press of Space,
   Enter or Esc does what a short one does.
 - Which key on the keyboard is which key in the game, and all that the page draws. Page tests read
   back the tiles, the pips, the shortest count, every receipt of a day, the cars' places and the
-  totals. They also play generated keys, hints, pauses and changes of mode, and a rush hour of 30
-  cars, against a plain model of the game in site/src/model.tests.
+  totals. They also play generated keys, hints, coaching, pauses and changes of mode, and a rush
+  hour of 30 cars, against a plain model of the game in site/src/model.tests.
 
 The tests play the sounds without error, but nobody has listened to them, or tried the page with a
 screen reader.
@@ -174,16 +196,18 @@ shortest from that list. It was taken from the English spelling dictionary that 
 
 **The list is imperfect.** Abbreviations, slurs and obscenities were removed by patterns and by hand,
 so some remain, and some everyday words are missing. A word that also has a common, harmless sense
-stays. Edit it freely, and the tests will say if an order's shortest phrase has changed in length. A
-saved day shift that used a word that's since been removed opens at that car, with the bests intact.
+stays. Edit it freely, in alphabetical order, and the tests will say if an order's shortest phrase has
+changed in length. A saved day shift that used a word that's since been removed opens at that car,
+with the bests intact.
 
 ## The code
 
-Everything is in site/src, with each file's tests and styles beside it.
+Everything is in site/src, with each file's tests and styles beside it. keeping.tests and
+coaching.tests play the whole page.
 
 | Part | Files |
 |-|-|
-| The rules | jobs, phrase, solver (and proofs/solver), visit, shift |
+| The rules | jobs, phrase, solver (and proofs/solver), visit, shift, coach (and proofs/coach) |
 | What they work on | dictionary, orders, cars, crew, logbook, wording |
 | The page's state | station, sound |
 | The views | app, top_bar, counter, keyboard, checkout, weave, summary, share, help |
