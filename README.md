@@ -48,10 +48,10 @@ comes first alphabetically, word by word. The *on-track part* is the longest sta
 spaces included, that has a finish as short as the shortest phrase.
 
 - **Coach** takes 50¢ off this car's tip, on top of any hints, down to nothing. After every key it
-  gives the best finish's length, as "9 from here" or "No finish from here", and marks your
-  letters beyond the on-track part with stripes. It says "On track" if that part is all that you've typed, "Start
-  over to tie" if it's empty, and otherwise names it, as in "Back up to TRIM". A space at the end of
-  the part isn't shown.
+  gives the best finish's length, as "9 from here" or "No finish from here", and marks your letters
+  beyond the on-track part with stripes. It says "On track" if that part is all that you've typed,
+  "Start over to tie" if it's empty, and otherwise names it, as in "Back up to TRIM". A space at the
+  end of the part isn't shown.
 - The button then becomes **Show me**, which costs the whole tip. In place of those three messages,
   the coach names one key and rings it on the keyboard: the best finish's next letter or Space, or
   Ring up once it's all typed. It names Backspace if there's no finish, or the best is more than one
