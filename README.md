@@ -64,6 +64,26 @@ spaces included, that has a finish as short as the shortest phrase.
   says that it was coached, and its square in a shared result is ⬜. Its tip counts toward your best,
   and its letters over bring cars, like any other's.
 - Each car starts without a coach. The coach neither starts nor stops the clock.
+- Once the coach is on, the first car's advice drops "Try WAITER.", which isn't on track.
+
+## Which phrase a receipt shows
+
+The phrases that serve a car are ranked as the coach ranks finishes: fewest letters, then fewest
+words, then alphabetically, word by word. Under Shortest, a receipt shows the first of them. If
+that's the phrase that you rang up, it shows the runner-up in its place, so long as that's just as
+short. So TRIM UNSET gets RIM TUNS BE, and any other phrase for that car gets TRIM UNSET.
+
+- **A car with only one shortest phrase still shows that one, even if it's yours.** Its runner-up is
+  longer, and SPEC.md says that the receipt's benchmark serves the car in the fewest letters. This is
+  so for 35 of the 97 orders, the first car's among them: OW A TILER has 8 letters, and OIL WAITER
+  has 9. *Open question for the owner:* should those receipts show the longer runner-up too, under a
+  heading of its own such as "Next best"?
+- Two phrases are the same when they have the same words in the same order. A space at the end makes
+  no difference, but BOILS EATS isn't BOIL SEATS.
+- This goes for both modes and for linked shifts, with or without hints or the coach. The summary's
+  Shortest column shows what each car's receipt showed.
+- Hints always uncover the first phrase, and the coach and the receipt's lesson go by the best
+  finish.
 
 ## Your shifts, links and best tips
 
