@@ -1,7 +1,7 @@
 // The coach, as the page shows it.
 import test_tabs { BrowserTab, css, open_tab, wait }
 import ./helpers {
-  coach_button, coaching, marked, ring_up, serve_car, show_me_button, type_keys, typed,
+  advice, coach_button, coaching, marked, ring_up, serve_car, show_me_button, type_keys, typed,
 }
 
 with test_tabs
@@ -38,6 +38,18 @@ test "the coach starts from what's typed, outlasts Esc, and knows when there's n
   expect coaching(tab) == "24 from here, Start over to tie"
   type_keys(tab, "w")
   expect coaching(tab) == "No finish from here, Start over to tie"
+}
+
+test "the first car's advice drops its nudge once the coach is on" {
+  plain = "Type real words. Each letter goes to every attendant who needs it next."
+  tab = open_tab("/")
+  expect advice(tab) == "{plain} Try WAITER."
+  tab.click("Hint −20¢")
+  expect advice(tab) == "{plain} Try WAITER."
+  tab.click(coach_button)
+  expect advice(tab) == plain
+  tab.click(show_me_button)
+  expect advice(tab) == plain
 }
 
 // Clicks the one key that's highlighted, which has to be the one that's named, until the car has

@@ -57,7 +57,9 @@ pub fn advice(shift: Shift) -> Text {
   }
 
   if shift.visit.phrase.letters().is_empty() {
-    nudge = if shift.visit.car.order == orders.first_order { " Try WAITER." } else { "" }
+    // The coach would answer WAITER with "Start over to tie".
+    is_nudged = shift.visit.car.order == orders.first_order and shift.visit.coaching == :off
+    nudge = if is_nudged { " Try WAITER." } else { "" }
     return "Type real words. Each letter goes to every attendant who needs it next.{nudge}"
   }
 
