@@ -2,7 +2,9 @@
 // only move it forward. So the search starts from the finished state and works backward, choosing
 // the best first word for each state from the plans that it has already made for later ones.
 // The plans are kept, so that a phrase which has been started can be finished without a new search.
-import ./jobs { Order, continues, length_of, letters_of, reached, serves }
+import ./jobs {
+  Order, continues, is_shortest, length_of, letter_count, letters_of, reached, serves,
+}
 
 part proofs/solver
 
@@ -80,6 +82,41 @@ pub fn Plans.shortest_from(
 
   proof best_ending_makes_shortest(order, list, plans, finished, current, section, rest)
   finished.list() + (try rest).words
+}
+
+// Given one shortest phrase, returns another, or none if there's no other. Among those, it prefers
+// the fewest words, and then the words that come first in a list that's in alphabetical order.
+pub fn Plans.other_shortest(self, order: Order, list: [Text], known: [Text]) -> List<Text>? {
+  proved require @are_for(order, list) and is_shortest(known, order, list)
+  proved require every word in list { word.size > 0 }
+  claim if result is some(other) { other != known and is_shortest(other, order, list) }
+  claim every rival: List<Text> {
+    if rival != known and is_shortest(rival, order, list) { result is not none }
+  }
+
+  // Any other phrase that's as short has a first word at which it parts from the known one.
+  var best: List<Text>? = none
+  for at, word in known {
+    other = @shortest_avoiding(order, list, known[..at], word) else continue
+    if letter_count(other) > letter_count(known) { continue }
+    if best is some(ahead) and (ahead.size, ahead) < (other.size, other) { continue }
+    best = other
+  }
+
+  best
+}
+
+// The shortest phrase that begins with these finished words and then any word but `unwanted`.
+fn Plans.shortest_avoiding(
+  self,
+  order: Order,
+  list: [Text],
+  finished: [Text],
+  unwanted: Str,
+) -> List<Text>? {
+  state = state_after(order, 0, finished.flat_map(word => word.bytes.list()))
+  others = list.filter(word => word != unwanted)
+  finished.list() + (try best_plan_starting("", order, state, others, @by_state.value)).words
 }
 
 fn state_after(order: Order, state: Int, letters: [u8]) -> Int {

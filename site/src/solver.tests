@@ -113,3 +113,41 @@ test "a finish has the fewest letters, then the fewest words, then comes first" 
     return
   }
 }
+
+fn runner_up(order: Order, list: [Text]) -> List<Text>? {
+  plans = Plans(order, list)
+  plans.other_shortest(order, list, try plans.shortest_phrase(order, list))
+}
+
+test "the runner-up may have the same letters, and part from the first phrase at any word" {
+  order: Order = ["abcd", "b", "c"]
+  expect runner_up(order, ["a", "ab", "bcd", "cd"]) == ["ab", "cd"]
+  expect runner_up(order, ["ab", "c", "cd", "d"]) == ["ab", "c", "d"]
+}
+
+test "a runner-up with fewer words beats one that comes first" {
+  expect runner_up(["abcd", "b", "c"], ["a", "abc", "b", "bcd", "cd", "d"]) == ["abc", "d"]
+}
+
+test "a longer phrase is never offered as another shortest one" {
+  expect runner_up(["abcd", "b", "c"], ["abcd", "abcdx", "x"]) is none
+}
+
+test "the runner-up is the second of the shortest phrases, by fewest words and then in order" (
+  wanted: [List<Letter>; 3],
+  offered: [List<Letter>; 5],
+) {
+  order: Order = [text_of(wanted[0], 3), text_of(wanted[1], 2), text_of(wanted[2], 2)]
+  words = offered.map(letters => text_of(letters, 3)) + ["a", "b", "bc", "c"]
+  list = Set.of(words.filter(word => not word.is_empty())).keys().sorted()
+  var budget = 0
+  loop {
+    ranked = phrases_after([], list, budget)
+      .filter(phrase => order.all(job => holds(phrase.join(""), job)))
+      .sorted_by(phrase => (phrase.size, phrase.list()))
+    budget += 1
+    if ranked.is_empty() { continue }
+    expect runner_up(order, list) == ranked.get(1)
+    return
+  }
+}
