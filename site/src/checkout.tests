@@ -117,7 +117,10 @@ test "each car of a day has its own shortest count on the counter, and its own r
     expect tab.texts(css("#outcome h2"))
       == [["Perfect service!", "Nicely done!", "Not bad.", "The long way around."][over]]
     expect drawn(tab, "Yours") == (yours, jobs)
-    expect drawn(tab, "Shortest") == (perfect_day[place], jobs)
+
+    // Of the three cars that get their first phrase, only the last has another as short.
+    shortest = if place == 7 { "cools eat runts" } else { perfect_day[place] }
+    expect drawn(tab, "Shortest") == (shortest, jobs)
     tab.press("enter")
   }
 }

@@ -8,6 +8,44 @@ pub const perfect_day: List<Text> = [
   "widen treads", "cool seat runts",
 ]
 
+// The first phrase and the runner-up, for each order that has more than one shortest phrase. These
+// came from a separate search, which wasn't written in Stet.
+pub const runners_up: List<(Text, Text)> = [
+  ("be wax let", "wax be let"), ("chef gains", "fig chains"),
+  ("fail water", "wad filter"), ("air infuse", "air fin use"),
+  ("fuel spare", "fuels pare"), ("gas jacket", "jag casket"),
+  ("pain thorn", "paint horn"), ("hog spares", "hog sparse"),
+  ("ho soap are", "shop as rep"), ("so id align", "sod i align"),
+  ("wax toiler", "ow ax tiler"), ("boil seats", "boils eats"),
+  ("spoil dare", "sod pa rile"), ("plug airs", "plug a sir"),
+  ("pain tuner", "paint rune"), ("trim unset", "rim tuns be"),
+  ("wash tires", "wast hires"), ("twig reads", "wig treads"),
+  ("bait watery", "aw i battery"), ("pain clutch", "pa in clutch"),
+  ("patch faint", "if pain etch"), ("spare faint", "asp fair net"),
+  ("fuels tread", "aft ruse lad"), ("gore basket", "gore casket"),
+  ("choir gains", "chop grains"), ("shop marine", "ship a borne"),
+  ("wax holster", "wax hostler"), ("shrimp nose", "ash rim nose"),
+  ("rhino state", "rhino taste"), ("shock sedan", "shocked sea"),
+  ("wasp hoarse", "ho wash pare"), ("shots dread", "ho sod tread"),
+  ("boil paints", "bop a inlets"), ("boil waters", "bow i alters"),
+  ("soil hubcap", "hub soil cap"), ("shock dials", "shocks dial"),
+  ("spot darter", "stop darter"), ("wiper heels", "whip ere sly"),
+  ("bow ratter keys", "brat water keys"), ("cool painter", "pair coolant"),
+  ("cow rot lantern", "cow rot planter"), ("cools pair net", "scoop lair net"),
+  ("cool seat runts", "cools eat runts"), ("shock engines", "shocks engine"),
+  ("spearing shine", "spreeing shine"), ("brain gaskets", "brine gaskets"),
+  ("grain musket", "grim an skeet"), ("choir paints", "chord paints"),
+  ("hose rotates", "rho sea taste"), ("shock waster", "shocks water"),
+  ("swipe hoarse", "how is parers"), ("spring stone", "springs tone"),
+  ("ship ring stone", "ship rings tone"), ("plus wipe rings", "swipe flu rings"),
+  ("mast partner", "am asp tarter"), ("shift partner", "shirt partner"),
+  ("twist partners", "aw stair peters"), ("swap time rings", "wasp time rings"),
+  ("wring crease", "wring grease"), ("twirl diesel", "dew tire seal"),
+  ("widen treads", "den wit reads"), ("waiter heels", "wait eh reels"),
+]
+
+pub fn runner_up_to(first: Str) -> Text? { runners_up.first_where(pair => pair.0 == first)?.1 }
+
 pub fn shortest_phrase(order: Order, list: [Text]) -> List<Text>? {
   Plans(order, list).shortest_phrase(order, list)
 }

@@ -1,5 +1,6 @@
 // The game as README.md describes it, written plainly, for station.tests to compare the page with.
-// It shares only the word list, the dealing of cars and the proved search with the real code.
+// It shares only the word list, the dealing of cars and the proved search with the real code. It
+// looks up each runner-up in a list.
 import ./cars { Mode }
 import ./dictionary
 import ./helpers
@@ -18,6 +19,8 @@ pub data Game {
   // 1 for Coach, and 2 for Show me.
   coach_steps: Int = 0,
   served: Int = 0,
+  // What each receipt had under Shortest.
+  printed: List<Text> = [],
   cents: Int = 0,
   line: Int = 2,
   seconds: Int? = none,
@@ -106,6 +109,8 @@ fn Game.ring_up(edit self) {
     @cents += max(([100, 75, 50, 25].get(over) else 10) - 20 * @hints - 50 * @coach_steps, 0)
   }
 
+  first = @best.join(" ")
+  @printed.push(if @text.trim() == first { helpers.runner_up_to(first) else first } else { first })
   @line += max(over - 1, 0)
   @served += 1
   @screen = :receipt

@@ -236,13 +236,17 @@ fn expect_showing(tab: BrowserTab, game: Game) {
       if game.coach_steps == 0 { expect helpers.marked(tab) == "" }
     }
     :receipt => {
+      shortest = game.printed[game.served - 1]
       expect tab.texts(css(".heading span"))[1] == game.jobs.join(", ")
       expect tab.texts(css(".weave .letter")).join("")
-        == (game.letters() + game.best.join("")).upper_ascii()
+        == (game.letters() + shortest.replace(" ", "")).upper_ascii()
+      expect tab.attribute(css(".phrase:nth-of-type(2) .weave"), "aria-label") == shortest
     }
     :summary => {
       totals = tab.texts(css(".summary dd"))
       expect totals[0] == "{game.served}" and totals[2] == tips
+      expect tab.texts(css(".ledger td:nth-child(4)"))
+        == game.printed.first_items(25).map(phrase => phrase.upper_ascii())
       expect tab.texts(css("h2")) == [if game.line > 5 { "Gridlock!" } else { "Closing time!" }]
     }
   }

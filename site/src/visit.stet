@@ -27,7 +27,7 @@ pub type Visit {
   claim @plans.are_for(@car.order, dictionary.words)
   claim is_shortest(@benchmark, @car.order, dictionary.words)
 
-// Only Visit.ring_up makes one of these.
+// Only Visit.ring_up makes one of these. Its benchmark is the phrase that it shows under Shortest.
 pub type Receipt {
   pub readonly car: Car,
   pub readonly phrase: List<Text>,
@@ -103,12 +103,12 @@ pub fn Visit.spare_letters(self) -> Int {
   @phrase.letters().size - letter_count(@benchmark)
 }
 
-// Whether the receipt has this car, the phrase that was typed for it, the benchmark that the
-// counter and the hints showed, and the hints and coaching that were taken.
+// Whether the receipt has this car, the phrase that was typed for it, and the hints and coaching
+// that were taken. Its benchmark is the one that the hints showed, unless that's what was typed.
 pub spec fn Receipt.is_for(self, visit: Visit) -> Bool {
   @car == visit.car
     and @phrase == visit.phrase.typed_words()
-    and @benchmark == visit.benchmark
+    and (@benchmark == visit.benchmark or @phrase == visit.benchmark)
     and @hints == visit.hints
     and @coaching == visit.coaching
 }
@@ -122,10 +122,17 @@ pub fn Visit.ring_up(self) -> Receipt? {
   Receipt {
     car: @car,
     phrase: @phrase.words(),
-    benchmark: @benchmark,
+    benchmark: @benchmark_to_print(),
     hints: @hints,
     coaching: @coaching,
   }
+}
+
+// A player who has typed the benchmark is shown the runner-up, unless that's longer: whatever a
+// receipt calls shortest has to be.
+fn Visit.benchmark_to_print(self) -> List<Text> {
+  if @phrase.words() != @benchmark { return @benchmark }
+  @plans.other_shortest(@car.order, dictionary.words, @benchmark) else @benchmark
 }
 
 // How many more letters the player used than the benchmark does.

@@ -1,3 +1,5 @@
+import ./helpers
+import ./orders
 import ./phrase { keys_for }
 
 fn sedan_after(text: Str) -> Visit {
@@ -22,6 +24,26 @@ test "a car stays if its jobs are done but the last word isn't" {
 test "a receipt has the player's phrase and the shortest one" {
   receipt = receipt_for("waiter oil ")
   expect receipt.phrase == ["waiter", "oil"] and receipt.benchmark == ["ow", "a", "tiler"]
+}
+
+fn rung_up(take visit: Visit, text: Str) -> Receipt {
+  for key in keys_for(text) { expect visit.press(key) is none }
+  visit.ring_up() else panic("the car stayed")
+}
+
+test "each order's first phrase gets any runner-up that's as short, which can be rung up too" {
+  set_time_limit(120s)
+  order = each([orders.first_order] + orders.quick + orders.regular + orders.tricky)
+  fresh = Visit(Car { ..cars.car_at(:day, 1, 0), order })
+  first = fresh.benchmark.join(" ")
+  receipt = rung_up(fresh, first)
+  shown = receipt.benchmark.join(" ")
+  expect shown == (helpers.runner_up_to(first) else first)
+  expect receipt.is_perfect() and receipt.tip_cents() == 100
+
+  echo = rung_up(fresh, shown)
+  expect echo.benchmark == fresh.benchmark and echo.is_perfect()
+  expect rung_up(fresh, "{first} a").benchmark == fresh.benchmark
 }
 
 test "the tip falls with each spare letter" {
