@@ -1,5 +1,5 @@
 import test_tabs { BrowserTab, css, open_tab }
-import ./helpers { jobs_wanted, perfect_day, pips, progress, ring_up, type_keys, typed }
+import ./helpers { jobs_wanted, perfect_day, pips, progress, ring_up, serve_car, type_keys, typed }
 
 with test_tabs
 
@@ -186,4 +186,51 @@ test "the on-track part may end in a space, or be a whole shortest phrase" {
   tab = open_tab("/")
   ring_up(tab, phrase)
   expect tab.texts(css(".lesson")) == [lesson]
+}
+
+fn tip(tab: BrowserTab) -> Text { tab.texts(css(".total span"))[1] }
+
+test "a player who rings up the first phrase is shown the runner-up" {
+  tab = open_tab("/")
+  serve_car(tab, "waiter oil")
+  ring_up(tab, "trim unset")
+  expect tab.texts(css(".phrase .entry span")) == ["Yours", "9 letters", "Shortest", "9 letters"]
+  expect drawn(tab, "Yours") == ("trim unset", "tune, rims, rinse")
+  expect drawn(tab, "Shortest") == ("rim tuns be", "tune, rims, rinse")
+  expect tab.is_visible("Perfect service!") and tip(tab) == "$1.00"
+  expect tab.count(css(".lesson")) == 0
+}
+
+test "any other shortest phrase is shown the first, even the runner-up itself" {
+  tab = open_tab("/")
+  serve_car(tab, "waiter oil")
+  ring_up(tab, each("rim tuns eh", "rim tuns be"))
+  expect drawn(tab, "Shortest").0 == "trim unset" and tip(tab) == "$1.00"
+}
+
+test "a car's only shortest phrase stays under Shortest, since the runner-up is longer" {
+  tab = open_tab("/")
+  ring_up(tab, "ow a tiler")
+  expect tab.texts(css(".phrase .entry span")) == ["Yours", "8 letters", "Shortest", "8 letters"]
+  expect drawn(tab, "Shortest").0 == "ow a tiler" and tip(tab) == "$1.00"
+}
+
+test "a linked shift shows runners-up, and a space at the end makes no difference" {
+  tab = open_tab("/?day=2")
+  ring_up(tab, "pain tuner ")
+  expect drawn(tab, "Shortest").0 == "paint rune" and tip(tab) == "$1.00"
+  tab.press("enter")
+  ring_up(tab, "spoil dare")
+  expect drawn(tab, "Shortest").0 == "sod pa rile" and tip(tab) == "$1.00"
+}
+
+test "rush hour shows runners-up, and the same letters in other words are another phrase" {
+  (yours, shortest) = each(("boil seats", "boils eats"), ("boils eats", "boil seats"))
+  tab = open_tab("/")
+  tab.click("Rush hour")
+  ring_up(tab, "chef gains")
+  expect drawn(tab, "Shortest").0 == "fig chains"
+  tab.press("enter")
+  ring_up(tab, yours)
+  expect drawn(tab, "Shortest").0 == shortest
 }

@@ -98,6 +98,17 @@ test "Show me outlasts a reload but not its car, and follows a key that it didn'
   expect coaching(tab) == "9 from here, Press E"
 }
 
+test "hints and Show me spell the first phrase, and its receipt shows the runner-up" {
+  tab = open_tab("/?day=2")
+  for _ in 0..2 { tab.click("Hint −20¢") }
+  expect tab.texts(css(".hint span")) == ["PA__ TU___"]
+  tab.click(coach_button)
+  tab.click(show_me_button)
+  expect follow_show_me(tab) == "P, A, I, N, Space, T, U, N, E, R, Ring up"
+  expect tab.attribute(css(".phrase:nth-of-type(2) .weave"), "aria-label") == "paint rune"
+  expect tab.texts(css(".total span"))[1] == "$0.00"
+}
+
 test "Space and Enter still work after both steps were bought from the keyboard" {
   tab = open_tab("/")
   type_keys(tab, "waiter")

@@ -147,6 +147,17 @@ test "the coach's longest messages and the longest receipt fit a phone too" {
   expect_all_fits_a_phone(tab)
 }
 
+test "a receipt that shows the runner-up fits a phone" {
+  set_time_limit(120s)
+  (place, runner_up) = each((1, "rim tuns be"), (7, "cools eat runts"))
+  tab = open_tab("/")
+  serve_car(tab, "waiter oil")
+  for phrase in perfect_day[1..place] { serve_car(tab, phrase) }
+  helpers.ring_up(tab, perfect_day[place])
+  expect tab.count(css(".weave[aria-label='{runner_up}']")) == 1
+  expect_all_fits_a_phone(tab)
+}
+
 test "buying the coach leaves the bottom row of keys where it was" {
   set_time_limit(120s)
   (width, height) = each((360, 640), (1280, 800))

@@ -35,6 +35,21 @@ test "typing the jobs out ends in gridlock, and the shift can be tried again" {
   expect tab.count(css(".waiting")) == 2
 }
 
+test "the ledger shows what each receipt showed, with or without a reload" {
+  tab = open_tab("/")
+  serve_car(tab, "waiter oil")
+  serve_car(tab, "trim unset")
+  if each(true, false) { tab.reload() }
+  serve_car(tab, "wig brakes wow wow wow")
+  for _ in 0..2 {
+    expect tab.texts(css(".ledger td:nth-child(4)")) == ["OW A TILER", "RIM TUNS BE", "WIG BRAKES"]
+    expect tab.texts(css(".summary dd")) == ["3", "1", "$1.85", "$1.85"]
+    tab.click("Challenge a friend")
+    expect (tab.copied() else "").lines()[1] == "🟨🟩🟥🚧 $1.85 in tips"
+    tab.reload()
+  }
+}
+
 test "hints come off the ledger's tips, but add no cars and don't spoil a perfect phrase" {
   tab = open_tab("/?day=3")
   tab.click("Hint −20¢")
