@@ -97,6 +97,11 @@ pub fn Plans.other_shortest(self, order: Order, list: [Text], known: [Text]) -> 
   // Any other phrase that's as short has a first word at which it parts from the known one.
   var best: List<Text>? = none
   for at, word in known {
+    invariant if best is some(other) { other != known and is_shortest(other, order, list) }
+    invariant every rival: List<Text> {
+      if best is none and is_shortest(rival, order, list) { continues(rival, known[..at], "") }
+    }
+
     other = @shortest_avoiding(order, list, known[..at], word) else continue
     if letter_count(other) > letter_count(known) { continue }
     if best is some(ahead) and (ahead.size, ahead) < (other.size, other) { continue }
@@ -114,9 +119,23 @@ fn Plans.shortest_avoiding(
   finished: [Text],
   unwanted: Str,
 ) -> List<Text>? {
+  proved require @are_for(order, list) and every word in finished { list.has(word) }
+  claim if result is some(best) {
+    avoids(best, finished, unwanted) and serves(best, order, list)
+  }
+
+  claim every rival: List<Text> {
+    if avoids(rival, finished, unwanted) and serves(rival, order, list) {
+      result is some(best) and length_of(best) <= length_of(rival)
+    }
+  }
+
+  plans = @by_state.value
   state = state_after(order, 0, finished.flat_map(word => word.bytes.list()))
   others = list.filter(word => word != unwanted)
-  finished.list() + (try best_plan_starting("", order, state, others, @by_state.value)).words
+  rest = best_plan_starting("", order, state, others, plans)
+  proof best_detour_makes_shortest(order, list, plans, finished, unwanted, others, rest)
+  finished.list() + (try rest).words
 }
 
 fn state_after(order: Order, state: Int, letters: [u8]) -> Int {

@@ -38,6 +38,16 @@ pub type Receipt {
   claim serves(@phrase, @car.order, dictionary.words)
   claim is_shortest(@benchmark, @car.order, dictionary.words)
 
+  // The counter has room for either phrase.
+  claim length_of(@phrase) <= 24 and length_of(@benchmark) <= 24
+
+  // The player's own phrase is printed back only if no other is as short.
+  claim every rival: List<Text> {
+    if @benchmark == @phrase and is_shortest(rival, @car.order, dictionary.words) {
+      rival == @phrase
+    }
+  }
+
 pub fn Visit.new(car: Car) -> Visit {
   claim result.car == car and result.phrase.typed_words().is_empty() and result.hints == 0
   claim result.coaching == :off
@@ -119,6 +129,7 @@ pub fn Visit.ring_up(self) -> Receipt? {
   claim if result is some(receipt) { receipt.is_for(self) }
 
   if not @can_leave() { return none }
+  proof jobs.length_counts_letters(@phrase.typed_words())
   Receipt {
     car: @car,
     phrase: @phrase.words(),
@@ -132,6 +143,7 @@ pub fn Visit.ring_up(self) -> Receipt? {
 // receipt calls shortest has to be.
 fn Visit.benchmark_to_print(self) -> List<Text> {
   if @phrase.words() != @benchmark { return @benchmark }
+  proof dictionary.no_word_is_empty()
   @plans.other_shortest(@car.order, dictionary.words, @benchmark) else @benchmark
 }
 

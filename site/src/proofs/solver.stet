@@ -210,3 +210,45 @@ proof fn best_ending_makes_shortest(
     }
   }
 }
+
+// Whether the phrase begins with these finished words, and then has any word but the unwanted one.
+spec fn avoids(phrase: [Text], finished: [Text], unwanted: Str) -> Bool {
+  phrase.size > finished.size
+    and phrase[..finished.size] == finished
+    and phrase[finished.size] != unwanted
+}
+
+proof fn best_detour_makes_shortest(
+  order: Order,
+  list: [Text],
+  plans: [Plan?],
+  finished: [Text],
+  unwanted: Str,
+  others: [Text],
+  found: Plan?,
+) {
+  spec state = after(order, 0, letters_of(finished))
+
+  require are_best_from(0, order, list, plans) and every word in finished { list.has(word) }
+  require every word in others { list.has(word) and word != unwanted }
+  require every word in list { word == unwanted or others.has(word) }
+  require leads_best("", order, state, others, plans, found)
+
+  claim if found is some(plan) {
+    avoids(finished + plan.words, finished, unwanted) and serves(finished + plan.words, order, list)
+  } by {
+    prove is_sound(order, state, list, found)
+    serving_in_two_parts(order, list, finished, found?.words else [])
+  }
+
+  claim every rival: List<Text> {
+    if avoids(rival, finished, unwanted) and serves(rival, order, list) {
+      found is some(plan) and length_of(finished + plan.words) <= length_of(rival)
+    }
+  } by {
+    spec ending = rival[finished.size..]
+    prove rival == finished + ending
+    serving_in_two_parts(order, list, finished, ending)
+    no_ending_is_shorter(order, list, plans, state, ending)
+  }
+}
