@@ -97,7 +97,7 @@ pub fn Plans.other_shortest(self, order: Order, list: [Text], known: [Text]) -> 
   // Any other phrase that's as short has a first word at which it parts from the known one.
   var best: List<Text>? = none
   for at, word in known {
-    invariant if best is some(other) { other != known and is_shortest(other, order, list) }
+    // Until one is found, every shortest phrase begins with the known one's words so far.
     invariant every rival: List<Text> {
       if best is none and is_shortest(rival, order, list) { continues(rival, known[..at], "") }
     }

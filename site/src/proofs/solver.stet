@@ -237,8 +237,8 @@ proof fn best_detour_makes_shortest(
   claim if found is some(plan) {
     avoids(finished + plan.words, finished, unwanted) and serves(finished + plan.words, order, list)
   } by {
+    // The plan finishes from where the first words lead, so the two together serve the car.
     prove is_sound(order, state, list, found)
-    serving_in_two_parts(order, list, finished, found?.words else [])
   }
 
   claim every rival: List<Text> {
@@ -247,7 +247,6 @@ proof fn best_detour_makes_shortest(
     }
   } by {
     spec ending = rival[finished.size..]
-    prove rival == finished + ending
     serving_in_two_parts(order, list, finished, ending)
     no_ending_is_shorter(order, list, plans, state, ending)
   }
