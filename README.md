@@ -133,8 +133,11 @@ not about what the page draws. They don't rule out a crash or a hang.
   the car that has just paid. (`Shift.ring_up`, `Shift.receipt_showing`)
 - **The receipt's benchmark really serves that car in the fewest letters.** It's made of listed
   words and spells all three jobs, and no phrase of listed words, of any length, does so in fewer
-  letters. This is proved of the search itself. (`Plans.shortest_phrase`, and the claims on
-  `Receipt`)
+  letters. This is proved of the search itself, and holds for a runner-up too. It also fits in 24
+  letters. (`Plans.shortest_phrase`, `Plans.other_shortest`, and the claims on `Receipt`)
+- **A receipt prints your own phrase under Shortest only if no other is as short.** Unless you rang
+  up the phrase that the hints uncover, it shows that one. (The claims on `Receipt`, and
+  `Visit.ring_up`)
 - **The number "from here" is exact.** Some finish has that many letters and none has fewer, and
   there's no number just when there's no finish. The counter is given nothing until the coach is
   bought, and no key until Show me is. (`coach.guidance_for`)
@@ -185,14 +188,17 @@ These are only tested.
 - Which letters a hint uncovers, and adding up a shift's tips.
 - That of the shortest finishes, the best has the fewest words and then comes first. It's compared
   with trying every phrase from small lists.
+- That the phrase shown in place of yours is the second in that ranking. It's compared with trying
+  every phrase from small lists, and with a separate program's answers for all 97 orders. For each
+  order, the phrase that's shown is also typed and rung up.
 - The coach's messages, marks and ringed key, the receipt's lesson, and how the receipt, the summary
   and a shared result show a coached car. Drawn keys on four cars are also compared with a plain
   model that has its own search.
 - That the clock counts just the time that's played. It waits for a receipt, the help, the other
   mode and a hidden tab, and goes on from where it was.
-- **That a day shift's car pays the same whether or not you reload.** Generated day shifts are saved
-  and brought back, and drawn play is compared with and without a reload after each step. Both
-  include hints and the coach.
+- **That a day shift's car pays the same, and has the same phrases in the summary, whether or not
+  you reload.** Generated day shifts are saved and brought back, and drawn play is compared with and
+  without a reload after each step. Both include hints and the coach.
 - That the page saves at each hint, coach and car, keeps the right address, and follows other tabs.
   Two tabs take turns and must show what one would, and one that missed saves must undo none. A
   browser has no lock on its storage, so of two saves within a few milliseconds, one may still be
@@ -217,8 +223,8 @@ shortest from that list. It was taken from the English spelling dictionary that 
 **The list is imperfect.** Abbreviations, slurs and obscenities were removed by patterns and by hand,
 so some remain, and some everyday words are missing. A word that also has a common, harmless sense
 stays. Edit it freely, in alphabetical order, and the tests will say if an order's shortest phrase has
-changed in length. A saved day shift that used a word that's since been removed opens at that car,
-with the bests intact.
+changed in length, or its runner-up has changed. A saved day shift that used a word that's since
+been removed opens at that car, with the bests intact.
 
 ## The code
 
