@@ -115,42 +115,36 @@ The browser keeps your own day shift, your two shift numbers and your best tips 
 
 ## The rules that it keeps
 
-These are proved for every order and every run of keys. The proofs are about the game's rules, and
-not about what the page draws. They don't rule out a crash or a hang.
+These are proved for every order and every run of keys. The proofs are about the game's rules. That
+the page calls on those rules and shows their answers is only tested, and a crash or a hang isn't
+ruled out.
+
+### Proved: typing and ringing up
 
 - **One keystroke advances each attendant by at most one letter.** A letter that's accepted advances
   everyone who needs it next, and nobody else. It's refused just when no listed word goes on that
-  way, or the phrase has 24 letters. Space, Backspace and Esc do what's described above, and no key
-  changes the hints, the coach, the line or the receipts. (`Phrase.press`, `Shift.press`)
-- The pips under the phrase and the beads on a receipt follow the same rule, so an attendant's
+  way, or the phrase has 24 letters. Space, Backspace and Esc do what's described above. Typing
+  never changes the hints, the coach, the line or the receipts. (`Phrase.press`, `Shift.press`)
+- A letter key is lit just when it would be accepted. (`Phrase.accepted_letters`)
+- The pips under the phrase and the beads on a receipt mark who took each letter, so an attendant's
   beads spell just as much of their job as they've had. (`crew.weave`, `beads_spell_the_job`)
-- **A car leaves only when all its jobs are complete and the last word is valid.** The car being
-  served can be rung up exactly when every word typed is in the list and each job's letters appear
-  in order. No car pulls in until each one before it has its own receipt, and no hint, coach or
-  clock sends one away. (`Shift.ring_up`, and the claims on `Shift`)
-- A receipt holds that car's order, the phrase that was typed for it and the hints and coaching that
-  were taken, and ringing up leaves the earlier receipts as they were. The one to show is the one for
-  the car that has just paid. (`Shift.ring_up`, `Shift.receipt_showing`)
-- **The receipt's benchmark really serves that car in the fewest letters.** It's made of listed
-  words and spells all three jobs, and no phrase of listed words, of any length, does so in fewer
-  letters. This is proved of the search itself, and holds for a runner-up too. It also fits in 24
-  letters. (`Plans.shortest_phrase`, `Plans.other_shortest`, and the claims on `Receipt`)
-- **A receipt prints your own phrase under Shortest only if no other is as short.** Unless you rang
-  up the phrase that the hints uncover, it shows that one. (The claims on `Receipt`, and
-  `Visit.ring_up`)
-- **The number "from here" is exact.** Some finish has that many letters and none has fewer, and
-  there's no number just when there's no finish. The counter is given nothing until the coach is
-  bought, and no key until Show me is. (`coach.guidance_for`)
-- The on-track part is the longest start of your phrase that has a finish as short as the shortest
-  phrase, and it's empty if none has. (`coach.on_track_part`)
-- **From any phrase, pressing each key that Show me names serves the car, and brings no cars into
-  the line.** Each key is accepted and brings Ring up nearer, and Ring up is named only when the car
-  can leave at most one letter over. Backspace is named just when no finish is that short. This is
-  for a car whose shortest phrase fits in 24 letters, which is only tested of the 97 orders. A rush
-  hour's clock still runs meanwhile. (`coach.next_move`, and proofs/coach)
-- Buying the coach types nothing, changes no hint, and neither starts nor stops the clock. Each car
-  starts without one, and a coached car's receipt isn't a perfect one. (`Shift.take_coaching`,
-  `Shift.move_on`, `Receipt.is_perfect`)
+- **A car leaves only when all its jobs are complete and the last word is valid.** It can be rung up
+  exactly when every word typed is in the list and each job's letters appear in order. No car pulls
+  in until each one before it has its own receipt, and no hint, coach or clock sends one away.
+  (`Shift.ring_up`, and the claims on `Shift`)
+
+### Proved: receipts, tips and the line
+
+- A receipt holds that car's order, the phrase that you typed and the help that you bought. Ringing
+  up shows that car's receipt, and leaves the earlier ones as they were. (`Shift.ring_up`,
+  `Shift.receipt_showing`)
+- **The receipt's benchmark really serves that car in the fewest letters.** The phrase under
+  Shortest, even a runner-up, is made of listed words, spells all three jobs and fits in 24 letters.
+  No phrase of listed words does so in fewer. (`Plans.shortest_phrase`, `Plans.other_shortest`, and
+  the claims on `Receipt`)
+- **A receipt prints your own phrase under Shortest only if no other is as short.** It shows the
+  phrase that the hints uncover, unless that's the one that you rang up. (The claims on `Receipt`,
+  and `Visit.ring_up`)
 - Each car's tip, and the cars that join the line, are as the table above says, with 20¢ off for
   each hint, 50¢ for the coach and all of it for Show me. So a shortest phrase never makes the line
   grow, a tip is never negative, and the cars that join are the ones that were warned of.
@@ -158,27 +152,47 @@ not about what the page draws. They don't rule out a crash or a hang.
 - A shift ends just when a sixth car is in line, or a day's eighth car has paid, once any receipt
   has been put away. Only rush hour has a clock, and given one tick a second, it brings cars at the
   pace above. (`Shift.move_on`, `Shift.pass_a_second`)
-- A shift's mode and number decide its cars, whatever the player does, and each order comes from
-  the right list for its place: quick, regular or tricky. (The claims on `Shift`, and `car_at`)
-- The letters that the keys are told to light are just those that would be accepted.
-  (`Phrase.accepted_letters`)
+- A shift's mode and number decide its cars, whatever you do. Its orders come from the quick list,
+  then the regular one and then the tricky one. (The claims on `Shift`, and `car_at`)
+
+### Proved: the coach
+
+- **The number "from here" is exact.** Some finish has that many letters and none has fewer, and
+  there's no number just when there's no finish. The coach says nothing until it's bought, and names
+  no key until Show me is. (`coach.guidance_for`)
+- The on-track part is the longest start of your phrase that has a finish as short as the shortest
+  phrase, and it's empty if none has. (`coach.on_track_part`)
+- **From any phrase, pressing each key that Show me names serves the car, at most one letter over.**
+  So its receipt brings no cars into the line, though a rush hour's clock still may. It names
+  Backspace just when no finish is that short. This assumes that the car's shortest phrase fits in
+  24 letters, which is only tested, for all 97 orders. (`coach.next_move`, and proofs/coach)
+- Buying the coach types nothing, changes no hint, and neither starts nor stops the clock. Each car
+  starts without one, and a coached car's receipt isn't a perfect one. (`Shift.take_coaching`,
+  `Shift.move_on`, `Receipt.is_perfect`)
+
+### Proved: saves and bests
+
+These are proved of one save at a time. Writing a shift into a save and bringing it back are only
+tested, and so is remembering that it was linked or repeated. If two tabs save within a few
+milliseconds, one save may be lost. A save that can't be read starts the game afresh, bests and all.
+
 - **No save, from any tab or link, undoes a car, a hint or a step of the coach on your own day
-  shift, or sets a shift number back.** Only that shift's own summary replaces it, with the next
-  shift or a repeat, and a number only moves to the next one, which after 999999 is 1. A try that
-  has every car, hint and step in the save is never refused. What's protected is what a reload would
-  bring back, and bringing it back is only tested.
-  (`Logbook.record`, `start_next`, `start_again` and `newer_than`)
+  shift, or sets a shift number back.** A tab that's up to date can always save that shift. Only the
+  shift's own summary replaces it, with the next shift or a repeat. A number only moves to the next
+  one, which after 999999 is 1. (`Logbook.record`, `start_next`, `start_again` and `newer_than`)
 - A link is your own shift just when it has your number. A linked shift changes neither your day
-  shift nor your shift numbers. (`Logbook.open_link`, and the same three saves)
-- **Nothing lowers a best, and no repeated or linked shift raises one.** Once a link or a rush hour
-  has shown an answer, that save leaves a fresh try at the same cars not counting. That first tries
-  do count, and that a repeat is still known as one after a reload, are only tested.
-  (`Logbook.record`, `Logbook.counts`)
+  shift nor your shift numbers. (`Logbook.open_link`, `record`, `start_next` and `start_again`)
+- **No save lowers a best, and no repeated or linked shift raises one.** That first tries do count
+  is only tested. (`Logbook.record`, `Logbook.counts`)
+- A shift doesn't count if a link or another tab's rush hour has shown you its answers. This is
+  proved only for a try that you start right afterward, and noticing that a hint or a receipt was
+  shown is only tested. **It doesn't hold for a rush hour that was the first to show an answer,**
+  which goes on counting whatever you read later. REVIEWS.md has that bug. (`Logbook.record`)
 
-`station.press` is also proved to hand the shift each key once, on the assumption that the page's
-runtime behaves as Stet's experimental model says.
+The page is also proved to hand the shift each key once, if its runtime behaves as Stet's
+experimental model says. (`station.press`)
 
-These are only tested.
+### Only tested
 
 - Each of the 97 orders has a phrase, at least three letters shorter than its jobs typed out. Its
   length matches the one that a separate program found. An order with no phrase would panic as its
@@ -200,9 +214,7 @@ These are only tested.
   you reload.** Generated day shifts are saved and brought back, and drawn play is compared with and
   without a reload after each step. Both include hints and the coach.
 - That the page saves at each hint, coach and car, keeps the right address, and follows other tabs.
-  Two tabs take turns and must show what one would, and one that missed saves must undo none. A
-  browser has no lock on its storage, so of two saves within a few milliseconds, one may still be
-  lost.
+  Two tabs take turns and must show what one would, and one that missed saves must undo none.
 - The layout on phones, upright and sideways, in Chromium and not on a real phone.
 - That Enter reaches the game unless a working button has the focus, and that a long press of Space,
   Enter or Esc does what a short one does.
