@@ -47,3 +47,51 @@ by going to `?rush=1` and then Back, and with two tabs that both chose Rush hour
 - **In a short window, keys can be below the screen.** With three hints, the coach and 24 letters in
   rush hour, the page had to scroll by 115 pixels at 320×568, 94 at 375×553, 36 at 1280×600 and 7 at
   360×640.
+
+## 2027-01-09, a second review, of 46188f8
+
+One more bug was found. The code is as it was for the first review, so that one's bug is still open.
+All of this was tried on the released page, in Chromium, with touch emulated and no real phone.
+
+- **Touch.** 1,260 quick taps on three sizes of phone, with doubled letters, hints and the coach.
+  Overlapping taps, and a double tap on "Next car" where Coach appears under it, which buys nothing.
+- **Earlier saves.** Games saved by three earlier builds opened with their cars, saved hints and
+  bests, and an old tab left open undid nothing. A save with a removed word opened at that car.
+- **Three tabs.** 1,820 drawn steps of play, links, reloads, repeats and changes of mode. No save lost
+  a car or a hint, no number or best fell, and tabs on your own day shift agreed on its tips.
+- **The rest of the page.** The summary's sorting and pages, two receipts or summaries open at once,
+  the copied result, Tab and the arrow keys, which notes the sound plays, and high-contrast mode.
+  With the processor slowed sixfold, a new car took under a second, and a whole day reloaded in 3.7.
+
+### Bug: two taps that overlap on a phone's keys both type nothing
+
+**Input.** At 390×844 or 844×390 with touch, start in a browser with nothing saved. Type WAITER on
+the screen's keys as two thumbs would, with T going down just before I comes up:
+
+1. Tap W, and then A.
+2. Touch I. Touch T while I is still down, lift I at once, and then lift T.
+3. Tap E, and then R.
+
+To repeat it, send the two fingers by Chromium's `Input.dispatchTouchEvent`. An overlap of about
+30 milliseconds was enough.
+
+**Right answer.** The phrase is WAITER. Each key was lit as it was pressed, and README.md says that a
+lit key is accepted. These keys are the only way to type on a phone, and rush hour rewards speed.
+
+**What it did.** The phrase is WAR. Both I and T were lost with no message, and E was then refused,
+since no word begins with WAE. An overlapping O and W on an empty phrase left it empty too. Taps
+that didn't overlap were never lost.
+
+### For the owner to decide
+
+- **High-contrast mode hides most of the game's signals.** With `forced-colors: active`, choose Coach,
+  type OW AT and choose Show me. Dim, lit and ringed keys look the same, as do a job's done and
+  waiting letters, and the stripes and pips are gone. In a dark theme, both of a receipt's phrases
+  are navy on black, and can hardly be read. Should the page support that mode?
+- **A screen reader isn't told which keys are dim.** Chromium gives it a plain button for each.
+- **A friend's link to your next shift gets cut off, and spoils that shift without warning.** Serve
+  five cars on `?day=2`, end your own Shift 1, and choose "Next shift". The link now opens your own
+  Shift 2 at Car 1, so its five cars are out of reach. That shift can't raise your best, and only its
+  summary says so. README.md allows both. Should the page say so at the start, or skip that number?
+- **A long rush hour repeats itself in order.** In Shift 1, cars 45 to 50 have the orders of cars 13
+  to 18, whose answers you've just read. README.md promises no repeat only for the first 44.
