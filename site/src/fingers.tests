@@ -1,6 +1,7 @@
 // Typing on a touch screen.
-import test_tabs { BrowserTab, css, open_blank_tab, role, wait }
-import ./helpers { typed }
+import random
+import test_tabs { BrowserTab, css, open_blank_tab, open_tab, role, wait }
+import ./helpers { ring_up, typed }
 
 with test_tabs
 
@@ -52,4 +53,74 @@ test "Ring up follows a letter that's still down, and its receipt stays on the s
   expect tab.count(css(".weave[aria-label='oil air water']")) == 1
   expect tab.texts(css(".entry span"))[2..]
     == ["Yours", "11 letters", "Shortest", "8 letters", "Tip", "$0.25"]
+}
+
+// Every kind of typing key is here, some twice running, and each press changes what the page shows.
+const keys_to_tap: List<Text> = [
+  "T", "O", "O", "Start over", "W", "E", "Ring up", "L", "L", "Backspace", "Backspace", "Backspace",
+  "A", "I", "T", "E", "R", "Space", "O", "I", "L", "Ring up",
+]
+
+// Up to three fingers are down at once, and they lift in any order. Some are held, and some rest on
+// the jobs, away from the keys.
+test "however fingers overlap, they type what a mouse would, in the order that they went down" {
+  set_time_limit(120s)
+  var rng = random.new(each(0..12)), down = List<Int>(), tapped = 0
+  (phone, desktop) = (open_phone(390, 844), open_tab("/", browser: "desktop"))
+  desktop.resize(390, 844)
+  while tapped < keys_to_tap.size or not down.is_empty() {
+    if tapped < keys_to_tap.size and rng.below(3) >= down.size {
+      finger = [1, 2, 3].first_where(n => not down.has(n)) else panic("a finger is free")
+      down.push(finger)
+      if rng.below(6) == 0 {
+        phone.finger_down(css(".jobs"), 30.0, 20.0, finger: finger)
+      } else {
+        touch(phone, keys_to_tap[tapped], finger)
+        desktop.click(role(:button, keys_to_tap[tapped]))
+        tapped += 1
+      }
+    } else {
+      phone.finger_up(finger: down.remove(rng.below(down.size)))
+      if down.is_empty() { expect phone.screen() == desktop.screen() }
+    }
+
+    wait([0ms, 0ms, 30ms, 700ms][rng.below(4)])
+  }
+
+  expect phone.count(css(".weave[aria-label='waiter oil']")) == 1
+}
+
+test "a finger that swipes from a key, or is interrupted, types nothing" {
+  set_time_limit(120s)
+  tab = open_phone(390, 844)
+  touch(tab, "W", 1)
+  wait(each(0s, 1s))
+  if each(true, false) {
+    tab.finger_move(role(:button, "W"), 14.0, -100.0)
+    tab.finger_up()
+  } else {
+    tab.cancel_touch()
+  }
+
+  touch(tab, "O", 2)
+  touch(tab, "I", 1)
+  for finger in [1, 2] { tab.finger_up(finger: finger) }
+  expect typed(tab) == "OI"
+}
+
+test "a double tap on Next car doesn't type the letter that comes up under it" {
+  set_time_limit(120s)
+  tab = open_phone(844, 390)
+  letter = tab.bounding_box(role(:button, "J"))
+  ring_up(tab, "ow a tiler")
+  wait(1s)
+  button = tab.bounding_box("Next car")
+  expect button.overlaps(letter)
+  (x, y) = (max(button.x, letter.x) + 5.0, max(button.y, letter.y) + 5.0)
+  for (pause, shown) in [(150ms, ""), (1s, ""), (0s, "J")] {
+    tab.finger_down(css("main"), x, y)
+    tab.finger_up()
+    expect tab.count(css(".keyboard")) == 1 and typed(tab) == shown
+    wait(pause)
+  }
 }
