@@ -10,6 +10,7 @@ been tried only in Chromium.
 
     stet run --watch    # serves it at http://127.0.0.1:8080
     stet test           # takes about ten minutes, and some of the tests need Chromium
+    stet test --scripts # also runs the scripts in test/, which need Python 3.10 and Chromium
     stet prove
     stet release        # writes the site to site/dist
 
@@ -17,6 +18,11 @@ been tried only in Chromium.
 
 Type on your keyboard, or on the keys on the screen. Space ends a word, Backspace takes back a key,
 Esc starts the phrase over, and Enter rings up the car. Only the phrase that you ring up counts.
+On a touch screen, each finger presses its key once, in the order in which the fingers went down. A
+lone finger presses as it lifts, so a swipe types nothing. Once two are down, both press at once, so
+to zoom, pinch away from the keys. A double tap's second half does nothing if its first changed the
+screen, as Ring up and Next car do.
+
 On a phone that's held sideways the picture goes, and the top bar counts the cars in line, so that
 the counter and every key are in view.
 
@@ -215,6 +221,8 @@ experimental model says. (`station.press`)
   without a reload after each step. Both include hints and the coach.
 - That the page saves at each hint, coach and car, keeps the right address, and follows other tabs.
   Two tabs take turns and must show what one would, and one that missed saves must undo none.
+- That each tap on a typing key presses it once, in order. Drawn overlaps of up to three fingers are
+  compared with a mouse, with Chromium's emulated touch and not on a real phone.
 - The layout on phones, upright and sideways, in Chromium and not on a real phone.
 - That Enter reaches the game unless a working button has the focus, and that a long press of Space,
   Enter or Esc does what a short one does.
@@ -247,7 +255,7 @@ coaching.tests play the whole page.
 |-|-|
 | The rules | jobs, phrase, solver (and proofs/solver), visit, shift, coach (and proofs/coach) |
 | What they work on | dictionary, orders, cars, crew, logbook, wording |
-| The page's state | station, sound |
+| The page's state | station, fingers, sound |
 | The views | app, top_bar, counter, keyboard, checkout, weave, summary, share, help |
 | The picture | scene, backdrop, car_art, crew_art |
 

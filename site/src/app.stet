@@ -4,6 +4,7 @@ import widgets/tabs
 import widgets/toasts
 import ./checkout { Checkout }
 import ./counter { Counter }
+import ./fingers
 import ./help { Help }
 import ./keyboard { Keyboard }
 import ./phrase { Key, Letter }
@@ -13,7 +14,15 @@ import ./summary { Summary }
 import ./top_bar { TopBar }
 
 view Page() {
-  <main id="station" class="dark" tabindex="-1" on.keydown={hear(event)}>
+  <main
+    id="station"
+    class="dark"
+    tabindex="-1"
+    on.keydown={hear(event)}
+    on.pointerdown={fingers.land(event, none)}
+    on.pointercancel={fingers.cancel()}
+    on.touchend={fingers.lift(event)}
+  >
     <TopBar/>
     // If the panel could take the focus, Space and Enter would stop typing after a click on it.
     // It's still handed the focus when a button inside it goes away, so it passes that on.

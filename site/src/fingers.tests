@@ -68,6 +68,7 @@ test "however fingers overlap, they type what a mouse would, in the order that t
   var rng = random.new(each(0..12)), down = List<Int>(), tapped = 0
   (phone, desktop) = (open_phone(390, 844), open_tab("/", browser: "desktop"))
   desktop.resize(390, 844)
+  for tab in [phone, desktop] { tab.set_frame_rate(4) }
   while tapped < keys_to_tap.size or not down.is_empty() {
     if tapped < keys_to_tap.size and rng.below(3) >= down.size {
       finger = [1, 2, 3].first_where(n => not down.has(n)) else panic("a finger is free")

@@ -1,4 +1,5 @@
-.keyboard { display: grid; gap: 5px; width: min(100%, 600px); margin: 0 auto; touch-action: manipulation; }
+/* Two fingers on the keys are typing, and not pinching. */
+.keyboard { display: grid; gap: 5px; width: min(100%, 600px); margin: 0 auto; touch-action: pan-x pan-y; }
 
 .keys { display: flex; justify-content: center; gap: 5px; }
 
@@ -30,7 +31,8 @@
 /* The key that Show me names is the only light one, and the only one with a ring round it. */
 .key.named { z-index: 1; background: var(--cream); box-shadow: 0 0 0 2px var(--ink), 0 0 0 4px var(--cream); color: var(--ink); }
 
-.pips { position: absolute; inset: auto 4px 3px; display: flex; gap: 2px; }
+/* A finger that landed on a pip would never be heard to lift, once that pip had gone. */
+.pips { position: absolute; inset: auto 4px 3px; display: flex; gap: 2px; pointer-events: none; }
 .pips i { flex: 1; height: 4px; border-radius: 2px; background: var(--crew); }
 
 .enter { display: flex; }

@@ -3,12 +3,11 @@
 import icons { Icon }
 import ./coach { Move }
 import ./crew { Attendant }
+import ./fingers
 import ./phrase { Letter }
 import ./station
 import ./visit { cents_for_coach, cents_per_hint }
 import ./wording
-
-live named: Move? = station.guidance?.move
 
 pub view Keyboard() {
   live phrase = station.shift.visit.phrase
@@ -26,23 +25,18 @@ pub view Keyboard() {
     <div class="keys"><Letters letters="qwertyuiop" possible={@possible}/></div>
     <div class="keys"><Letters letters="asdfghjkl" possible={@possible}/></div>
     <div class="keys">
-      <button
-        class="key broad"
+      <TypingKey
+        move={:press(:clear)}
+        class="broad"
         aria-label="Start over"
         title="Start over (Esc)"
-        on.click={station.press(:clear)}
       >
         <Icon name={icons.rotate_ccw}/>
-      </button>
+      </TypingKey>
       <Letters letters="zxcvbnm" possible={@possible}/>
-      <button
-        class="key broad"
-        class.named={@named == :press(:backspace)}
-        aria-label="Backspace"
-        on.click={station.press(:backspace)}
-      >
+      <TypingKey move={:press(:backspace)} class="broad" aria-label="Backspace">
         <Icon name={icons.delete}/>
-      </button>
+      </TypingKey>
     </div>
     <div class="keys">
       <button
@@ -63,22 +57,11 @@ pub view Keyboard() {
           <span>"Show me " <small>"−whole tip"</small></span>
         }
       </button>
-      <button
-        class="key bar"
-        class.named={@named == :press(:space)}
-        on.click={station.press(:space)}
-      >
-        "Space"
-      </button>
-      <button
-        class="key action"
-        class.ready={station.shift.visit.can_leave()}
-        class.named={@named == :ring_up}
-        on.click={station.ring_up()}
-      >
+      <TypingKey move={:press(:space)} class="bar">"Space"</TypingKey>
+      <TypingKey move={:ring_up} class="action" class.ready={station.shift.visit.can_leave()}>
         "Ring up"
         <span class="enter"><Icon name={icons.corner_down_left}/></span>
-      </button>
+      </TypingKey>
     </div>
   </div>
 }
@@ -86,12 +69,10 @@ pub view Keyboard() {
 view Letters(letters: Str, possible: Set<u8>) {
   for letter in letters.bytes.filter_map(byte => Letter.of(byte)) {
     // Tab skips the letters, since someone who has that key has these too.
-    <button
-      class="key"
+    <TypingKey
+      move={:press(:letter(letter))}
       class.dead-end={not possible.has(letter)}
-      class.named={@named == :press(:letter(letter))}
       tabindex="-1"
-      on.click={station.press(:letter(letter))}
     >
       {wording.capital(letter)}
       <span class="pips">
@@ -99,6 +80,18 @@ view Letters(letters: Str, possible: Set<u8>) {
           <i class="crew-{attendant.name}"></i>
         }
       </span>
-    </button>
+    </TypingKey>
   }
+}
+
+view TypingKey(move: Move, children: view(), ...button) {
+  <button
+    class="key"
+    class.named={station.guidance?.move == move}
+    ...
+    on.click={station.make(move)}
+    on.pointerdown={fingers.land(event, move)}
+  >
+    children()
+  </button>
 }

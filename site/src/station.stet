@@ -43,6 +43,10 @@ fn opening_attempt() -> Attempt {
   @logbook.value.open_link(mode, number)
 }
 
+pub fn make(move: coach.Move) {
+  if move is :press(key) { press(key) } else { ring_up() }
+}
+
 pub fn press(key: Key) {
   // The shift gets this very key, once.
   claim Shift.press.calls.size == 1
