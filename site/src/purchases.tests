@@ -1,6 +1,8 @@
 // The wait after Hint or Coach has bought something.
-import test_tabs { BrowserTab, css, open_tab, wait }
-import ./helpers { coach_button, coaching, ring_up, show_me_button }
+import random
+import test_tabs { BrowserTab, css, open_tab, role, wait }
+import ./cars { Mode }
+import ./helpers { coach_button, coaching, ring_up, serve_car, show_me_button, typed }
 
 with test_tabs
 
@@ -35,4 +37,65 @@ test "a click on Hint that's ignored doesn't lengthen the wait, and isn't saved"
   expect hint(tab) == "OW A TI___"
   ring_up(tab, "ow a tiler")
   expect tab.texts(css(".total span")) == ["Tip, less 2 hints", "$0.60"]
+}
+
+type Means = click | enter | space
+type Action = hint | coach | type_a_letter | switch_mode | next_car
+
+// What one mode's car has been sold, and when.
+data Bill { hints_at_ms: List<Int> = [], coaching_at_ms: List<Int> = [] }
+
+fn press_by(tab: BrowserTab, button: Str, means: Means) {
+  if means == :click { tab.click(button) } else { tab.press_in(button, means.name) }
+}
+
+fn add_if_due(edit sales_at_ms: List<Int>, now_ms: Int) {
+  if sales_at_ms.all(earlier => now_ms - earlier >= 500) { sales_at_ms.push(now_ms) }
+}
+
+// The pauses add up to times on both sides of half a second, and to just that.
+test "a press buys just when its button has sold that car nothing for half a second" {
+  set_time_limit(120s)
+  tab = open_tab("/")
+  var rng = random.new(each(0..16)), now_ms = 0, bills = [Bill {}, Bill {}], showing = 0
+  var to_serve: List<List<Text>> = [["ow a tiler", "trim unset"], ["chef gains", "boil seats"]]
+  for _ in 0..24 {
+    pause_ms = [0, 0, 1, 100, 250, 499][rng.below(6)]
+    wait(1ms * pause_ms)
+    now_ms += pause_ms
+    means = Means.all[rng.below(3)]
+    others = [Action.type_a_letter, :switch_mode, :switch_mode, :next_car]
+    match [Action.hint, :coach, others[rng.below(4)]][rng.below(3)] {
+      :hint => if bills[showing].hints_at_ms.size < 3 {
+        press_by(tab, "Hint −20¢", means)
+        add_if_due(edit bills[showing].hints_at_ms, now_ms)
+      }
+      :coach => if bills[showing].coaching_at_ms.size < 2 {
+        press_by(
+          tab,
+          if tab.is_visible(coach_button) { coach_button } else { show_me_button },
+          means,
+        )
+        add_if_due(edit bills[showing].coaching_at_ms, now_ms)
+      }
+      :type_a_letter => {
+        for key in ["Start over", "Z"] { tab.click(role(:button, key)) }
+        expect typed(tab) == "Z"
+      }
+      :switch_mode => {
+        showing = 1 - showing
+        tab.click(Mode.all[showing].title)
+      }
+      :next_car => if not to_serve[showing].is_empty() {
+        tab.press("escape")
+        serve_car(tab, to_serve[showing].remove(0))
+        bills[showing] = Bill {}
+      }
+    }
+
+    // Each of these cars has a word of four letters or more, which shows one for each hint.
+    uncovered = hint(tab).words().list().map(word => word.replace("_", "").size)
+    expect (uncovered.max() else 0) == bills[showing].hints_at_ms.size
+    expect tab.count(css(".coach, .key.named")) == bills[showing].coaching_at_ms.size
+  }
 }
