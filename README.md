@@ -41,6 +41,8 @@ the counter and every key are in view.
   rush hour.
 - Each of up to three hints uncovers one more letter of each word in the shortest phrase, and takes
   20¢ off that car's tip, down to nothing.
+- For half a second after Hint or Coach buys something, that button buys nothing more for that car,
+  however it's pressed, so a double click buys once. An ignored press doesn't lengthen the wait.
 - Spaces don't count as letters. A phrase holds up to 24 letters, and may repeat a word. A letter
   that leads to no word is refused. A letter key is lit just when it would be accepted.
 - A shift's number decides its cars, so a link such as `?day=12` or `?rush=3` deals a friend the
@@ -223,6 +225,7 @@ experimental model says. (`station.press`)
   Two tabs take turns and must show what one would, and one that missed saves must undo none.
 - That each tap on a typing key presses it once, in order. Drawn overlaps of up to three fingers are
   compared with a mouse, with Chromium's emulated touch and not on a real phone.
+- The half second after Hint or Coach, with drawn presses and pauses. Each tab times its own buttons.
 - The layout on phones, upright and sideways, in Chromium and not on a real phone.
 - That Enter reaches the game unless a working button has the focus, and that a long press of Space,
   Enter or Esc does what a short one does.
@@ -254,7 +257,7 @@ coaching.tests play the whole page.
 | Part | Files |
 |-|-|
 | The rules | jobs, phrase, solver (and proofs/solver), visit, shift, coach (and proofs/coach) |
-| What they work on | dictionary, orders, cars, crew, logbook, wording |
+| What they work on | dictionary, orders, cars, crew, logbook, purchases, wording |
 | The page's state | station, fingers, sound |
 | The views | app, top_bar, counter, keyboard, checkout, weave, summary, share, help |
 | The picture | scene, backdrop, car_art, crew_art |

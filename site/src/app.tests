@@ -205,6 +205,9 @@ test "Enter reaches the game whenever no working button has the focus" (uses: Us
       if not is_usable(tab, use.control) { break }
       label = use.control.label
       if use.with_keyboard { tab.press_in(label, "enter") } else { tab.click(label) }
+
+      // The last hint disables its button, and this test has to get that far.
+      if use.control == :hint { wait(500ms) }
     }
 
     wait(100ms)

@@ -1,7 +1,7 @@
 // The coach, as the page shows it.
 import test_tabs { BrowserTab, css, open_tab, wait }
 import ./helpers {
-  advice, coach_button, coaching, marked, ring_up, serve_car, show_me_button, type_keys, typed,
+  advice, buy, coach_button, coaching, marked, ring_up, serve_car, show_me_button, type_keys, typed,
 }
 
 with test_tabs
@@ -46,7 +46,7 @@ test "the first car's advice drops its nudge once the coach is on" {
   expect advice(tab) == "{plain} Try WAITER."
   tab.click("Hint −20¢")
   expect advice(tab) == "{plain} Try WAITER."
-  tab.click(coach_button)
+  buy(tab, coach_button)
   expect advice(tab) == plain
   tab.click(show_me_button)
   expect advice(tab) == plain
@@ -69,7 +69,7 @@ fn follow_show_me(tab: BrowserTab) -> Text {
 test "Show me backs up only as far as it must, and costs the whole tip" {
   tab = open_tab("/")
   type_keys(tab, "oil air")
-  tab.click(coach_button)
+  buy(tab, coach_button)
   expect coaching(tab) == "11 from here, Back up to O"
   tab.click(show_me_button)
   expect typed(tab) == "OILAIR" and marked(tab) == "ILAIR" and tab.is_disabled(show_me_button)
@@ -82,7 +82,7 @@ test "Show me backs up only as far as it must, and costs the whole tip" {
 
 test "Show me outlasts a reload but not its car, and follows a key that it didn't name" {
   tab = open_tab("/")
-  tab.click(coach_button)
+  buy(tab, coach_button)
   tab.click(show_me_button)
   tab.reload()
   expect follow_show_me(tab) == "O, W, Space, A, Space, T, I, L, E, R, Ring up"
@@ -90,7 +90,7 @@ test "Show me outlasts a reload but not its car, and follows a key that it didn'
   expect tab.is_visible("Well coached!")
   tab.click("Next car")
   expect coaching(tab) == "" and tab.count(css(".named")) == 0
-  tab.click(coach_button)
+  buy(tab, coach_button)
   tab.click(show_me_button)
   type_keys(tab, "rim tuns ")
   expect coaching(tab) == "9 from here, Press B"
@@ -100,9 +100,9 @@ test "Show me outlasts a reload but not its car, and follows a key that it didn'
 
 test "hints and Show me spell the first phrase, and its receipt shows the runner-up" {
   tab = open_tab("/?day=2")
-  for _ in 0..2 { tab.click("Hint −20¢") }
+  for _ in 0..2 { buy(tab, "Hint −20¢") }
   expect tab.texts(css(".hint span")) == ["PA__ TU___"]
-  tab.click(coach_button)
+  buy(tab, coach_button)
   tab.click(show_me_button)
   expect follow_show_me(tab) == "P, A, I, N, Space, T, U, N, E, R, Ring up"
   expect tab.attribute(css(".phrase:nth-of-type(2) .weave"), "aria-label") == "paint rune"
@@ -113,6 +113,7 @@ test "Space and Enter still work after both steps were bought from the keyboard"
   tab = open_tab("/")
   type_keys(tab, "waiter")
   tab.press_in(coach_button, "enter")
+  wait(500ms)
   tab.press("enter")
   expect coaching(tab) == "9 from here, Press Space"
   ring_up(tab, " oil")
@@ -146,7 +147,7 @@ test "a coached car's tip counts, but the car isn't perfect, in any tab" {
 
 test "a car that Show me served is marked as coached too" {
   tab = open_tab("/")
-  tab.click(coach_button)
+  buy(tab, coach_button)
   tab.click(show_me_button)
   serve_car(tab, "ow a tiler")
   serve_car(tab, "tune rims rinse wow")

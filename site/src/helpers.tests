@@ -1,4 +1,4 @@
-import test_tabs { BrowserTab, css }
+import test_tabs { BrowserTab, css, wait }
 import ./jobs { Order }
 import ./solver { Plans }
 
@@ -61,6 +61,12 @@ pub fn advice(tab: BrowserTab) -> Text { tab.texts(css(".advice")).join("|") }
 
 pub const coach_button = "Coach −50¢"
 pub const show_me_button = "Show me −whole tip"
+
+// Clicks Hint, Coach or Show me, and waits until that button would sell again.
+pub fn buy(tab: BrowserTab, button: Str) {
+  tab.click(button)
+  wait(500ms)
+}
 
 // What the coach says, as in "8 from here, On track".
 pub fn coaching(tab: BrowserTab) -> Text { tab.texts(css(".coach span")).join(", ") }

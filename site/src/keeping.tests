@@ -4,7 +4,7 @@ import test_tabs { BrowserTab, css, open_tab }
 import ./cars { Mode }
 import ./dictionary
 import ./helpers {
-  coach_button, coaching, counts, jobs_wanted, serve_car, show_me_button, standing,
+  buy, coach_button, coaching, counts, jobs_wanted, serve_car, show_me_button, standing,
 }
 
 with test_tabs
@@ -35,11 +35,11 @@ fn take_step(tab: BrowserTab, step: Step) {
     :serve_well => serve_car(tab, shortest_for(jobs))
     :serve_badly => serve_car(tab, "{jobs} wow")
     :coach => if tab.is_visible(coach_button) {
-      tab.click(coach_button)
+      buy(tab, coach_button)
     } else if tab.is_enabled(show_me_button) {
-      tab.click(show_me_button)
+      buy(tab, show_me_button)
     }
-    else => if tab.is_enabled("Hint −20¢") { tab.click("Hint −20¢") }
+    else => if tab.is_enabled("Hint −20¢") { buy(tab, "Hint −20¢") }
   }
 }
 

@@ -42,14 +42,14 @@ pub view Keyboard() {
       <button
         class="key action"
         disabled={not station.shift.visit.has_hint_left()}
-        on.click={station.take_hint()}
+        on.click={station.take_hint(event.time_stamp)}
       >
         "Hint −{cents_per_hint}¢"
       </button>
       <button
         class="key action"
         disabled={@coaching == :show_me}
-        on.click={station.take_coaching()}
+        on.click={station.take_coaching(event.time_stamp)}
       >
         if @coaching == :off {
           "Coach −{cents_for_coach}¢"

@@ -1,5 +1,5 @@
 import test_tabs { css, open_tab, role, wait }
-import ./helpers { advice, progress, ring_up, type_keys, typed }
+import ./helpers { advice, buy, progress, ring_up, type_keys, typed }
 
 with test_tabs
 
@@ -39,7 +39,7 @@ test "each of three hints uncovers more of the shortest phrase, and costs 20¢ o
   tab = open_tab("/")
   expect tab.texts(css(".hint span")).is_empty()
   for shown in ["O_ A T____", "OW A TI___", "OW A TIL__"] {
-    tab.click("Hint −20¢")
+    buy(tab, "Hint −20¢")
     expect tab.texts(css(".hint span")) == [shown]
   }
 
@@ -53,8 +53,11 @@ test "each of three hints uncovers more of the shortest phrase, and costs 20¢ o
 test "Space and Enter still work after the last hint was taken from the keyboard" {
   tab = open_tab("/")
   type_keys(tab, "waiter")
-  for _ in 0..3 { tab.press_in("Hint −20¢", "enter") }
-  wait(1s)
+  for _ in 0..3 {
+    tab.press_in("Hint −20¢", "enter")
+    wait(1s)
+  }
+
   type_keys(tab, " oil")
   expect typed(tab) == "WAITEROIL"
   tab.press("enter")

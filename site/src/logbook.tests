@@ -278,7 +278,7 @@ test "the game goes on when the browser has no room to save it" with test_tabs {
 
 test "a reload keeps the hints, with their letters and their cost" with test_tabs {
   tab = open_tab("/")
-  for _ in 0..3 { tab.click("Hint −20¢") }
+  for _ in 0..3 { helpers.buy(tab, "Hint −20¢") }
   type_keys(tab, "ow a")
   tab.reload()
   expect tab.texts(css(".hint span")) == ["OW A TIL__"] and typed(tab) == ""

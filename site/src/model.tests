@@ -18,6 +18,9 @@ pub data Game {
   hints: Int = 0,
   // 1 for Coach, and 2 for Show me.
   coach_steps: Int = 0,
+  // Whether each button has sold this car something in the last half second.
+  just_hinted: Bool = false,
+  just_coached: Bool = false,
   served: Int = 0,
   // What each receipt had under Shortest.
   printed: List<Text> = [],
@@ -46,6 +49,7 @@ fn Game.pull_in(edit self) {
     coach_steps: 0,
   }
 
+  @end_waits()
   @screen = :counter
 }
 
@@ -88,6 +92,21 @@ pub fn Game.escape(edit self) {
 
 pub fn Game.has_hint(self) -> Bool {
   @screen == :counter and @hints < 3 and @best.any(word => word.size > @hints)
+}
+
+pub fn Game.press_hint(edit self) {
+  if not @just_hinted { @hints += 1 }
+  @just_hinted = true
+}
+
+pub fn Game.press_coach(edit self) {
+  if not @just_coached { @coach_steps += 1 }
+  @just_coached = true
+}
+
+pub fn Game.end_waits(edit self) {
+  @just_hinted = false
+  @just_coached = false
 }
 
 pub fn Game.enter(edit self) {

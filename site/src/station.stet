@@ -7,6 +7,7 @@ import ./coach
 import ./crew
 import ./logbook { Attempt, Logbook }
 import ./phrase { Key }
+import ./purchases { Offer, Purchases }
 import ./share
 import ./shift { Shift }
 import ./sound
@@ -26,6 +27,8 @@ pub live guidance = coach.guidance_for(@visit)
 
 // The other mode's shift, which waits here with its clock stopped.
 var set_aside: Attempt? = none
+
+var bought = Purchases()
 
 pub var is_help_open = false
 
@@ -63,12 +66,16 @@ fn complain(reason: Str) {
   sound.refusal()
 }
 
-pub fn take_hint() {
+// These two go by when the button was pressed. A slow phone may get to the second half of a double
+// click much later.
+pub fn take_hint(pressed_at_ms: F64) {
+  if not @bought.allow(Offer(:hint, @attempt), pressed_at_ms) { return }
   @attempt.shift.take_hint()
   save()
 }
 
-pub fn take_coaching() {
+pub fn take_coaching(pressed_at_ms: F64) {
+  if not @bought.allow(Offer(:coach, @attempt), pressed_at_ms) { return }
   @attempt.shift.take_coaching()
   save()
 }

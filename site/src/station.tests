@@ -183,11 +183,11 @@ fn make_move(tab: BrowserTab, edit game: Game, edit other: Game, move: Move) {
     }
     :hint => if game.has_hint() {
       tab.click("Hint −20¢")
-      game.hints += 1
+      game.press_hint()
     }
     :coach => if game.screen == :counter and game.coach_steps < 2 {
       tab.click([helpers.coach_button, helpers.show_me_button][game.coach_steps])
-      game.coach_steps += 1
+      game.press_coach()
     }
     :enter => {
       tab.press("enter")
@@ -200,7 +200,11 @@ fn make_move(tab: BrowserTab, edit game: Game, edit other: Game, move: Move) {
     }
     :pause(seconds) => {
       wait(1s * seconds)
-      for _ in 0..seconds { game.tick() }
+      for _ in 0..seconds {
+        game.tick()
+        game.end_waits()
+        other.end_waits()
+      }
     }
     :switch_mode => {
       tab.click(other.mode.title)
@@ -302,6 +306,7 @@ test "the coach, Show me and the receipt's lesson agree with the model" {
       best
     }
 
+    if move == :coach { make_move(tab, edit game, edit other, :pause(1)) }
     make_move(tab, edit game, edit other, move)
     expect_showing(tab, game)
     if game.screen != :counter { break }

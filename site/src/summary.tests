@@ -52,8 +52,7 @@ test "the ledger shows what each receipt showed, with or without a reload" {
 
 test "hints come off the ledger's tips, but add no cars and don't spoil a perfect phrase" {
   tab = open_tab("/?day=3")
-  tab.click("Hint −20¢")
-  tab.click("Hint −20¢")
+  for _ in 0..2 { helpers.buy(tab, "Hint −20¢") }
   ring_up(tab, "fan mirror")
   expect tab.texts(css("#outcome p")) == ["No phrase is shorter. Nobody joined the line for that."]
   tab.click("Next car")
