@@ -168,6 +168,19 @@ pub fn Logbook.record(edit self, attempt: Attempt) -> ignorable Attempt {
     if attempt.is_linked or played.mode == :rush { not @counts(Attempt { shift: played }) }
   }
 
+  // Nor does any other that's under way. At most this one is left, if it came first.
+  claim every other: Attempt {
+    if not is_behind and shows_answers_to(attempt, other) and @counts(other) {
+      other.came_first and result.came_first
+    }
+  }
+
+  // Only one try comes first, since the number moves on as it does.
+  claim if result.came_first and not attempt.came_first {
+    played.number == old @rush_number and @rush_number != played.number
+  }
+
+  claim @revives_nothing_from(old self)
   claim @counts(result) == (old self).counts(attempt)
 
   if @newer_than(attempt) is not none { return attempt }
@@ -195,6 +208,24 @@ pub fn Logbook.record(edit self, attempt: Attempt) -> ignorable Attempt {
   attempt
 }
 
+// Every tab plays the same try at the player's own day shift, so that has no others to spoil.
+spec fn shows_answers_to(attempt: Attempt, other: Attempt) -> Bool {
+  (attempt.is_linked or attempt.shift.mode == :rush)
+    and attempt.shift.has_shown_an_answer()
+    and other.shift.mode == attempt.shift.mode
+    and other.shift.number == attempt.shift.number
+}
+
+// Whether each try that had stopped counting still has, unless the player's own number has only now
+// come round to its shift.
+spec fn Logbook.revives_nothing_from(self, before: Logbook) -> Bool {
+  every other: Attempt {
+    if @counts(other) and not before.counts(other) {
+      not other.came_first and other.shift.number != before.own_number(other.shift.mode)
+    }
+  }
+}
+
 spec fn Logbook.has_bests_of(self, other: Logbook) -> Bool {
   @best_day_cents == other.best_day_cents and @best_rush_cents == other.best_rush_cents
 }
@@ -211,6 +242,7 @@ spec fn Logbook.may_close_day(self, finished: Attempt) -> Bool {
 pub fn Logbook.start_next(edit self, finished: Attempt) -> Attempt {
   require finished.shift.stage == :over
   claim @has_bests_of(old self) and not result.is_linked
+  claim @revives_nothing_from(old self)
   claim @own_day() == old @own_day()
     or ((old self).may_close_day(finished) and @day_number == cars.number_after(old @day_number))
   claim @rush_number == old @rush_number
@@ -230,7 +262,7 @@ pub fn Logbook.start_next(edit self, finished: Attempt) -> Attempt {
 // Returns a new try at the same shift, unless another tab has moved on.
 pub fn Logbook.start_again(edit self, finished: Attempt) -> Attempt {
   require finished.shift.stage == :over
-  claim @has_bests_of(old self)
+  claim @has_bests_of(old self) and @revives_nothing_from(old self)
   claim @day_number == old @day_number and @rush_number == old @rush_number
   claim @own_day() == old @own_day() or ((old self).may_close_day(finished) and @day_repeats > 0)
   claim if (old self).newer_than(finished) is none { not @counts(result) }
