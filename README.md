@@ -114,12 +114,15 @@ The browser keeps your own day shift, your two shift numbers and your best tips 
 - **A rush hour doesn't survive a reload.** Once your own has shown a hint or a receipt, your next
   visit gets the next number.
 - **Only the first try at one of your own shifts counts toward your best,** in either mode. A
-  repeated or linked shift pays tips as usual, and its summary says that it doesn't count. Nor does
-  one of your own whose hints or receipts you've already seen in this browser, by a link or in
-  another tab's rush hour.
+  repeated or linked shift pays tips as usual, and its summary says that it doesn't count.
+- **Your own shift stops counting once any other try at it, in this browser, shows a hint, the coach
+  or a receipt,** for whichever car. That may be a link or another tab's rush hour, before your try
+  or during it. Yours plays on and pays tips, the best keeps what it had earned until then, and the
+  summary says that it doesn't count. Just opening a link or typing there changes nothing, and nor
+  does help that you buy in your own try.
 - The page can't know what you've seen elsewhere: in another browser, a private window or a friend's
-  game, or before its storage was cleared. A day shift saved by the earlier page, which didn't note
-  links or repeats, is taken for your own first try.
+  game, before its storage was cleared or while that was full. A day shift saved by the earlier
+  page, which didn't note links or repeats, is taken for your own first try.
 
 ## The rules that it keeps
 
@@ -192,10 +195,11 @@ milliseconds, one save may be lost. A save that can't be read starts the game af
   shift nor your shift numbers. (`Logbook.open_link`, `record`, `start_next` and `start_again`)
 - **No save lowers a best, and no repeated or linked shift raises one.** That first tries do count
   is only tested. (`Logbook.record`, `Logbook.counts`)
-- A shift doesn't count if a link or another tab's rush hour has shown you its answers. This is
-  proved only for a try that you start right afterward, and noticing that a hint or a receipt was
-  shown is only tested. **It doesn't hold for a rush hour that was the first to show an answer,**
-  which goes on counting whatever you read later. REVIEWS.md has that bug. (`Logbook.record`)
+- **Once a link or a rush hour has saved that it showed an answer, no other try at that shift
+  counts,** whether it's fresh or under way. A try that doesn't count raises no best, and no save
+  makes one count again, unless your own number comes round to its shift. That the page saves each
+  hint, coach and receipt as an answer shown is only tested, with drawn play in two tabs.
+  (`Logbook.record`, `start_next` and `start_again`)
 
 The page is also proved to hand the shift each key once, if its runtime behaves as Stet's
 experimental model says. (`station.press`)
@@ -251,8 +255,8 @@ been removed opens at that car, with the bests intact.
 
 ## The code
 
-Everything is in site/src, with each file's tests and styles beside it. keeping.tests and
-coaching.tests play the whole page.
+Everything is in site/src, with each file's tests and styles beside it. keeping.tests,
+coaching.tests and tries.tests play the whole page.
 
 | Part | Files |
 |-|-|

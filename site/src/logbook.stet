@@ -32,11 +32,12 @@ pub data Logbook {
   best_rush_cents: Size = 0,
   // Of the day shifts that came from links, the one that was played last.
   linked_day: DayLog? = none,
-  // The linked shifts that have shown an answer, since the player's own may reach those numbers.
-  seen_by_link: List<(Mode, ShiftNumber)> = [],
+  // The shifts whose answers have been shown by a try that doesn't count. No try at one of these
+  // counts, whether it's under way or the player's own number has yet to reach it.
+  spoiled: List<(Mode, ShiftNumber)> = [],
 }
 
-pub Logbook is Json
+pub Logbook is Json { spoiled as "seen_by_link" }
 
 // One try at a shift, which is the player's own unless it came from a link to some other.
 pub data Attempt {
@@ -118,13 +119,14 @@ fn Logbook.leave_rush(edit self, number: ShiftNumber) {
   if @rush_number == number { @rush_number = cars.number_after(number) }
 }
 
-// Whether this is the first try at one of the player's own shifts, as far as this browser knows.
+// Whether this is the first try at one of the player's own shifts, and no other has shown its
+// answers, as far as this browser knows.
 pub fn Logbook.counts(self, attempt: Attempt) -> Bool {
   claim if attempt.is_linked or attempt.repeats > 0 { not result }
 
   (mode, number) = (attempt.shift.mode, attempt.shift.number)
-  is_unseen = number == @own_number(mode) and not @seen_by_link.has((mode, number))
-  not attempt.is_linked and attempt.repeats == 0 and (attempt.came_first or is_unseen)
+  is_first = attempt.repeats == 0 and (attempt.came_first or number == @own_number(mode))
+  is_first and not attempt.is_linked and not @spoiled.has((mode, number))
 }
 
 // Returns the attempt to play on with. Saves nothing if another tab has taken it further.
@@ -196,16 +198,13 @@ pub fn Logbook.record(edit self, attempt: Attempt) -> ignorable Attempt {
   }
 
   if not shift.has_shown_an_answer() { return attempt }
-  if attempt.is_linked {
-    link = (shift.mode, shift.number)
-    if not @seen_by_link.has(link) { @seen_by_link.push(link) }
-  } else if shift.mode == :rush {
-    // A rush hour isn't resumed, so the next visit gets new cars.
-    @leave_rush(shift.number)
-    return Attempt { ..attempt, came_first: counts }
-  }
+  if shift.mode == :day and not attempt.is_linked { return attempt }
+  shown = (shift.mode, shift.number)
+  if not counts and not @spoiled.has(shown) { @spoiled.push(shown) }
 
-  attempt
+  // A rush hour isn't resumed, so the next visit gets new cars.
+  if not attempt.is_linked { @leave_rush(shift.number) }
+  Attempt { ..attempt, came_first: attempt.came_first or counts }
 }
 
 // Every tab plays the same try at the player's own day shift, so that has no others to spoil.

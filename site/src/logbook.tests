@@ -295,15 +295,16 @@ test "a rush hour that has shown a hint isn't dealt again" with test_tabs {
   expect standing(tab) == "Shift 2, Car 1, Tips $0.00, Next in 45s"
 }
 
-test "of two tabs with the same rush hour, only the first to show an answer counts" with test_tabs {
+test "of two tabs with one rush hour, the first to show an answer counts until the other does"
+    with test_tabs {
   (first, second) = (open_tab("/?rush=1"), open_tab("/?rush=1"))
   first.click("Hint −20¢")
+  serve_car(first, "chef gains")
   serve_car(second, "chef gains")
   serve_car(second, "oil bolts seats wow")
-  expect second.texts(css(".summary dd")) == ["2", "1", "$1.10", "$0.00"] and not counts(second)
-  serve_car(first, "chef gains")
+  expect second.texts(css(".summary dd")) == ["2", "1", "$1.10", "$0.80"] and not counts(second)
   serve_car(first, "oil bolts seats wow")
-  expect first.texts(css(".summary dd")) == ["2", "1", "$0.90", "$0.90"] and counts(first)
+  expect first.texts(css(".summary dd")) == ["2", "1", "$0.90", "$0.80"] and not counts(first)
 }
 
 test "a game that was saved before links were kept apart opens, with its bests" with test_tabs {
@@ -354,4 +355,5 @@ test "a game that was saved before there was a coach opens, with no car coached"
   expect (own.tip_cents(), own.visit.hints, own.visit.coaching) == (55, 2, :off)
   expect (linked.tip_cents(), linked.visit.hints, linked.visit.coaching) == (100, 1, :off)
   expect (logbook.best_cents(:day), logbook.best_cents(:rush)) == (85, 725)
+  expect logbook.spoiled == [(:day, 3)]
 }

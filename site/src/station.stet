@@ -18,6 +18,7 @@ live logbook = storage.slot("logbook", Logbook {}, on.outside_change: follow_log
 var attempt = opening_attempt()
 pub live shift = @attempt.shift
 pub live is_linked = @attempt.is_linked
+pub live came_first = @attempt.came_first
 pub live counts_toward_best = @logbook.value.counts(@attempt)
 pub live best_cents = @logbook.value.best_cents(@shift.mode)
 

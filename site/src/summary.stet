@@ -35,7 +35,13 @@ pub view Summary(shift: Shift) {
     if not station.counts_toward_best {
       <p class="uncounted">
         "This shift doesn't count toward your best, since "
-        if station.is_linked { "it came from a link." } else { "it wasn't your first try at it." }
+        if station.is_linked {
+          "it came from a link."
+        } else if station.came_first {
+          "another try at it has shown answers. What you'd earned by then is kept."
+        } else {
+          "it wasn't your first try at it."
+        }
       </p>
     }
     <div class="choices">

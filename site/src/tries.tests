@@ -24,6 +24,7 @@ test "my rush hour stops counting once another tab has shown its answers" {
   serve_car(mine, "boil seats")
   serve_car(mine, "oil spare soda wow wow")
   expect tips_and_best(mine) == ["$2.10", "$1.00"] and not counts(mine)
+  expect mine.has_text(css(".uncounted"), "since another try at it has shown answers.")
 }
 
 test "typing on a link to my rush hour changes nothing, and nor does my own hint" {
