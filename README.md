@@ -160,6 +160,9 @@ ruled out.
   each hint, 50¢ for the coach and all of it for Show me. So a shortest phrase never makes the line
   grow, a tip is never negative, and the cars that join are the ones that were warned of.
   (`Receipt.tip_cents`, `Receipt.coach_cents`, `Shift.ring_up`, `Shift.cars_at_stake`)
+- A press of Hint or Coach is ignored just when that button sold that car something less than half a
+  second before, and an ignored press changes no wait. Telling the cars apart, and that the buttons
+  ask this rule, are only tested. (`Purchases.allow`)
 - A shift ends just when a sixth car is in line, or a day's eighth car has paid, once any receipt
   has been put away. Only rush hour has a clock, and given one tick a second, it brings cars at the
   pace above. (`Shift.move_on`, `Shift.pass_a_second`)
@@ -229,7 +232,7 @@ experimental model says. (`station.press`)
   Two tabs take turns and must show what one would, and one that missed saves must undo none.
 - That each tap on a typing key presses it once, in order. Drawn overlaps of up to three fingers are
   compared with a mouse, with Chromium's emulated touch and not on a real phone.
-- The half second after Hint or Coach, with drawn presses and pauses. Each tab times its own buttons.
+- That a double click buys once, with drawn presses and pauses. Each tab times its own buttons.
 - The layout on phones, upright and sideways, in Chromium and not on a real phone.
 - That Enter reaches the game unless a working button has the focus, and that a long press of Space,
   Enter or Esc does what a short one does.
