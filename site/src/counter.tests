@@ -167,3 +167,34 @@ test "buying the coach leaves the bottom row of keys where it was" {
   tab.click(helpers.coach_button)
   expect tab.bounding_box("Ring up") == before
 }
+
+// The line is counted on the picture's sign, or else in the top bar.
+fn expect_whole_game_in_view(tab: BrowserTab, width: Int, height: Int) {
+  tab.resize(width, height)
+  counter = ".tile, .patch, .tally, .slot, .hint span, .advice, .coach span, .key"
+  line = ".line-sign .count, .line-count"
+  parts = tab.bounding_boxes(css("{counter}, {line}, .standing span, .top-bar button"))
+  for i, part in parts {
+    expect part.x >= 0.0 and part.x + part.width <= F64(width)
+    expect part.y >= 0.0 and part.y + part.height <= F64(height)
+    expect not parts[..i].any(earlier => earlier.overlaps(part))
+  }
+
+  expect tab.texts(css(".key")).size == 32 and tab.texts(css(line)).size == 1
+  expect tab.bounding_box(css("html")).height <= F64(height)
+  expect not tab.overflows_horizontally(css("html"))
+}
+
+test "the whole game is in view on a small upright phone, and in a laptop's short window" {
+  set_time_limit(120s)
+  (width, height) = each((375, 553), (320, 568), (360, 640), (1280, 600))
+  tab = open_tab("/")
+  expect_whole_game_in_view(tab, width, height)
+  tab.click("Rush hour")
+  for _ in 0..3 { helpers.buy(tab, "Hint −20¢") }
+  tab.click(helpers.coach_button)
+  type_keys(tab, "chef gains wow wow wow wow wow")
+  wait(1s)
+  expect_whole_game_in_view(tab, width, height)
+  expect tab.texts(css(".standing [role=timer]")) == ["Next in 44s"]
+}
