@@ -1,3 +1,4 @@
+import random
 import test_tabs { BrowserTab, css, open_blank_tab, open_tab, role, wait }
 import ./helpers { perfect_day, serve_car, type_keys }
 
@@ -168,7 +169,6 @@ test "buying the coach leaves the bottom row of keys where it was" {
   expect tab.bounding_box("Ring up") == before
 }
 
-// The line is counted on the picture's sign, or else in the top bar.
 fn expect_whole_game_in_view(tab: BrowserTab, width: Int, height: Int) {
   tab.resize(width, height)
   counter = ".tile, .patch, .tally, .slot, .hint span, .advice, .coach span, .key"
@@ -180,7 +180,13 @@ fn expect_whole_game_in_view(tab: BrowserTab, width: Int, height: Int) {
     expect not parts[..i].any(earlier => earlier.overlaps(part))
   }
 
-  expect tab.texts(css(".key")).size == 32 and tab.texts(css(line)).size == 1
+  expect tab.texts(css(".key")).size == 32
+
+  // The top bar has to count the line if the picture's sign has gone, or is too small to read.
+  if tab.texts(css(".line-count")).is_empty() {
+    expect tab.bounding_box(css(".line-sign .count")).height >= 10.0
+  }
+
   expect tab.bounding_box(css("html")).height <= F64(height)
   expect not tab.overflows_horizontally(css("html"))
 }
@@ -197,4 +203,39 @@ test "the whole game is in view on a small upright phone, and in a laptop's shor
   wait(1s)
   expect_whole_game_in_view(tab, width, height)
   expect tab.texts(css(".standing [role=timer]")) == ["Next in 44s"]
+}
+
+type Crowding = first_screen | longest_coaching | longest_complaint | longest_top_bar
+
+fn open_crowded(crowding: Crowding) -> BrowserTab {
+  tab = match crowding {
+    :first_screen => open_tab("/")
+    :longest_coaching | :longest_complaint => open_longest_hint()
+    :longest_top_bar => open_tab("/?rush=999999")
+  }
+
+  if crowding != :first_screen { tab.click(helpers.coach_button) }
+  match crowding {
+    :first_screen => {}
+    :longest_coaching => type_keys(tab, "cool seat runts wow wow wow wr")
+    :longest_complaint => type_keys(tab, "cool seat runts mammothsw")
+    :longest_top_bar => tab.click("Hint −20¢")
+  }
+
+  wait(1s)
+  tab
+}
+
+// A phone that's held sideways is shorter still, and has its own tests above.
+test "the whole game is in view in any window of at least 320 by 501" {
+  set_time_limit(240s)
+  crowding = each(Crowding.all)
+  tab = open_crowded(crowding)
+  var rng = random.new(Int(crowding))
+  for (width, spread) in [(320, 60), (380, 301), (681, 900)] {
+    for height in 501..800 by 50 {
+      expect_whole_game_in_view(tab, width, height)
+      expect_whole_game_in_view(tab, width + rng.below(spread), height + rng.below(50))
+    }
+  }
 }
