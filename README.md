@@ -23,8 +23,9 @@ lone finger presses as it lifts, so a swipe types nothing. Once two are down, bo
 to zoom, pinch away from the keys. A double tap's second half does nothing if its first changed the
 screen, as Ring up and Next car do.
 
-On a phone that's held sideways the picture goes, and the top bar counts the cars in line, so that
-the counter and every key are in view.
+In a small window the picture shrinks or goes, and the top bar counts the cars in line, so that the
+counter and every key are in view. That's so in any window from 320×501 up, and on a phone that's
+held sideways from 568×320. A smaller window may have to scroll.
 
 | Letters over the shortest phrase | 0 | 1 | 2 | 3 | 4 or more |
 |-|-|-|-|-|-|
@@ -233,7 +234,8 @@ experimental model says. (`station.press`)
 - That each tap on a typing key presses it once, in order. Drawn overlaps of up to three fingers are
   compared with a mouse, with Chromium's emulated touch and not on a real phone.
 - That a double click buys once, with drawn presses and pauses. Each tab times its own buttons.
-- The layout on phones, upright and sideways, in Chromium and not on a real phone.
+- The layout, in drawn sizes of window and on phones that are held sideways. That's in Chromium with
+  one set of fonts, and not on a real phone.
 - That Enter reaches the game unless a working button has the focus, and that a long press of Space,
   Enter or Esc does what a short one does.
 - Which key on the keyboard is which key in the game, and all that the page draws. Page tests read

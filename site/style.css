@@ -56,6 +56,10 @@ button:focus-visible { outline: 2px solid var(--cream); outline-offset: 2px; }
 .desk { display: grid; gap: 10px; max-width: 940px; margin: 0 auto; padding: 18px 16px 14px; }
 .desk > * { min-width: 0; }
 
+@media (max-height: 599px) {
+  .desk { padding-bottom: 4px; }
+}
+
 @media (max-width: 680px) {
   .desk { gap: 4px; padding: 6px 6px 4px; }
 }

@@ -127,6 +127,11 @@
 @keyframes pop { from { scale: 1.25; } }
 @keyframes blink { 50% { opacity: 0; } }
 
+/* With no picture to give the coach its row, that's kept free, so that the keys stay where they were. */
+@media (min-width: 681px) and (501px <= height <= 599px) {
+  .counter:not(.coached) { padding-bottom: 30px; }
+}
+
 @media (max-width: 680px) {
   .counter { gap: 8px; }
   .jobs { grid-template-columns: 1fr; gap: 5px; }
@@ -146,9 +151,14 @@
   .coach { gap: 4px; margin: 0 0 2px; font-size: 12px; line-height: 18px; }
   .coach span { padding: 0 5px; }
 
-  /* The picture can't get any smaller, so the job cards give the coach its row. */
+  /* The picture has little to spare, so the job cards give the coach its row. */
   .coached .job { padding-block: 2px; }
   .coached .tile { line-height: 26px; }
+}
+
+@media (max-width: 680px) and (max-height: 662px), (max-width: 359px) {
+  .counter { gap: 6px; }
+  .advice { min-height: 36px; font-size: 13px; line-height: 18px; }
 }
 
 @media (max-height: 500px) and (orientation: landscape) {

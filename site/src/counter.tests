@@ -161,7 +161,7 @@ test "a receipt that shows the runner-up fits a phone" {
 
 test "buying the coach leaves the bottom row of keys where it was" {
   set_time_limit(120s)
-  (width, height) = each((360, 640), (1280, 800))
+  (width, height) = each((360, 640), (375, 553), (1280, 560), (1280, 600), (1280, 800))
   tab = open_tab("/")
   tab.resize(width, height)
   before = tab.bounding_box("Ring up")

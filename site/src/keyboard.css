@@ -44,7 +44,7 @@
 
 @media (max-width: 680px) {
   .enter { display: none; }
-  .key { height: 42px; }
+  .key { height: clamp(28px, (100dvh - 388px) / 4, 42px); }
   .key.action { flex: 0 0 24%; font-size: 13px; line-height: 15px; }
   .key small { display: block; }
 }

@@ -11,6 +11,8 @@
   --cactus: #3f8f6b;
   --pane: #c4e6e6;
   --glow: 0;
+  --rest-of-page: 485px;
+  --second-bar-row: 0px;
   --coach-room: 0px;
   overflow: hidden;
 }
@@ -36,7 +38,7 @@
 svg {
   display: block;
   width: 100%;
-  height: clamp(170px, min(100dvh - 485px - var(--coach-room), 30vw), 520px);
+  height: min(100dvh - var(--rest-of-page) - var(--second-bar-row) - var(--coach-room), 30vw, 520px);
   overflow: visible;
 }
 
@@ -51,13 +53,17 @@ svg {
 @keyframes arrive { from { translate: 1800px; opacity: 0; } 20% { opacity: 1; } }
 
 @media (max-height: 740px) {
-  svg { height: clamp(170px, min(100dvh - 441px - var(--coach-room), 30vw), 520px); }
+  .scene { --rest-of-page: 441px; }
+}
+
+@media (max-width: 1040px) {
+  .scene { --second-bar-row: 17px; }
 }
 
 /* A phone shows just the pump and the front of the line. */
 @media (max-width: 680px) {
   svg {
-    --height: clamp(105px, 100dvh - 558px, 52vw);
+    --height: min(100dvh - 558px, 52vw);
     width: calc(var(--height) * 1400 / 380);
     max-width: none;
     height: var(--height);
@@ -65,7 +71,7 @@ svg {
   }
 }
 
-/* A phone that's held sideways needs all its height for the counter and the keys. */
-@media (max-height: 500px) and (orientation: landscape) {
+/* These windows need all their height for the counter and the keys. The top bar counts the line. */
+@media (max-height: 599px), (max-width: 680px) and (max-height: 619px) {
   .scene { display: none; }
 }

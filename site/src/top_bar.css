@@ -27,8 +27,13 @@ h1 { margin: 0; color: var(--cream); font: italic 700 20px var(--font-heading); 
 .standing { display: flex; gap: 22px; margin: 0 0 0 auto; color: var(--soft); font-size: 14px; }
 .standing b { color: var(--cream); font-size: 17px; font-variant-numeric: tabular-nums; }
 
-/* This stands in for the picture's sign, where there's no room for the picture. */
-.line-count { display: none; }
+/* This stands in for the picture's sign, where that has gone or is too small to read. */
+.line-count { display: none; margin: 0; padding: 1px 10px; border-radius: 8px; background: var(--panel); font-size: 14px; }
+.line-count.full { background: var(--red); color: white; }
+
+@media (max-height: 599px) {
+  .line-count { display: block; }
+}
 
 .tools { display: flex; }
 .tools button { color: var(--cream); font-size: 14px; }
@@ -47,14 +52,24 @@ h1 { margin: 0; color: var(--cream); font: italic 700 20px var(--font-heading); 
   .standing { gap: 8px; }
 }
 
+/* On a small phone, upright or sideways, each figure goes under its label. */
+@media (max-width: 680px) and (max-height: 662px), (max-width: 359px), (max-height: 500px) and (orientation: landscape) {
+  .modes :global([role="tab"]), .tools button { padding: 0 8px; font-size: 13px; }
+  .standing { flex: 1 1 70%; justify-content: space-evenly; gap: 8px; }
+  .standing, .line-count { margin: 0; font-size: 11px; line-height: 14px; text-align: center; }
+  .standing b, .line-count b { display: block; font-size: 14px; line-height: 18px; }
+  .line-count { display: block; order: 1; }
+}
+
+@media (max-width: 680px) and (501px <= height <= 662px), (max-width: 359px) {
+  .top-bar { padding-block: 2px 1px; }
+  .tools button { height: 36px; min-height: 0; }
+}
+
 @media (max-height: 500px) and (orientation: landscape) {
   h1 { position: absolute; clip-path: inset(50%); }
   .top-bar { flex-wrap: nowrap; gap: 8px; min-height: 40px; padding: 0 6px; white-space: nowrap; }
   .modes { flex: none; }
-  .modes :global([role="tab"]), .tools button { padding: 0 8px; font-size: 13px; }
-  .standing { flex: 1; justify-content: space-evenly; gap: 8px; order: 0; }
-  .standing, .line-count { margin: 0; font-size: 11px; line-height: 14px; text-align: center; }
-  .standing b, .line-count b { display: block; font-size: 14px; line-height: 18px; }
-  .line-count { display: block; padding: 1px 10px; border-radius: 8px; background: var(--panel); }
-  .line-count.full { background: var(--red); color: white; }
+  .standing { flex-basis: 0; }
+  .standing, .line-count { order: 0; }
 }
