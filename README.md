@@ -20,8 +20,8 @@ Type on your keyboard, or on the keys on the screen. Space ends a word, Backspac
 Esc starts the phrase over, and Enter rings up the car. Only the phrase that you ring up counts.
 On a touch screen, each finger presses its key once, in the order in which the fingers went down. A
 lone finger presses as it lifts, so a swipe types nothing. Once two are down, both press at once, so
-to zoom, pinch away from the keys. A double tap's second half does nothing if its first changed the
-screen, as Ring up and Next car do.
+to zoom, pinch away from the keys. A double tap's second half does nothing if its first put
+another button in its place, as Next car may.
 
 In a small window the picture shrinks or goes, and the top bar counts the cars in line, so that the
 counter and every key are in view. That's so in any window from 320×501 up, and on a phone that's

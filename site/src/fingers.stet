@@ -2,14 +2,13 @@
 // overlap, and may send none for a long one, or for the tap that follows an overlap.
 import browser
 import ./coach { Move }
-import ./shift { Stage }
 import ./station
 
 const double_tap_ms = 500.0
 const double_tap_pixels = 25.0
 
-// When and where a finger went down, and what the desk was showing.
-data Landing { at_ms: F64, x: F64, y: F64, stage: Stage }
+// When and where a finger went down, and the button that was there.
+data Landing { at_ms: F64, x: F64, y: F64, button: Element? }
 
 var latest: Landing? = none
 
@@ -26,7 +25,7 @@ pub fn land(event: PointerEvent, move: Move?) {
   if not event.touch { return }
   event.stop_propagation()
   (x, y) = (event.client_x, event.client_y)
-  landing = Landing { at_ms: event.time_stamp, x, y, stage: station.shift.stage }
+  landing = Landing { at_ms: event.time_stamp, x, y, button: button_at(x, y) }
   if @latest is some(earlier) and landing.is_unseen_after(earlier) { return cancel() }
   @latest = landing
 
@@ -56,10 +55,14 @@ fn is_alone(event: PointerEvent) -> Bool {
   browser.event_of(event.handle)?.as<browser.PointerEvent>()?.is_primary == true
 }
 
-// Whether this is the second half of a double tap, whose first half put something else in its
-// place, as Ring up and Next car do. Stet drops that by itself only if both halves are clicks.
+fn button_at(x: F64, y: F64) -> Element? { document.element_from_point(x, y)?.closest("button") }
+
+// Whether this is the second half of a double tap, whose first half put another button in its
+// place, as Next car does. Stet drops that by itself only if both halves are clicks.
 fn Landing.is_unseen_after(self, first: Landing) -> Bool {
-  @stage != first.stage
+  was = first.button else return false
+  is_replaced = not was.is_connected or button_at(first.x, first.y)?.is_same_node(was) == false
+  is_replaced
     and @at_ms - first.at_ms < double_tap_ms
     and max((@x - first.x).abs(), (@y - first.y).abs()) < double_tap_pixels
 }

@@ -125,3 +125,16 @@ test "a double tap on Next car doesn't type the letter that comes up under it" {
     wait(pause)
   }
 }
+
+test "nor does a double tap on Coach, where the coach's row pushes a letter under it" {
+  set_time_limit(120s)
+  tab = open_phone(768, 1024)
+  button = tab.bounding_box(helpers.coach_button)
+  letter = tab.bounding_box(role(:button, "C"))
+  for (pause, shown) in [(150ms, ""), (1s, ""), (0s, "C")] {
+    tab.finger_down(css("main"), letter.x + 20.0, button.y + 5.0)
+    tab.finger_up()
+    expect tab.count(css(".coach")) == 1 and typed(tab) == shown
+    wait(pause)
+  }
+}
