@@ -87,3 +87,15 @@ class Page:
                 .getBoundingClientRect();
             ({{ x: box.x + box.width / 2, y: box.y + box.height / 2 }})
         }}""")
+
+    def click(self, label):
+        place = self.middle_of(label)
+        for half in ["mousePressed", "mouseReleased"]:
+            self.call("Input.dispatchMouseEvent", type=half, button="left", clickCount=1, **place)
+        self.call("Input.dispatchMouseEvent", type="mouseMoved", x=0, y=0)
+
+    def press(self, *keys):
+        for key in keys:
+            text = "\r" if key == "Enter" else ""
+            self.call("Input.dispatchKeyEvent", type="keyDown", key=key, text=text)
+            self.call("Input.dispatchKeyEvent", type="keyUp", key=key)
