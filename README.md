@@ -27,6 +27,10 @@ In a small window the picture shrinks or goes, and the top bar counts the cars i
 counter and every key are in view. That's so in any window from 320×501 up, and on a phone that's
 held sideways from 568×320. A smaller window may have to scroll.
 
+In high-contrast mode, dark or light, the page takes the system's colors. A lit key has a frame and a
+dim one has none, and a job's done letters are filled. The picture, the attendants' patches and their
+pips keep their own colors.
+
 | Letters over the shortest phrase | 0 | 1 | 2 | 3 | 4 or more |
 |-|-|-|-|-|-|
 | Tip | $1.00 | $0.75 | $0.50 | $0.25 | $0.10 |
@@ -236,6 +240,8 @@ experimental model says. (`station.press`)
 - That a double click buys once, with drawn presses and pauses. Each tab times its own buttons.
 - The layout, in drawn sizes of window and on phones that are held sideways. That's in Chromium with
   one set of fonts, and not on a real phone.
+- High-contrast mode, with Chromium's emulated dark and light themes. test/high_contrast.py measures
+  the text and the signals in screenshots.
 - That Enter reaches the game unless a working button has the focus, and that a long press of Space,
   Enter or Esc does what a short one does.
 - Which key on the keyboard is which key in the game, and all that the page draws. Page tests read

@@ -69,6 +69,11 @@ button:focus-visible { outline: 2px solid var(--cream); outline-offset: 2px; }
   .desk { gap: 4px; padding: 5px 6px 6px; }
 }
 
+/* High-contrast mode drops backgrounds and shadows, so each view's sheet redraws what those showed. */
+@media (forced-colors: active) {
+  button.primary { border: 3px solid ButtonText; }
+}
+
 @media (prefers-reduced-motion: reduce) {
   *, ::before, ::after { animation: none !important; transition: none !important; }
 }

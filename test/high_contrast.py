@@ -17,7 +17,8 @@ THEMES = ["dark", "light"]
 
 # Each class that a view turns on and off is a signal, so one that's added later is checked too.
 VIEWS = "".join(path.read_text() for path in pathlib.Path("site/src").glob("*.stet"))
-SIGNALS = sorted({"pips", *re.findall(r"class\.([\w-]+)=", VIEWS)})
+SIGNALS = {name: f".{name}" for name in re.findall(r"class\.([\w-]+)=", VIEWS)}
+SIGNALS["pips"] = ".pips:has(i)"
 
 faults = []
 
@@ -85,9 +86,9 @@ def check_screen(page, screen):
     set_theme(page, None)
     photograph(page, "before")
     usual = {}
-    for name in SIGNALS:
+    for name, marked in SIGNALS.items():
         # The picture keeps its own colors.
-        selector = f":is(.top-bar, .desk) .{name}"
+        selector = f":is(.top-bar, .desk) {marked}"
         if page.run(f"document.querySelector({selector!r}) !== null"):
             usual[selector, name] = areas_changed(page, selector, name, 1.1)
 

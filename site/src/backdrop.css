@@ -29,3 +29,9 @@ text { text-anchor: middle; }
 .seconds { fill: #ffc24b; font: 800 23px var(--font-sans); }
 .full .signboard { fill: var(--red); }
 .full .caption, .full .seconds { fill: white; }
+
+/* The picture keeps its own colors, and these are the two that are faint. */
+@media (forced-colors: active) {
+  .open { fill: var(--ink); }
+  .full .count { fill: white; }
+}

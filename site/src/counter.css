@@ -182,3 +182,24 @@
   .coach { margin: 0 0 2px; font-size: 13px; line-height: 16px; }
   .coach span { padding: 0 10px; }
 }
+
+@media (forced-colors: active) {
+  .job.finished { outline: 2px solid CanvasText; }
+  .tray { outline: 1px solid CanvasText; }
+  .caret { background: CanvasText; }
+  .coach .detour { border-style: dashed; }
+
+  /* The patches and pips keep their colors, since those say who took a letter. */
+  .patch, .tile.done, .slot, .coach .named { forced-color-adjust: none; }
+  .pips i { box-shadow: 0 0 0 1px; }
+
+  .tile.next { outline: 2px solid CanvasText; outline-offset: -2px; }
+  .slot, .slot.spare { outline: 1px solid CanvasText; outline-offset: -1px; background: none; box-shadow: none; }
+  .slot.spare { outline-style: dashed; }
+
+  /* A letter that's done or typed is filled. A spare one isn't, and a costly one is underlined. */
+  .tile.done, .slot.typed, .coach .named { outline: none; border-color: CanvasText; background: CanvasText; color: Canvas; }
+  .slot.typed.astray { background-image: repeating-linear-gradient(-45deg, Canvas 0 3px, CanvasText 3px 6px); color: Canvas; }
+  .slot.typed.spare { background-color: Canvas; color: CanvasText; }
+  .slot.typed.costly { box-shadow: inset 0 -5px CanvasText; }
+}

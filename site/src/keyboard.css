@@ -57,3 +57,14 @@
   .key.action { font-size: 14px; }
   .key small { display: inline; }
 }
+
+/* A lit key has a frame, a dim one has none, and the one to press is filled. */
+@media (forced-colors: active) {
+  .key { border: 2px solid ButtonText; }
+  .key.dead-end, .key:disabled { border-color: Canvas; background: Canvas; color: GrayText; font-weight: 400; opacity: 1; }
+  .key.ready, .key.named { forced-color-adjust: none; background: ButtonText; color: ButtonFace; }
+  .key.ready { box-shadow: none; }
+  .key.named { box-shadow: 0 0 0 2px Canvas, 0 0 0 5px CanvasText; }
+  .pips { bottom: -2px; }
+  .pips i { forced-color-adjust: none; box-shadow: 0 0 0 1px CanvasText; }
+}

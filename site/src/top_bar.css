@@ -73,3 +73,7 @@ h1 { margin: 0; color: var(--cream); font: italic 700 20px var(--font-heading); 
   .standing { flex-basis: 0; }
   .standing, .line-count { order: 0; }
 }
+
+@media (forced-colors: active) {
+  .modes :global([aria-selected="true"]), .line-count.full { forced-color-adjust: none; background: CanvasText; color: Canvas; }
+}
