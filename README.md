@@ -17,11 +17,11 @@ been tried only in Chromium.
 ## How to play
 
 Type on your keyboard, or on the keys on the screen. Space ends a word, Backspace takes back a key,
-Esc starts the phrase over, and Enter rings up the car. Only the phrase that you ring up counts.
-On a touch screen, each finger presses its key once, in the order in which the fingers went down. A
+Esc starts the phrase over, and Enter rings up the car. Only the phrase that you ring up counts. On
+a touch screen, each finger presses its key once, in the order in which the fingers went down. A
 lone finger presses as it lifts, so a swipe types nothing. Once two are down, both press at once, so
-to zoom, pinch away from the keys. A double tap's second half does nothing if its first put
-another button in its place, as Next car may.
+to zoom, pinch away from the keys. A double tap's second half does nothing if its first put another
+button in its place, as Next car may.
 
 In a small window the picture shrinks or goes, and the top bar counts the cars in line, so that the
 counter and every key are in view. That's so in any window from 320×501 up, and on a phone that's
@@ -89,8 +89,7 @@ short. So TRIM UNSET gets RIM TUNS BE, and any other phrase for that car gets TR
 - **A car with only one shortest phrase still shows that one, even if it's yours.** Its runner-up is
   longer, and SPEC.md says that the receipt's benchmark serves the car in the fewest letters. This is
   so for 35 of the 97 orders, the first car's among them: OW A TILER has 8 letters, and OIL WAITER
-  has 9. *Open question for the owner:* should those receipts show the longer runner-up too, under a
-  heading of its own such as "Next best"?
+  has 9.
 - Two phrases are the same when they have the same words in the same order. A space at the end makes
   no difference, but BOILS EATS isn't BOIL SEATS.
 - This goes for both modes and for linked shifts, with or without hints or the coach. The summary's
@@ -252,17 +251,32 @@ experimental model says. (`station.press`)
 The tests play the sounds without error, but nobody has listened to them, or tried the page with a
 screen reader.
 
+## Limits
+
+- **A repeat can count after a reload, if the first try showed no answer.** If the clock ends a rush
+  hour before any hint, coach or receipt, and you choose "Try this one again" and reload, you get the
+  same shift as a first try.
+- **A friend's link to your next shift is cut off when you reach that number.** The link then opens
+  your own shift at its first car. If the link had shown an answer, that shift can't raise your best,
+  and only its summary says so.
+- **A long rush hour repeats its orders, in the same sequence,** from car 45. In Shift 1, cars 45 to
+  50 have the orders of cars 13 to 18.
+- **A save that can't be read starts the game afresh, with no message,** and the bests go with it.
+- **A screen reader isn't told which keys are dim.**
+- The word list has limits of its own, which follow.
+
 ## The word list
 
 site/src/words.txt has 39,890 American English words of up to eight letters, so "shortest" means
 shortest from that list. It was taken from the English spelling dictionary that comes with Vim, and
 **its license is unchecked,** which has to be put right before this is published.
 
-**The list is imperfect.** Abbreviations, slurs and obscenities were removed by patterns and by hand,
-so some remain, and some everyday words are missing. A word that also has a common, harmless sense
-stays. Edit it freely, in alphabetical order, and the tests will say if an order's shortest phrase has
-changed in length, or its runner-up has changed. A saved day shift that used a word that's since
-been removed opens at that car, with the bests intact.
+**The list is imperfect.** Abbreviations, slurs and obscenities were removed by patterns and by
+hand, so some remain, such as CRIPPLE, HUSSY, HARLOT and HO, and some everyday words are missing.
+The game itself prints HO in the answers to four orders, as in HO GREASE. A word that also has a
+common, harmless sense stays. Edit it freely, in alphabetical order, and the tests will say if an
+order's shortest phrase has changed in length, or its runner-up has changed. A saved day shift that
+used a word that's since been removed opens at that car, with the bests intact.
 
 ## The code
 
