@@ -241,7 +241,7 @@ spec fn Logbook.may_close_day(self, finished: Attempt) -> Bool {
 pub fn Logbook.start_next(edit self, finished: Attempt) -> Attempt {
   require finished.shift.stage == :over
   claim @has_bests_of(old self) and not result.is_linked
-  claim @revives_nothing_from(old self)
+  claim @revives_nothing_from(old self) and not result.came_first
   claim @own_day() == old @own_day()
     or ((old self).may_close_day(finished) and @day_number == cars.number_after(old @day_number))
   claim @rush_number == old @rush_number
@@ -321,6 +321,8 @@ fn Logbook.own_number(self, mode: Mode) -> ShiftNumber {
 
 // The player's own shift.
 pub fn Logbook.resume(self, mode: Mode) -> Attempt {
+  claim not result.came_first
+
   match mode {
     :day => @own_day().resume(is_linked: false)
     :rush => Attempt { shift: Shift(:rush, @rush_number) }
@@ -329,6 +331,7 @@ pub fn Logbook.resume(self, mode: Mode) -> Attempt {
 
 pub fn Logbook.open_link(self, mode: Mode, number: ShiftNumber) -> Attempt {
   claim result.shift.number == number and result.is_linked == (number != @own_number(mode))
+  claim not result.came_first
 
   if number == @own_number(mode) { return @resume(mode) }
   if mode == :day and @linked_log(number) is some(log) { return log.resume(is_linked: true) }
@@ -337,7 +340,7 @@ pub fn Logbook.open_link(self, mode: Mode, number: ShiftNumber) -> Attempt {
 
 fn DayLog.resume(self, is_linked: Bool) -> Attempt {
   claim result.shift.number == @number and result.repeats == @repeats
-  claim result.is_linked == is_linked
+  claim result.is_linked == is_linked and not result.came_first
 
   Attempt { shift: @play_on(Shift(:day, @number)), is_linked, repeats: @repeats }
 }
