@@ -21,7 +21,8 @@ Esc starts the phrase over, and Enter rings up the car. Only the phrase that you
 a touch screen, each finger presses its key once, in the order in which the fingers went down. A
 lone finger presses as it lifts, so a swipe types nothing. Once two are down, both press at once, so
 to zoom, pinch away from the keys. A double tap's second half does nothing if its first put another
-button in its place, as Next car may.
+button in its place, as Next car may. A tap on Hint or Coach that overlaps another finger buys
+nothing.
 
 In a small window the picture shrinks or goes, and the top bar counts the cars in line, so that the
 counter and every key are in view. That's so in any window from 320×501 up, and on a phone that's
@@ -123,7 +124,8 @@ The browser keeps your own day shift, your two shift numbers and your best tips 
   or a receipt,** for whichever car. That may be a link or another tab's rush hour, before your try
   or during it. Yours plays on and pays tips, the best keeps what it had earned until then, and the
   summary says that it doesn't count. Just opening a link or typing there changes nothing, and nor
-  does help that you buy in your own try.
+  does help that you buy in your own try. A summary that's open changes to "doesn't count" if another
+  try then shows answers.
 - The page can't know what you've seen elsewhere: in another browser, a private window or a friend's
   game, before its storage was cleared or while that was full. A day shift saved by the earlier
   page, which didn't note links or repeats, is taken for your own first try.
