@@ -1,5 +1,5 @@
 import test_tabs { BrowserTab, css, open_tab, wait }
-import ./helpers { advice, progress, type_keys, typed }
+import ./helpers { advice, hint_button, progress, ring_up, serve_car, type_keys, typed }
 
 with test_tabs
 
@@ -63,7 +63,7 @@ test "everyday words can be typed, and slurs can't" {
 
 test "WAIT OILER serves the first car, whose shortest phrase still has 8 letters" {
   tab = open_tab("/")
-  helpers.ring_up(tab, "wait oiler")
+  ring_up(tab, "wait oiler")
   expect tab.texts(css(".entry span")).join(", ").ends_with("Shortest, 8 letters, Tip, $0.75")
 }
 
@@ -121,7 +121,7 @@ test "a screen reader is told each attendant's progress" {
 
 test "a complaint or a nudge about one car isn't shown for the next" {
   tab = open_tab("/")
-  helpers.serve_car(tab, "waiter oilq")
+  serve_car(tab, "waiter oilq")
   plain = "Type real words. Each letter goes to every attendant who needs it next."
   expect advice(tab) == plain
   expect advice(open_tab("/?day=2")) == plain
@@ -142,12 +142,12 @@ test "Space and Enter still work after the receipt's button has gone" {
   tab = open_tab("/")
   type_keys(tab, "waiter")
   tab.click("Rush hour")
-  helpers.ring_up(tab, "chef gains")
+  ring_up(tab, "chef gains")
   tab.click("Day shift")
   type_keys(tab, " oil")
   expect typed(tab) == "WAITEROIL"
 
-  helpers.serve_car(tab, "")
+  serve_car(tab, "")
   tab.press("enter")
   expect advice(tab) == "Not yet! Mo needs T, Dot needs R, Gus needs R."
 }
@@ -182,7 +182,7 @@ table Control | label: Str {
   leave_help  | "Back to work"
   start_over  | "Start over"
   backspace   | "Backspace"
-  hint        | "Hint −20¢"
+  hint        | hint_button
   space       | "Space"
   ring_up     | "Ring up"
   next_car    | "Next car"

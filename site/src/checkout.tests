@@ -1,5 +1,7 @@
 import test_tabs { BrowserTab, css, open_tab }
-import ./helpers { jobs_wanted, perfect_day, pips, progress, ring_up, serve_car, type_keys, typed }
+import ./helpers {
+  jobs_wanted, perfect_day, pips, progress, ring_up, serve_car, tip, tip_line, type_keys, typed,
+}
 
 with test_tabs
 
@@ -111,9 +113,9 @@ test "each car of a day has its own shortest count on the counter, and its own r
     expect tab.count(css(".typed.spare")) == over and tab.count(css(".costly")) == max(over - 1, 0)
 
     tab.press("enter")
-    tip = ["$1.00", "$0.75", "$0.50", "$0.25"][over]
+    paid = ["$1.00", "$0.75", "$0.50", "$0.25"][over]
     expect tab.texts(css(".entry span"))
-      == [car, jobs, "Yours", "{used} letters", "Shortest", "{fewest} letters", "Tip", tip]
+      == [car, jobs, "Yours", "{used} letters", "Shortest", "{fewest} letters", "Tip", paid]
     expect tab.texts(css("#outcome h2"))
       == [["Perfect service!", "Nicely done!", "Not bad.", "The long way around."][over]]
     expect drawn(tab, "Yours") == (yours, jobs)
@@ -164,16 +166,16 @@ test "a long phrase isn't cut off, and the shortest is drawn to the same scale" 
 test "a receipt that's over the shortest says how far the phrase was on track, for free" {
   tab = open_tab("/")
   ring_up(tab, "waiter oil")
-  expect tab.texts(css(".total span")) == ["Tip", "$0.75"]
+  expect tip_line(tab) == ["Tip", "$0.75"]
   expect tab.texts(css(".lesson")) == ["No shortest phrase starts with W"]
   tab.press("enter")
   ring_up(tab, "rim tunes be")
-  expect tab.texts(css(".total span")) == ["Tip", "$0.75"]
+  expect tip_line(tab) == ["Tip", "$0.75"]
   expect drawn(tab, "Shortest").0 == "trim unset"
   expect tab.texts(css(".lesson")) == ["On track through RIM TUN: RIM TUNS BE"]
   tab.press("enter")
   ring_up(tab, "wig brakes")
-  expect tab.texts(css(".total span")) == ["Tip", "$1.00"] and tab.count(css(".lesson")) == 0
+  expect tip_line(tab) == ["Tip", "$1.00"] and tab.count(css(".lesson")) == 0
 }
 
 test "the on-track part may end in a space, or be a whole shortest phrase" {
@@ -187,8 +189,6 @@ test "the on-track part may end in a space, or be a whole shortest phrase" {
   ring_up(tab, phrase)
   expect tab.texts(css(".lesson")) == [lesson]
 }
-
-fn tip(tab: BrowserTab) -> Text { tab.texts(css(".total span"))[1] }
 
 test "a player who rings up the first phrase is shown the runner-up" {
   tab = open_tab("/")

@@ -1,7 +1,8 @@
 // The coach, as the page shows it.
 import test_tabs { BrowserTab, css, open_tab, wait }
 import ./helpers {
-  advice, buy, coach_button, coaching, marked, ring_up, serve_car, show_me_button, type_keys, typed,
+  advice, buy, coach_button, coaching, counts, hint, hint_button, marked, ring_up, serve_car,
+  show_me_button, standing, tip, tip_line, totals, type_keys, typed,
 }
 
 with test_tabs
@@ -21,7 +22,7 @@ test "the coach follows each key, and marks the letters that are off track" {
   expect coaching(tab) == "9 from here, Back up to OW A TILE" and marked(tab) == ""
   tab.press("backspace")
   ring_up(tab, "r")
-  expect tab.texts(css(".total span")) == ["Tip, less 50¢ for the coach", "$0.50"]
+  expect tip_line(tab) == ["Tip, less 50¢ for the coach", "$0.50"]
   expect tab.is_visible("Well coached!") and not tab.screen().lower_ascii().contains("perfect")
 }
 
@@ -44,7 +45,7 @@ test "the first car's advice drops its nudge once the coach is on" {
   plain = "Type real words. Each letter goes to every attendant who needs it next."
   tab = open_tab("/")
   expect advice(tab) == "{plain} Try WAITER."
-  tab.click("Hint −20¢")
+  tab.click(hint_button)
   expect advice(tab) == "{plain} Try WAITER."
   buy(tab, coach_button)
   expect advice(tab) == plain
@@ -75,7 +76,7 @@ test "Show me backs up only as far as it must, and costs the whole tip" {
   expect typed(tab) == "OILAIR" and marked(tab) == "ILAIR" and tab.is_disabled(show_me_button)
   expect follow_show_me(tab) == "Backspace, Backspace, Backspace, W, A, I, T, E, R, Ring up"
   expect tab.count(css(".weave[aria-label='oil waiter']")) == 1
-  expect tab.texts(css(".total span")) == ["Tip, less 75¢ for the coach", "$0.00"]
+  expect tip_line(tab) == ["Tip, less 75¢ for the coach", "$0.00"]
   expect tab.has_text(css("#outcome"), "Nobody joined the line")
   expect tab.texts(css(".lesson")) == ["On track through O: OW A TILER"]
 }
@@ -86,7 +87,7 @@ test "Show me outlasts a reload but not its car, and follows a key that it didn'
   tab.click(show_me_button)
   tab.reload()
   expect follow_show_me(tab) == "O, W, Space, A, Space, T, I, L, E, R, Ring up"
-  expect tab.texts(css(".total span")) == ["Tip, less $1.00 for the coach", "$0.00"]
+  expect tip_line(tab) == ["Tip, less $1.00 for the coach", "$0.00"]
   expect tab.is_visible("Well coached!")
   tab.click("Next car")
   expect coaching(tab) == "" and tab.count(css(".named")) == 0
@@ -100,13 +101,13 @@ test "Show me outlasts a reload but not its car, and follows a key that it didn'
 
 test "hints and Show me spell the first phrase, and its receipt shows the runner-up" {
   tab = open_tab("/?day=2")
-  for _ in 0..2 { buy(tab, "Hint −20¢") }
-  expect tab.texts(css(".hint span")) == ["PA__ TU___"]
+  for _ in 0..2 { buy(tab, hint_button) }
+  expect hint(tab) == "PA__ TU___"
   buy(tab, coach_button)
   tab.click(show_me_button)
   expect follow_show_me(tab) == "P, A, I, N, Space, T, U, N, E, R, Ring up"
   expect tab.attribute(css(".phrase:nth-of-type(2) .weave"), "aria-label") == "paint rune"
-  expect tab.texts(css(".total span"))[1] == "$0.00"
+  expect tip(tab) == "$0.00"
 }
 
 test "Space and Enter still work after both steps were bought from the keyboard" {
@@ -122,22 +123,22 @@ test "Space and Enter still work after both steps were bought from the keyboard"
 
 test "a coached car's tip counts, but the car isn't perfect, in any tab" {
   (first, second) = (open_tab("/"), open_tab("/"))
-  first.click("Hint −20¢")
+  first.click(hint_button)
   first.click(coach_button)
-  expect second.texts(css(".hint span")) == ["O_ A T____"]
+  expect hint(second) == "O_ A T____"
   expect coaching(second) == "8 from here, On track"
   second.reload()
   ring_up(second, "ow a tiler")
-  expect second.texts(css(".total span")) == ["Tip, less 1 hint and 50¢ for the coach", "$0.30"]
+  expect tip_line(second) == ["Tip, less 1 hint and 50¢ for the coach", "$0.30"]
   second.press("enter")
   serve_car(second, "trim unset")
   second.click(coach_button)
   ring_up(second, "wig brakes wow wow wow")
-  expect second.texts(css(".total span")) == ["Tip, less 10¢ for the coach", "$0.00"]
+  expect tip_line(second) == ["Tip, less 10¢ for the coach", "$0.00"]
   second.press("enter")
   for tab in [first, second] {
     expect tab.is_visible("Gridlock!")
-    expect tab.texts(css(".summary dd")) == ["3", "1", "$1.30", "$1.30"]
+    expect totals(tab) == ["3", "1", "$1.30", "$1.30"]
     expect tab.texts(css(".ledger td:nth-child(3)"))
       == ["OW A TILER coached", "TRIM UNSET", "WIG BRAKES WOW WOW WOW coached"]
     tab.click("Challenge a friend")
@@ -151,7 +152,7 @@ test "a car that Show me served is marked as coached too" {
   tab.click(show_me_button)
   serve_car(tab, "ow a tiler")
   serve_car(tab, "tune rims rinse wow")
-  expect tab.texts(css(".summary dd")) == ["2", "0", "$0.10", "$0.10"]
+  expect totals(tab) == ["2", "0", "$0.10", "$0.10"]
   expect tab.texts(css(".ledger td:nth-child(3)")) == ["OW A TILER coached", "TUNE RIMS RINSE WOW"]
   tab.click("Challenge a friend")
   expect (tab.copied() else "").lines()[1] == "⬜🟥🚧 $0.10 in tips"
@@ -162,23 +163,23 @@ test "the coach stays with its own mode's car, and counts as having seen an answ
   tab.click("Rush hour")
   tab.click(coach_button)
   wait(60s)
-  expect helpers.standing(tab) == "Shift 1, Car 1, Tips $0.00, Next in 45s"
+  expect standing(tab) == "Shift 1, Car 1, Tips $0.00, Next in 45s"
   tab.click("Day shift")
   expect coaching(tab) == "" and tab.is_enabled(coach_button)
   tab.click("Rush hour")
   expect coaching(tab) == "9 from here, On track"
   tab.reload()
   tab.click("Rush hour")
-  expect helpers.standing(tab).starts_with("Shift 2,") and coaching(tab) == ""
+  expect standing(tab).starts_with("Shift 2,") and coaching(tab) == ""
 
   tab.visit("/?day=2")
   tab.click(coach_button)
   tab.visit("/")
   serve_car(tab, "oil fair waters")
-  expect helpers.counts(tab)
+  expect counts(tab)
   tab.click("Next shift")
   serve_car(tab, "tune air paint wow wow")
-  expect tab.is_visible("Gridlock!") and not helpers.counts(tab)
+  expect tab.is_visible("Gridlock!") and not counts(tab)
 }
 
 test "the clock runs on through both steps" {
@@ -190,5 +191,5 @@ test "the clock runs on through both steps" {
   }
 
   wait(1700ms)
-  expect helpers.standing(tab).ends_with("Next in 40s")
+  expect standing(tab).ends_with("Next in 40s")
 }

@@ -1,6 +1,9 @@
 import random
 import test_tabs { BrowserTab, css, open_blank_tab, open_tab, role, wait }
-import ./helpers { perfect_day, serve_car, type_keys }
+import ./helpers {
+  buy, coach_button, coaching, hint, hint_button, perfect_day, ring_up, serve_car, show_me_button,
+  tip_line, type_keys,
+}
 
 with test_tabs
 
@@ -8,8 +11,8 @@ with test_tabs
 fn open_longest_hint() -> BrowserTab {
   tab = open_tab("/")
   for phrase in perfect_day[..7] { serve_car(tab, phrase) }
-  tab.click("Hint −20¢")
-  expect tab.texts(css(".hint span")) == ["C___ S___ R____"]
+  tab.click(hint_button)
+  expect hint(tab) == "C___ S___ R____"
   tab
 }
 
@@ -42,7 +45,7 @@ test "a car can be served on a phone that's held sideways" {
   tab.add_touch_screen()
   tab.resize(width, height)
   tab.visit("/")
-  tab.tap("Hint −20¢")
+  tab.tap(hint_button)
   type_keys(tab, "waiter o")
   wait(1s)
   for part in tab.bounding_boxes(css(".job, .tray, .hint span, .advice, .key")) {
@@ -51,7 +54,7 @@ test "a car can be served on a phone that's held sideways" {
 
   expect tab.is_visible("2 of 5")
   for key in ["I", "L", "Ring up"] { tab.tap(role(:button, key)) }
-  expect tab.texts(css(".total span")) == ["Tip, less 1 hint", "$0.55"]
+  expect tip_line(tab) == ["Tip, less 1 hint", "$0.55"]
 }
 
 fn expect_all_in_view_sideways(tab: BrowserTab) {
@@ -76,7 +79,7 @@ test "all that's needed to play is in view and uncovered on any phone that's hel
   expect_all_in_view_sideways(tab)
   type_keys(tab, "coolant struts seats waiter")
   expect_all_in_view_sideways(tab)
-  tab.click(helpers.coach_button)
+  tab.click(coach_button)
   expect_all_in_view_sideways(tab)
   tab.visit("/?rush=999999")
   expect_all_in_view_sideways(tab)
@@ -121,16 +124,16 @@ fn expect_all_fits_a_phone(tab: BrowserTab) {
 test "the coach, Show me and their receipt fit a phone, upright or sideways" {
   set_time_limit(120s)
   tab = open_tab("/")
-  tab.click("Hint −20¢")
+  tab.click(hint_button)
   expect_all_fits_a_phone(tab)
-  tab.click(helpers.coach_button)
+  tab.click(coach_button)
   type_keys(tab, "ow at file")
-  expect helpers.coaching(tab) == "9 from here, Back up to OW A"
+  expect coaching(tab) == "9 from here, Back up to OW A"
   expect_all_fits_a_phone(tab)
-  tab.click(helpers.show_me_button)
-  expect helpers.coaching(tab) == "9 from here, Press R"
+  tab.click(show_me_button)
+  expect coaching(tab) == "9 from here, Press R"
   expect_all_fits_a_phone(tab)
-  helpers.ring_up(tab, "r")
+  ring_up(tab, "r")
   expect tab.is_visible("On track through OW A: OW A TILER")
   expect_all_fits_a_phone(tab)
 }
@@ -138,12 +141,12 @@ test "the coach, Show me and their receipt fit a phone, upright or sideways" {
 test "the coach's longest messages and the longest receipt fit a phone too" {
   set_time_limit(120s)
   tab = open_longest_hint()
-  tab.click(helpers.coach_button)
+  tab.click(coach_button)
   type_keys(tab, "cool seat runts wow wow wow wr")
-  expect helpers.coaching(tab) == "No finish from here, Back up to COOL SEAT RUNTS"
+  expect coaching(tab) == "No finish from here, Back up to COOL SEAT RUNTS"
   expect_all_fits_a_phone(tab)
   tab.press("escape")
-  helpers.ring_up(tab, "cool seat runts " + each("a", "it", "wow wow wow we"))
+  ring_up(tab, "cool seat runts " + each("a", "it", "wow wow wow we"))
   expect tab.is_visible("On track through COOL SEAT RUNTS: COOL SEAT RUNTS")
   expect_all_fits_a_phone(tab)
 }
@@ -154,7 +157,7 @@ test "a receipt that shows the runner-up fits a phone" {
   tab = open_tab("/")
   serve_car(tab, "waiter oil")
   for phrase in perfect_day[1..place] { serve_car(tab, phrase) }
-  helpers.ring_up(tab, perfect_day[place])
+  ring_up(tab, perfect_day[place])
   expect tab.count(css(".weave[aria-label='{runner_up}']")) == 1
   expect_all_fits_a_phone(tab)
 }
@@ -165,7 +168,7 @@ test "buying the coach leaves the bottom row of keys where it was" {
   tab = open_tab("/")
   tab.resize(width, height)
   before = tab.bounding_box("Ring up")
-  tab.click(helpers.coach_button)
+  tab.click(coach_button)
   expect tab.bounding_box("Ring up") == before
 }
 
@@ -197,8 +200,8 @@ test "the whole game is in view on a small upright phone, and in a laptop's shor
   tab = open_tab("/")
   expect_whole_game_in_view(tab, width, height)
   tab.click("Rush hour")
-  for _ in 0..3 { helpers.buy(tab, "Hint −20¢") }
-  tab.click(helpers.coach_button)
+  for _ in 0..3 { buy(tab, hint_button) }
+  tab.click(coach_button)
   type_keys(tab, "chef gains wow wow wow wow wow")
   wait(1s)
   expect_whole_game_in_view(tab, width, height)
@@ -214,12 +217,12 @@ fn open_crowded(crowding: Crowding) -> BrowserTab {
     :longest_top_bar => open_tab("/?rush=999999")
   }
 
-  if crowding != :first_screen { tab.click(helpers.coach_button) }
+  if crowding != :first_screen { tab.click(coach_button) }
   match crowding {
     :first_screen => {}
     :longest_coaching => type_keys(tab, "cool seat runts wow wow wow wr")
     :longest_complaint => type_keys(tab, "cool seat runts mammothsw")
-    :longest_top_bar => tab.click("Hint −20¢")
+    :longest_top_bar => tab.click(hint_button)
   }
 
   wait(1s)

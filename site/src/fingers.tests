@@ -1,7 +1,7 @@
 // Typing on a touch screen.
 import random
 import test_tabs { BrowserTab, css, open_blank_tab, open_tab, role, wait }
-import ./helpers { ring_up, typed }
+import ./helpers { coach_button, ring_up, typed }
 
 with test_tabs
 
@@ -129,7 +129,7 @@ test "a double tap on Next car doesn't type the letter that comes up under it" {
 test "nor does a double tap on Coach, where the coach's row pushes a letter under it" {
   set_time_limit(120s)
   tab = open_phone(768, 1024)
-  button = tab.bounding_box(helpers.coach_button)
+  button = tab.bounding_box(coach_button)
   letter = tab.bounding_box(role(:button, "C"))
   for (pause, shown) in [(150ms, ""), (1s, ""), (0s, "C")] {
     tab.finger_down(css("main"), letter.x + 20.0, button.y + 5.0)

@@ -59,6 +59,7 @@ pub fn type_keys(tab: BrowserTab, text: Str) {
 
 pub fn advice(tab: BrowserTab) -> Text { tab.texts(css(".advice")).join("|") }
 
+pub const hint_button = "Hint −20¢"
 pub const coach_button = "Coach −50¢"
 pub const show_me_button = "Show me −whole tip"
 
@@ -66,6 +67,12 @@ pub const show_me_button = "Show me −whole tip"
 pub fn buy(tab: BrowserTab, button: Str) {
   tab.click(button)
   wait(500ms)
+}
+
+// The hint that's showing, as in "O_ A T____".
+pub fn hint(tab: BrowserTab) -> Text? {
+  shown = tab.texts(css(".hint span"))
+  if shown.is_empty() { none } else { shown.join("|") }
 }
 
 // What the coach says, as in "8 from here, On track".
@@ -101,6 +108,14 @@ pub fn jobs_wanted(tab: BrowserTab) -> Text {
 }
 
 pub fn standing(tab: BrowserTab) -> Text { tab.texts(css(".standing span")).join(", ") }
+
+// A receipt's last line, as in ["Tip, less 1 hint", "$0.80"].
+pub fn tip_line(tab: BrowserTab) -> List<Text> { tab.texts(css(".total span")) }
+
+pub fn tip(tab: BrowserTab) -> Text { tip_line(tab)[1] }
+
+// A summary's cars served, perfect cars, tips and best.
+pub fn totals(tab: BrowserTab) -> List<Text> { tab.texts(css(".summary dd")) }
 
 // Whether the summary is free of the note that its shift doesn't count.
 pub fn counts(tab: BrowserTab) -> Bool { not tab.has_text(css(".summary"), "doesn't count") }

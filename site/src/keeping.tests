@@ -4,7 +4,8 @@ import test_tabs { BrowserTab, css, open_tab }
 import ./cars { Mode }
 import ./dictionary
 import ./helpers {
-  buy, coach_button, coaching, counts, jobs_wanted, serve_car, show_me_button, standing,
+  buy, coach_button, coaching, counts, hint_button, jobs_wanted, serve_car, shortest_phrase,
+  show_me_button, standing, totals,
 }
 
 with test_tabs
@@ -39,13 +40,13 @@ fn take_step(tab: BrowserTab, step: Step) {
     } else if tab.is_enabled(show_me_button) {
       buy(tab, show_me_button)
     }
-    else => if tab.is_enabled("Hint −20¢") { buy(tab, "Hint −20¢") }
+    else => if tab.is_enabled(hint_button) { buy(tab, hint_button) }
   }
 }
 
 fn shortest_for(jobs: Str) -> Text {
   [first, second, third] = jobs.split(' ').list() else panic("a car has three jobs")
-  best = helpers.shortest_phrase([copy first, copy second, copy third], dictionary.words)
+  best = shortest_phrase([copy first, copy second, copy third], dictionary.words)
   (best else panic("no phrase")).join(" ")
 }
 
@@ -166,11 +167,11 @@ test "the best is the most that was earned on a first try at one of my own shift
     if mode == :day { tab.reload() }
     while not is_over(tab) { take_step(tab, :serve_badly) }
 
-    totals = tab.texts(css(".summary dd"))
+    [_, _, tips, shown_best] = totals(tab) else panic("a summary has four totals")
     is_first_try = number == own and not tried.has(number)
-    if is_first_try { best = totals[2] }
+    if is_first_try { best = tips }
     expect standing(tab).starts_with("Shift {number},")
-    expect totals[3] == best and counts(tab) == is_first_try
+    expect shown_best == best and counts(tab) == is_first_try
     tried.add(number)
 
     // A rush hour moves the number on as it's played, and a day shift only as it's left.

@@ -1,5 +1,5 @@
 import test_tabs { css, open_tab, role, wait }
-import ./helpers { advice, buy, progress, ring_up, type_keys, typed }
+import ./helpers { advice, buy, hint, hint_button, progress, ring_up, tip_line, type_keys, typed }
 
 with test_tabs
 
@@ -37,42 +37,42 @@ test "the keys show who needs them, and which lead to a word" {
 
 test "each of three hints uncovers more of the shortest phrase, and costs 20¢ of that car's tip" {
   tab = open_tab("/")
-  expect tab.texts(css(".hint span")).is_empty()
+  expect hint(tab) is none
   for shown in ["O_ A T____", "OW A TI___", "OW A TIL__"] {
-    buy(tab, "Hint −20¢")
-    expect tab.texts(css(".hint span")) == [shown]
+    buy(tab, hint_button)
+    expect hint(tab) == shown
   }
 
-  expect tab.is_disabled("Hint −20¢")
+  expect tab.is_disabled(hint_button)
   ring_up(tab, "ow a tiler")
-  expect tab.texts(css(".total span")) == ["Tip, less 3 hints", "$0.40"]
+  expect tip_line(tab) == ["Tip, less 3 hints", "$0.40"]
   tab.click("Next car")
-  expect tab.texts(css(".hint span")).is_empty() and tab.is_enabled("Hint −20¢")
+  expect hint(tab) is none and tab.is_enabled(hint_button)
 }
 
 test "Space and Enter still work after the last hint was taken from the keyboard" {
   tab = open_tab("/")
   type_keys(tab, "waiter")
   for _ in 0..3 {
-    tab.press_in("Hint −20¢", "enter")
+    tab.press_in(hint_button, "enter")
     wait(1s)
   }
 
   type_keys(tab, " oil")
   expect typed(tab) == "WAITEROIL"
   tab.press("enter")
-  expect tab.texts(css(".total span")) == ["Tip, less 3 hints", "$0.15"]
+  expect tip_line(tab) == ["Tip, less 3 hints", "$0.15"]
 }
 
 test "taking back keys or starting over doesn't refund a hint" {
   key = each("backspace", "escape")
   tab = open_tab("/")
   type_keys(tab, "a")
-  tab.click("Hint −20¢")
+  tab.click(hint_button)
   tab.press(key)
-  expect typed(tab) == "" and tab.texts(css(".hint span")) == ["O_ A T____"]
+  expect typed(tab) == "" and hint(tab) == "O_ A T____"
   ring_up(tab, "ow a tiler")
-  expect tab.texts(css(".total span")) == ["Tip, less 1 hint", "$0.80"]
+  expect tip_line(tab) == ["Tip, less 1 hint", "$0.80"]
 }
 
 test "each letter's key types that letter, on the screen and on the keyboard" {

@@ -1,10 +1,13 @@
 import json
 import test_tabs { css, open_tab }
-import ./helpers { counts, jobs_wanted, ring_up, serve_car, standing, type_keys, typed }
+import ./helpers {
+  buy, coaching, counts, hint, hint_button, jobs_wanted, ring_up, serve_car, standing, tip,
+  tip_line, totals, type_keys, typed,
+}
 
 test "a reload brings back the day's tips, hints and line" with test_tabs {
   tab = open_tab("/")
-  tab.click("Hint −20¢")
+  tab.click(hint_button)
   ring_up(tab, "waiter boil")
   tab.reload()
   expect standing(tab) == "Shift 1, Car 2 of 8, Tips $0.30" and tab.is_visible("2 of 5")
@@ -18,7 +21,7 @@ test "the best tips and the shift's number outlast the shift" with test_tabs {
   tab.click("Try this one again")
   serve_car(tab, "oil fair waters")
   tab.reload()
-  expect tab.texts(css(".summary dd")) == ["1", "0", "$0.10", "$0.85"]
+  expect totals(tab) == ["1", "0", "$0.10", "$0.85"]
   tab.click("Next shift")
   tab.reload()
   expect standing(tab) == "Shift 2, Car 1 of 8, Tips $0.00"
@@ -47,14 +50,14 @@ test "saved text that's damaged or made up serves no car" with test_tabs {
   tab.store(:local, "logbook", saved)
   tab.reload()
   expect standing(tab) == "Shift 1, Car 1 of 8, Tips $0.00" and typed(tab) == ""
-  expect tab.texts(css(".hint span")).is_empty()
+  expect hint(tab) is none
 }
 
 test "a tab drops its half-typed phrase only if the car has changed" with test_tabs {
   (first, second) = (open_tab("/"), open_tab("/"))
   type_keys(second, "oil fair ")
-  first.click("Hint −20¢")
-  expect second.texts(css(".hint span")) == ["O_ A T____"]
+  first.click(hint_button)
+  expect hint(second) == "O_ A T____"
   type_keys(second, "w")
   expect second.attribute(css(".slots"), "aria-label") == "Your phrase: oil fair w"
   serve_car(first, "ow a tiler")
@@ -65,9 +68,9 @@ test "a day shift that's set aside follows another tab too" with test_tabs {
   (first, second) = (open_tab("/"), open_tab("/"))
   type_keys(second, "oil")
   second.click("Rush hour")
-  first.click("Hint −20¢")
+  first.click(hint_button)
   second.click("Day shift")
-  expect typed(second) == "OIL" and second.texts(css(".hint span")) == ["O_ A T____"]
+  expect typed(second) == "OIL" and hint(second) == "O_ A T____"
   second.click("Rush hour")
   serve_car(first, "ow a tiler")
   second.click("Day shift")
@@ -78,7 +81,7 @@ test "a receipt stays up until another tab changes that shift, and the keys stil
     with test_tabs {
   (first, second) = (open_tab("/"), open_tab("/"))
   ring_up(first, "ow a tiler")
-  for address in ["/?rush=1", "/?day=3"] { open_tab(address).click("Hint −20¢") }
+  for address in ["/?rush=1", "/?day=3"] { open_tab(address).click(hint_button) }
   expect first.is_visible("Next car")
   serve_car(second, "trim unset")
   serve_car(first, "wig brakes")
@@ -89,19 +92,19 @@ test "a tab that missed a hint shows it before the car pays" with test_tabs {
   tab = open_tab("/")
   tab.store(:local, "logbook", `{"day_hints": 3}`, is_heard: false)
   ring_up(tab, "ow a tiler")
-  expect tab.texts(css(".hint span")) == ["OW A TIL__"] and typed(tab) == "OWATILER"
+  expect hint(tab) == "OW A TIL__" and typed(tab) == "OWATILER"
   tab.press("enter")
-  expect tab.texts(css(".total span")) == ["Tip, less 3 hints", "$0.40"]
+  expect tip_line(tab) == ["Tip, less 3 hints", "$0.40"]
 }
 
 test "a tab that missed the coach shows it before the car pays" with test_tabs {
-  (step, shown, tip) = each(("coach", "On track", "$0.50"), ("show_me", "Press Ring up", "$0.00"))
+  (step, shown, paid) = each(("coach", "On track", "$0.50"), ("show_me", "Press Ring up", "$0.00"))
   tab = open_tab("/")
   tab.store(:local, "logbook", "\{\"day_coaching\": \"{step}\"}", is_heard: false)
   ring_up(tab, "ow a tiler")
-  expect helpers.coaching(tab) == "8 from here, {shown}" and typed(tab) == "OWATILER"
+  expect coaching(tab) == "8 from here, {shown}" and typed(tab) == "OWATILER"
   tab.press("enter")
-  expect tab.texts(css(".total span"))[1] == tip
+  expect tip(tab) == paid
 }
 
 test "two tabs on different links each keep their own shift" with test_tabs {
@@ -225,7 +228,7 @@ test "an older rush hour plays on in its tab, and never sets the number back" wi
   serve_car(older, "chef gains")
   type_keys(older, "boil")
   newer.click("Rush hour")
-  newer.click("Hint −20¢")
+  newer.click(hint_button)
   serve_car(older, " seats")
   expect standing(older).starts_with("Shift 1, Car 3, Tips $2.00")
   serve_car(older, jobs_wanted(older).lower_ascii() + " wow wow")
@@ -255,7 +258,7 @@ test "the summary shows the best tips of its own mode" with test_tabs {
   serve_car(tab, "ow a tiler")
   tab.click("Rush hour")
   serve_car(tab, "fan chains gas wow")
-  expect tab.texts(css(".summary dd")) == ["1", "0", "$0.10", "$0.10"]
+  expect totals(tab) == ["1", "0", "$0.10", "$0.10"]
 }
 
 test "the game goes on when the browser has no room to save it" with test_tabs {
@@ -264,32 +267,32 @@ test "the game goes on when the browser has no room to save it" with test_tabs {
   serve_car(tab, "waiter oil")
   expect standing(tab) == "Shift 1, Car 2 of 8, Tips $0.75"
   serve_car(tab, "tune rims rinse it")
-  expect tab.texts(css(".summary dd")) == ["2", "0", "$0.85", "$0.85"]
+  expect totals(tab) == ["2", "0", "$0.85", "$0.85"]
   tab.click("Try this one again")
   serve_car(tab, "oil fair waters")
   tab.click("Next shift")
   serve_car(tab, "pain tuner")
   expect standing(tab) == "Shift 2, Car 2 of 8, Tips $1.00"
   tab.set_storage_full(false)
-  tab.click("Hint −20¢")
+  tab.click(hint_button)
   tab.reload()
   expect standing(tab) == "Shift 2, Car 2 of 8, Tips $1.00"
 }
 
 test "a reload keeps the hints, with their letters and their cost" with test_tabs {
   tab = open_tab("/")
-  for _ in 0..3 { helpers.buy(tab, "Hint −20¢") }
+  for _ in 0..3 { buy(tab, hint_button) }
   type_keys(tab, "ow a")
   tab.reload()
-  expect tab.texts(css(".hint span")) == ["OW A TIL__"] and typed(tab) == ""
+  expect hint(tab) == "OW A TIL__" and typed(tab) == ""
   ring_up(tab, "ow a tiler")
-  expect tab.texts(css(".total span")) == ["Tip, less 3 hints", "$0.40"]
+  expect tip_line(tab) == ["Tip, less 3 hints", "$0.40"]
 }
 
 test "a rush hour that has shown a hint isn't dealt again" with test_tabs {
   tab = open_tab(each("/", "/?rush=1"))
   tab.click("Rush hour")
-  tab.click("Hint −20¢")
+  tab.click(hint_button)
   tab.reload()
   tab.click("Rush hour")
   expect standing(tab) == "Shift 2, Car 1, Tips $0.00, Next in 45s"
@@ -298,13 +301,13 @@ test "a rush hour that has shown a hint isn't dealt again" with test_tabs {
 test "of two tabs with one rush hour, the first to show an answer counts until the other does"
     with test_tabs {
   (first, second) = (open_tab("/?rush=1"), open_tab("/?rush=1"))
-  first.click("Hint −20¢")
+  first.click(hint_button)
   serve_car(first, "chef gains")
   serve_car(second, "chef gains")
   serve_car(second, "oil bolts seats wow")
-  expect second.texts(css(".summary dd")) == ["2", "1", "$1.10", "$0.80"] and not counts(second)
+  expect totals(second) == ["2", "1", "$1.10", "$0.80"] and not counts(second)
   serve_car(first, "oil bolts seats wow")
-  expect first.texts(css(".summary dd")) == ["2", "1", "$0.90", "$0.80"] and not counts(first)
+  expect totals(first) == ["2", "1", "$0.90", "$0.80"] and not counts(first)
 }
 
 test "a game that was saved before links were kept apart opens, with its bests" with test_tabs {
@@ -318,10 +321,10 @@ test "a game that was saved before links were kept apart opens, with its bests" 
   expect standing(tab) == "Shift 3, Car 2 of 8, Tips $0.80"
   tab.click("Rush hour")
   serve_car(tab, "valve axle wax wow")
-  expect tab.texts(css(".summary dd")) == ["1", "0", "$0.10", "$7.25"]
+  expect totals(tab) == ["1", "0", "$0.10", "$7.25"]
   tab.click("Day shift")
   serve_car(tab, "hose spare gas wow wow")
-  expect tab.texts(css(".summary dd")) == ["2", "1", "$0.90", "$0.90"]
+  expect totals(tab) == ["2", "1", "$0.90", "$0.90"]
 }
 
 fn first_car_with(hints: HintCount, coaching: Coaching) -> Attempt {

@@ -1,9 +1,8 @@
 import ./dictionary
-import ./helpers
+import ./helpers { shortest_phrase }
 
 fn shortest_length(order: Order) -> Int {
-  best = helpers.shortest_phrase(order, dictionary.words)
-    else panic("no phrase serves {order.join(" ")}")
+  best = shortest_phrase(order, dictionary.words) else panic("no phrase serves {order.join(" ")}")
   best.join("").size
 }
 

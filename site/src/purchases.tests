@@ -2,11 +2,12 @@
 import random
 import test_tabs { BrowserTab, css, open_tab, role, wait }
 import ./cars { Mode }
-import ./helpers { coach_button, coaching, ring_up, serve_car, show_me_button, typed }
+import ./helpers {
+  coach_button, coaching, hint, hint_button, ring_up, serve_car, show_me_button, tip, tip_line,
+  typed,
+}
 
 with test_tabs
-
-fn hint(tab: BrowserTab) -> Text { tab.texts(css(".hint span")).join("") }
 
 test "a double click or tap on Coach buys only the coach, and Show me is on offer a second later" {
   (is_tap, wants_more) = (each(false, true), each(false, true))
@@ -22,21 +23,21 @@ test "a double click or tap on Coach buys only the coach, and Show me is on offe
   }
 
   ring_up(tab, "ow a tiler")
-  expect tab.texts(css(".total span"))[1] == if wants_more { "$0.00" } else { "$0.50" }
+  expect tip(tab) == if wants_more { "$0.00" } else { "$0.50" }
 }
 
 test "a click on Hint that's ignored doesn't lengthen the wait, and isn't saved" {
   tab = open_tab("/")
   for pause in [0ms, 300ms, 400ms] {
     wait(pause)
-    tab.click("Hint −20¢")
+    tab.click(hint_button)
   }
 
   expect hint(tab) == "OW A TI___"
   tab.reload()
   expect hint(tab) == "OW A TI___"
   ring_up(tab, "ow a tiler")
-  expect tab.texts(css(".total span")) == ["Tip, less 2 hints", "$0.60"]
+  expect tip_line(tab) == ["Tip, less 2 hints", "$0.60"]
 }
 
 type Means = click | enter | space
@@ -67,7 +68,7 @@ test "a press buys just when its button has sold that car nothing for half a sec
     others = [Action.type_a_letter, :switch_mode, :switch_mode, :next_car]
     match [Action.hint, :coach, others[rng.below(4)]][rng.below(3)] {
       :hint => if bills[showing].hints_at_ms.size < 3 {
-        press_by(tab, "Hint −20¢", means)
+        press_by(tab, hint_button, means)
         add_if_due(edit bills[showing].hints_at_ms, now_ms)
       }
       :coach => if bills[showing].coaching_at_ms.size < 2 {
@@ -94,7 +95,7 @@ test "a press buys just when its button has sold that car nothing for half a sec
     }
 
     // Each of these cars has a word of four letters or more, which shows one for each hint.
-    uncovered = hint(tab).words().list().map(word => word.replace("_", "").size)
+    uncovered = (hint(tab) else "").words().list().map(word => word.replace("_", "").size)
     expect (uncovered.max() else 0) == bills[showing].hints_at_ms.size
     expect tab.count(css(".coach, .key.named")) == bills[showing].coaching_at_ms.size
   }

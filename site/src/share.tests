@@ -1,6 +1,6 @@
 import test_tabs { css, open_tab, wait }
 import ./cars { car_at }
-import ./helpers { jobs_wanted, perfect_day, ring_up, serve_car, standing }
+import ./helpers { hint_button, jobs_wanted, perfect_day, ring_up, serve_car, standing }
 
 with test_tabs
 
@@ -146,9 +146,9 @@ test "a link to the shift that I'm on is my own" {
 
 test "keeping the link in the address doesn't move the focus" {
   tab = open_tab("/?day=3")
-  tab.press_in("Hint −20¢", "enter")
+  tab.press_in(hint_button, "enter")
   wait(1s)
-  expect tab.is_focused("Hint −20¢")
+  expect tab.is_focused(hint_button)
   ring_up(tab, "fan mirror")
   wait(1s)
   expect tab.is_focused("Next car")

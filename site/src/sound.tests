@@ -1,5 +1,5 @@
 import test_tabs { css, open_tab }
-import ./helpers { ring_up }
+import ./helpers { ring_up, tip_line }
 
 with test_tabs
 
@@ -18,5 +18,5 @@ test "a car can be served with every sound playing" {
   tab = open_tab("/")
   tab.click("Sound")
   ring_up(tab, "waiterq boil")
-  expect tab.texts(css(".total span")) == ["Tip", "$0.50"]
+  expect tip_line(tab) == ["Tip", "$0.50"]
 }

@@ -1,7 +1,10 @@
 import random
 import test_tabs { BrowserTab, css, open_tab, wait }
 import ./crew { Attendant }
-import ./helpers { advice, jobs_wanted, pips, progress, standing, type_keys, typed }
+import ./helpers {
+  advice, coach_button, coaching, hint, hint_button, jobs_wanted, marked, pips, progress, serve_car,
+  show_me_button, standing, totals, type_keys, typed,
+}
 import ./model { Game, Tutor }
 import ./phrase { Letter }
 
@@ -37,8 +40,7 @@ test "the clock ends the shift at the sixth car, and the unserved car stays at t
   expect signs(tab) == ["5 of 5", "1s"] and typed(tab) == "A"
   wait(1s)
   expect tab.texts(css("h2")) == ["Gridlock!"] and tab.is_visible("No car was served.")
-  expect tab.count(css(".at-pump")) == 1
-    and tab.texts(css(".summary dd")) == ["0", "0", "$0.00", "$0.00"]
+  expect tab.count(css(".at-pump")) == 1 and totals(tab) == ["0", "0", "$0.00", "$0.00"]
 }
 
 test "the clock waits for a receipt, for a hidden tab and for the other mode" {
@@ -114,7 +116,7 @@ test "a new rush hour starts with a whole first second" {
   tab = open_rush_hour()
   type_keys(tab, "a")
   wait(900ms)
-  helpers.serve_car(tab, " fan chains gas wow")
+  serve_car(tab, " fan chains gas wow")
   tab.click("Try this one again")
   type_keys(tab, "a")
   wait(999ms)
@@ -182,11 +184,11 @@ fn make_move(tab: BrowserTab, edit game: Game, edit other: Game, move: Move) {
       game.escape()
     }
     :hint => if game.has_hint() {
-      tab.click("Hint −20¢")
+      tab.click(hint_button)
       game.press_hint()
     }
     :coach => if game.screen == :counter and game.coach_steps < 2 {
-      tab.click([helpers.coach_button, helpers.show_me_button][game.coach_steps])
+      tab.click([coach_button, show_me_button][game.coach_steps])
       game.press_coach()
     }
     :enter => {
@@ -231,13 +233,13 @@ fn expect_showing(tab: BrowserTab, game: Game) {
       expect tab.attribute(css(".slots"), "aria-label") == "Your phrase: {game.text.trim()}"
       expect progress(tab) == had.join("/") and pips(tab) == had
       expect tab.texts(css(".tally")) == ["{game.letters().size} typed", "{game.fewest()} shortest"]
-      expect tab.texts(css(".hint span")).join("").bytes.count(byte => byte is 'A'..='Z')
+      expect (hint(tab) else "").bytes.count(byte => byte is 'A'..='Z')
         == game.best.sum(word => min(word.size, game.hints))
-      expect tab.is_enabled("Hint −20¢") == game.has_hint()
-      expect tab.is_visible(helpers.coach_button) == (game.coach_steps == 0)
+      expect tab.is_enabled(hint_button) == game.has_hint()
+      expect tab.is_visible(coach_button) == (game.coach_steps == 0)
       expect tab.count(css(".coach")) == min(game.coach_steps, 1)
       expect tab.count(css(".key.named")) == game.coach_steps / 2
-      if game.coach_steps == 0 { expect helpers.marked(tab) == "" }
+      if game.coach_steps == 0 { expect marked(tab) == "" }
     }
     :receipt => {
       shortest = game.printed[game.served - 1]
@@ -247,8 +249,7 @@ fn expect_showing(tab: BrowserTab, game: Game) {
       expect tab.attribute(css(".phrase:nth-of-type(2) .weave"), "aria-label") == shortest
     }
     :summary => {
-      totals = tab.texts(css(".summary dd"))
-      expect totals[0] == "{game.served}" and totals[2] == tips
+      expect totals(tab)[0] == "{game.served}" and totals(tab)[2] == tips
       expect tab.texts(css(".ledger td:nth-child(4)"))
         == game.printed.first_items(25).map(phrase => phrase.upper_ascii())
       expect tab.texts(css("h2")) == [if game.line > 5 { "Gridlock!" } else { "Closing time!" }]
@@ -310,7 +311,7 @@ test "the coach, Show me and the receipt's lesson agree with the model" {
     make_move(tab, edit game, edit other, move)
     expect_showing(tab, game)
     if game.screen != :counter { break }
-    expect helpers.coaching(tab) == tutor.says(game) and helpers.marked(tab) == tutor.marked(game)
+    expect coaching(tab) == tutor.says(game) and marked(tab) == tutor.marked(game)
     if game.coach_steps == 2 { expect tab.name_of(css(".key.named")) == tutor.key(game) }
   }
 
@@ -328,7 +329,7 @@ test "the page agrees with the model through a long rush hour, and lists every r
   var moves = List<Move>()
   for _ in 0..30 { moves.extend([:serve, :enter, :pause(9)]) }
   tab = play(:rush, 1, moves + [:pause(100)])
-  expect tab.texts(css(".summary dd")) == ["30", "30", "$30.00", "$30.00"]
+  expect totals(tab) == ["30", "30", "$30.00", "$30.00"]
   first_page = tab.texts(css(".ledger td:first-child"))
   tab.click("Next page")
   expect first_page + tab.texts(css(".ledger td:first-child")) == List.filled_by(30, i => "{i + 1}")

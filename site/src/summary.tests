@@ -1,5 +1,7 @@
 import test_tabs { css, open_tab }
-import ./helpers { counts, jobs_wanted, perfect_day, ring_up, serve_car, standing }
+import ./helpers {
+  buy, counts, hint_button, jobs_wanted, perfect_day, ring_up, serve_car, standing, totals,
+}
 
 with test_tabs
 
@@ -13,7 +15,7 @@ test "a whole day ends at closing time, with its totals" {
   for phrase in perfect_day[2..] { serve_car(tab, phrase) }
   tab.press("enter")
   expect tab.texts(css("h2")) == ["Closing time!"] and tab.is_visible("CLOSED")
-  expect tab.texts(css(".summary dd")) == ["8", "6", "$7.25", "$7.25"]
+  expect totals(tab) == ["8", "6", "$7.25", "$7.25"]
   expect standing(tab) == "Shift 1, Car 8 of 8, Tips $7.25"
 
   tab.click("Next shift")
@@ -43,7 +45,7 @@ test "the ledger shows what each receipt showed, with or without a reload" {
   serve_car(tab, "wig brakes wow wow wow")
   for _ in 0..2 {
     expect tab.texts(css(".ledger td:nth-child(4)")) == ["OW A TILER", "RIM TUNS BE", "WIG BRAKES"]
-    expect tab.texts(css(".summary dd")) == ["3", "1", "$1.85", "$1.85"]
+    expect totals(tab) == ["3", "1", "$1.85", "$1.85"]
     tab.click("Challenge a friend")
     expect (tab.copied() else "").lines()[1] == "🟨🟩🟥🚧 $1.85 in tips"
     tab.reload()
@@ -52,12 +54,12 @@ test "the ledger shows what each receipt showed, with or without a reload" {
 
 test "hints come off the ledger's tips, but add no cars and don't spoil a perfect phrase" {
   tab = open_tab("/?day=3")
-  for _ in 0..2 { helpers.buy(tab, "Hint −20¢") }
+  for _ in 0..2 { buy(tab, hint_button) }
   ring_up(tab, "fan mirror")
   expect tab.texts(css("#outcome p")) == ["No phrase is shorter. Nobody joined the line for that."]
   tab.click("Next car")
   serve_car(tab, jobs_wanted(tab).lower_ascii() + " wow")
-  expect tab.texts(css(".summary dd")) == ["2", "1", "$0.70", "$0.00"]
+  expect totals(tab) == ["2", "1", "$0.70", "$0.00"]
   expect tab.texts(css(".ledger td:last-child")) == ["$0.60", "$0.10"]
 
   tab.click("Try this one again")
@@ -67,20 +69,20 @@ test "hints come off the ledger's tips, but add no cars and don't spoil a perfec
 test "a repeated shift pays tips but leaves the best alone, even after a reload" {
   tab = open_tab("/")
   serve_car(tab, "oil fair waters")
-  expect tab.texts(css(".summary dd")) == ["1", "0", "$0.10", "$0.10"] and counts(tab)
+  expect totals(tab) == ["1", "0", "$0.10", "$0.10"] and counts(tab)
   tab.click("Try this one again")
   serve_car(tab, "ow a tiler")
   tab.reload()
   serve_car(tab, "tune rims rinse it")
-  expect tab.texts(css(".summary dd")) == ["2", "1", "$1.10", "$0.10"] and not counts(tab)
+  expect totals(tab) == ["2", "1", "$1.10", "$0.10"] and not counts(tab)
   tab.click("Next shift")
   serve_car(tab, "pain tuner")
   serve_car(tab, "oil spare soda wow wow")
-  expect tab.texts(css(".summary dd")) == ["2", "1", "$1.10", "$1.10"] and counts(tab)
+  expect totals(tab) == ["2", "1", "$1.10", "$1.10"] and counts(tab)
 }
 
 test "a linked shift pays tips but leaves the best alone" {
   tab = open_tab("/?rush=3")
   serve_car(tab, "valve axle wax wow")
-  expect tab.texts(css(".summary dd")) == ["1", "0", "$0.10", "$0.00"] and not counts(tab)
+  expect totals(tab) == ["1", "0", "$0.10", "$0.00"] and not counts(tab)
 }

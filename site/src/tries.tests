@@ -2,7 +2,9 @@
 import json
 import random
 import test_tabs { BrowserTab, css, open_tab }
-import ./helpers { buy, coach_button, counts, jobs_wanted, ring_up, serve_car, type_keys }
+import ./helpers {
+  buy, coach_button, counts, hint_button, jobs_wanted, ring_up, serve_car, totals, type_keys,
+}
 
 with test_tabs
 
@@ -11,8 +13,6 @@ fn open_rush_hour() -> BrowserTab {
   tab.click("Rush hour")
   tab
 }
-
-fn tips_and_best(tab: BrowserTab) -> List<Text> { tab.texts(css(".summary dd"))[2..] }
 
 test "my rush hour stops counting once another tab has shown its answers" {
   mine = open_rush_hour()
@@ -23,7 +23,7 @@ test "my rush hour stops counting once another tab has shown its answers" {
   ring_up(other, "oil bolts seats")
   serve_car(mine, "boil seats")
   serve_car(mine, "oil spare soda wow wow")
-  expect tips_and_best(mine) == ["$2.10", "$1.00"] and not counts(mine)
+  expect totals(mine)[2..] == ["$2.10", "$1.00"] and not counts(mine)
   expect mine.has_text(css(".uncounted"), "since another try at it has shown answers.")
 }
 
@@ -31,10 +31,10 @@ test "typing on a link to my rush hour changes nothing, and nor does my own hint
   mine = open_rush_hour()
   serve_car(mine, "chef gains")
   type_keys(open_tab("/?rush=1"), "chef")
-  mine.click("Hint −20¢")
+  mine.click(hint_button)
   serve_car(mine, "boil seats")
   serve_car(mine, "oil spare soda wow wow")
-  expect tips_and_best(mine) == ["$1.90", "$1.90"] and counts(mine)
+  expect totals(mine)[2..] == ["$1.90", "$1.90"] and counts(mine)
 }
 
 // A page that's waiting behind the Back button isn't told of what the link saves.
@@ -42,11 +42,11 @@ test "my rush hour stops counting after a link and Back too" {
   (mine, ahead) = (open_rush_hour(), open_tab("/?rush=1", browser: "ahead"))
   for tab in [mine, ahead] { serve_car(tab, "chef gains") }
   ahead.visit("/?rush=1")
-  ahead.click("Hint −20¢")
+  ahead.click(hint_button)
   mine.store(:local, "logbook", ahead.stored(:local, "logbook"), is_heard: false)
   serve_car(mine, "boil seats")
   serve_car(mine, "oil spare soda wow wow")
-  expect tips_and_best(mine) == ["$2.10", "$1.00"] and not counts(mine)
+  expect totals(mine)[2..] == ["$2.10", "$1.00"] and not counts(mine)
 }
 
 // The shortest phrases for the first cars of rush hour 1.
@@ -96,7 +96,7 @@ fn Tries.take_step(edit self, index: Int, step: Step) {
       @pay(index, 100)
     }
     :hint | :coach => if @open[index].help_cents == 0 {
-      buy(tab, if step == :hint { "Hint −20¢" } else { coach_button })
+      buy(tab, if step == :hint { hint_button } else { coach_button })
       @open[index].help_cents = if step == :hint { 20 } else { 50 }
       @show_answer(index)
     }

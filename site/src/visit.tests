@@ -1,4 +1,4 @@
-import ./helpers
+import ./helpers { runner_up_to }
 import ./orders
 import ./phrase { keys_for }
 
@@ -38,7 +38,7 @@ test "each order's first phrase gets any runner-up that's as short, which can be
   first = fresh.benchmark.join(" ")
   receipt = rung_up(fresh, first)
   shown = receipt.benchmark.join(" ")
-  expect shown == (helpers.runner_up_to(first) else first)
+  expect shown == (runner_up_to(first) else first)
   expect receipt.is_perfect() and receipt.tip_cents() == 100
 
   echo = rung_up(fresh, shown)
