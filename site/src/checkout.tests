@@ -1,6 +1,7 @@
 import test_tabs { BrowserTab, css, open_tab }
 import ./helpers {
-  jobs_wanted, perfect_day, pips, progress, ring_up, serve_car, tip, tip_line, type_keys, typed,
+  jobs_wanted, open_rush_hour, perfect_day, pips, progress, ring_up, serve_car, tip, tip_line,
+  type_keys, typed,
 }
 
 with test_tabs
@@ -226,8 +227,7 @@ test "a linked shift shows runners-up, and a space at the end makes no differenc
 
 test "rush hour shows runners-up, and the same letters in other words are another phrase" {
   (yours, shortest) = each(("boil seats", "boils eats"), ("boils eats", "boil seats"))
-  tab = open_tab("/")
-  tab.click("Rush hour")
+  tab = open_rush_hour()
   ring_up(tab, "chef gains")
   expect drawn(tab, "Shortest").0 == "fig chains"
   tab.press("enter")

@@ -1,13 +1,8 @@
 import random
+import ./cars
+import ./helpers { visit_after }
 import ./orders
 import ./phrase { keys_for }
-import ./cars
-
-fn visit_after(text: Str, place: Size = 0) -> Visit {
-  var visit = Visit(cars.car_at(:day, 1, place))
-  for key in keys_for(text) { expect visit.press(key) is none }
-  visit
-}
 
 // The keys of a phrase, with any space at its end.
 fn spelled(phrase: Phrase) -> Text { (phrase.finished + [copy phrase.current]).join(" ") }

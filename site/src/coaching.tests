@@ -1,8 +1,8 @@
 // The coach, as the page shows it.
 import test_tabs { BrowserTab, css, open_tab, wait }
 import ./helpers {
-  advice, buy, coach_button, coaching, counts, hint, hint_button, marked, ring_up, serve_car,
-  show_me_button, standing, tip, tip_line, totals, type_keys, typed,
+  advice, buy, coach_button, coaching, counts, hint, hint_button, marked, open_rush_hour, ring_up,
+  serve_car, show_me_button, standing, tip, tip_line, totals, type_keys, typed,
 }
 
 with test_tabs
@@ -159,8 +159,7 @@ test "a car that Show me served is marked as coached too" {
 }
 
 test "the coach stays with its own mode's car, and counts as having seen an answer" {
-  tab = open_tab("/")
-  tab.click("Rush hour")
+  tab = open_rush_hour()
   tab.click(coach_button)
   wait(60s)
   expect standing(tab) == "Shift 1, Car 1, Tips $0.00, Next in 45s"

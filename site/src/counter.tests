@@ -1,8 +1,8 @@
 import random
-import test_tabs { BrowserTab, css, open_blank_tab, open_tab, role, wait }
+import test_tabs { BrowserTab, css, open_tab, role, wait }
 import ./helpers {
-  buy, coach_button, coaching, hint, hint_button, perfect_day, ring_up, serve_car, show_me_button,
-  tip_line, type_keys,
+  buy, coach_button, coaching, hint, hint_button, open_phone, perfect_day, ring_up, serve_car,
+  show_me_button, tip_line, type_keys,
 }
 
 with test_tabs
@@ -41,10 +41,7 @@ test "nothing on the counter covers anything else, at any width" {
 test "a car can be served on a phone that's held sideways" {
   set_time_limit(120s)
   (width, height) = each((844, 390), (667, 375))
-  tab = open_blank_tab()
-  tab.add_touch_screen()
-  tab.resize(width, height)
-  tab.visit("/")
+  tab = open_phone(width, height)
   tab.tap(hint_button)
   type_keys(tab, "waiter o")
   wait(1s)

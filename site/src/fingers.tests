@@ -1,17 +1,9 @@
 // Typing on a touch screen.
 import random
-import test_tabs { BrowserTab, css, open_blank_tab, open_tab, role, wait }
-import ./helpers { coach_button, ring_up, typed }
+import test_tabs { BrowserTab, css, open_tab, role, wait }
+import ./helpers { coach_button, open_phone, ring_up, typed }
 
 with test_tabs
-
-fn open_phone(width: Int, height: Int) -> BrowserTab {
-  tab = open_blank_tab()
-  tab.add_touch_screen()
-  tab.resize(width, height)
-  tab.visit("/")
-  tab
-}
 
 fn tap_out(tab: BrowserTab, text: Str) {
   for key in text.chars {

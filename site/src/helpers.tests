@@ -1,11 +1,20 @@
-import test_tabs { BrowserTab, css, wait }
+// What several files of tests share: known answers, and ways to open, play and read the page.
+import test_tabs { BrowserTab, css, open_blank_tab, open_tab, wait }
+import ./cars
 import ./jobs { Order }
+import ./phrase { keys_for }
 import ./solver { Plans }
+import ./visit { Visit }
 
 // The shortest phrases for the eight cars of day shift 1.
 pub const perfect_day: List<Text> = [
   "ow a tiler", "trim unset", "wig brakes", "shrimp nose", "patch faint", "wait choker",
   "widen treads", "cool seat runts",
+]
+
+// The same for the first cars of rush hour 1.
+pub const perfect_rush: List<Text> = [
+  "chef gains", "boil seats", "spoil dare", "fan wipers", "hog spares",
 ]
 
 // The first phrase and the runner-up, for each order that has more than one shortest phrase. These
@@ -48,6 +57,27 @@ pub fn runner_up_to(first: Str) -> Text? { runners_up.first_where(pair => pair.0
 
 pub fn shortest_phrase(order: Order, list: [Text]) -> List<Text>? {
   Plans(order, list).shortest_phrase(order, list)
+}
+
+// A car of day shift 1, with this typed. The first is the sedan that wants oil, air and water.
+pub fn visit_after(text: Str, place: Size = 0) -> Visit {
+  var visit = Visit(cars.car_at(:day, 1, place))
+  for key in keys_for(text) { expect visit.press(key) is none }
+  visit
+}
+
+pub fn open_rush_hour() -> BrowserTab {
+  tab = open_tab("/")
+  tab.click("Rush hour")
+  tab
+}
+
+pub fn open_phone(width: Int, height: Int) -> BrowserTab {
+  tab = open_blank_tab()
+  tab.add_touch_screen()
+  tab.resize(width, height)
+  tab.visit("/")
+  tab
 }
 
 // Types on a real keyboard.

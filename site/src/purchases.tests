@@ -3,8 +3,8 @@ import random
 import test_tabs { BrowserTab, css, open_tab, role, wait }
 import ./cars { Mode }
 import ./helpers {
-  coach_button, coaching, hint, hint_button, ring_up, serve_car, show_me_button, tip, tip_line,
-  typed,
+  coach_button, coaching, hint, hint_button, perfect_day, perfect_rush, ring_up, serve_car,
+  show_me_button, tip, tip_line, typed,
 }
 
 with test_tabs
@@ -59,7 +59,7 @@ test "a press buys just when its button has sold that car nothing for half a sec
   set_time_limit(120s)
   tab = open_tab("/")
   var rng = random.new(each(0..16)), now_ms = 0, bills = [Bill {}, Bill {}], showing = 0
-  var to_serve: List<List<Text>> = [["ow a tiler", "trim unset"], ["chef gains", "boil seats"]]
+  var to_serve: List<List<Text>> = [perfect_day[..2], perfect_rush[..2]]
   for _ in 0..24 {
     pause_ms = [0, 0, 1, 100, 250, 499][rng.below(6)]
     wait(1ms * pause_ms)

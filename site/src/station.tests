@@ -2,19 +2,13 @@ import random
 import test_tabs { BrowserTab, css, open_tab, wait }
 import ./crew { Attendant }
 import ./helpers {
-  advice, coach_button, coaching, hint, hint_button, jobs_wanted, marked, pips, progress, serve_car,
-  show_me_button, standing, totals, type_keys, typed,
+  advice, coach_button, coaching, hint, hint_button, jobs_wanted, marked, open_rush_hour,
+  perfect_rush, pips, progress, serve_car, show_me_button, standing, totals, type_keys, typed,
 }
 import ./model { Game, Tutor }
 import ./phrase { Letter }
 
 with test_tabs
-
-fn open_rush_hour() -> BrowserTab {
-  tab = open_tab("/")
-  tab.click("Rush hour")
-  tab
-}
 
 fn signs(tab: BrowserTab) -> List<Text> {
   tab.texts(css(".line-sign .count, .clock-sign .seconds"))
@@ -70,11 +64,6 @@ test "short spells of play between looks at the help add up on the clock" {
   expect signs(tab)[1] == "42s"
 }
 
-// The shortest phrases for the first cars of rush hour 1.
-const rush_phrases: List<Text> = [
-  "chef gains", "boil seats", "spoil dare", "fan wipers", "hog spares",
-]
-
 type Pause = help | other_mode | hidden_tab | receipt
 
 // A spell of play, and then a pause.
@@ -95,7 +84,7 @@ test "the clock counts all the time that's played, and none that's paused" (spel
       :hidden_tab => tab.hide()
       :receipt => {
         tab.press("escape")
-        helpers.ring_up(tab, rush_phrases[served])
+        helpers.ring_up(tab, perfect_rush[served])
         served += 1
       }
     }

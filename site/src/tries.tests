@@ -3,16 +3,11 @@ import json
 import random
 import test_tabs { BrowserTab, css, open_tab }
 import ./helpers {
-  buy, coach_button, counts, hint_button, jobs_wanted, ring_up, serve_car, totals, type_keys,
+  buy, coach_button, counts, hint_button, jobs_wanted, open_rush_hour, perfect_rush, ring_up,
+  serve_car, totals, type_keys,
 }
 
 with test_tabs
-
-fn open_rush_hour() -> BrowserTab {
-  tab = open_tab("/")
-  tab.click("Rush hour")
-  tab
-}
 
 test "my rush hour stops counting once another tab has shown its answers" {
   mine = open_rush_hour()
@@ -49,12 +44,9 @@ test "my rush hour stops counting after a link and Back too" {
   expect totals(mine)[2..] == ["$2.10", "$1.00"] and not counts(mine)
 }
 
-// The shortest phrases for the first cars of rush hour 1.
-const answers: List<Text> = ["chef gains", "boil seats", "spoil dare", "fan wipers", "hog spares"]
-
 type Step = serve | hint | coach | type_a_word | open_link | try_again
 
-// What the ticket's rule needs to know of the try that a tab has open.
+// What the test keeps of the try that a tab has open, to work out the best for itself.
 data Try {
   tab: BrowserTab,
   is_counting: Bool,
@@ -91,7 +83,7 @@ fn Tries.finish(edit self, index: Int) {
 fn Tries.take_step(edit self, index: Int, step: Step) {
   tab = copy @open[index].tab
   match step {
-    :serve => if answers.get(@open[index].served) is some(answer) {
+    :serve => if perfect_rush.get(@open[index].served) is some(answer) {
       serve_car(tab, answer)
       @pay(index, 100)
     }

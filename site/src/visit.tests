@@ -1,22 +1,16 @@
-import ./helpers { runner_up_to }
+import ./helpers { runner_up_to, visit_after }
 import ./orders
 import ./phrase { keys_for }
 
-fn sedan_after(text: Str) -> Visit {
-  var visit = Visit(cars.car_at(:day, 1, 0))
-  for key in keys_for(text) { expect visit.press(key) is none }
-  visit
-}
-
-fn receipt_for(text: Str) -> Receipt { sedan_after(text).ring_up() else panic("the car stayed") }
+fn receipt_for(text: Str) -> Receipt { visit_after(text).ring_up() else panic("the car stayed") }
 
 test "a car stays while any one job is unfinished" {
   text = each("", "waiter", "oil water", "oil air", "oil air watt")
-  expect sedan_after(text).ring_up() is none
+  expect visit_after(text).ring_up() is none
 }
 
 test "a car stays if its jobs are done but the last word isn't" {
-  visit = sedan_after("oil waiter th")
+  visit = visit_after("oil waiter th")
   expect visit.are_jobs_done()
   expect visit.ring_up() is none
 }
@@ -61,7 +55,7 @@ test "the tip falls with each spare letter" {
 }
 
 test "hints can't make a tip negative" {
-  var visit = sedan_after("oil air water")
+  var visit = visit_after("oil air water")
   visit.take_hint()
   expect visit.ring_up()?.tip_cents() == 5
   visit.take_hint()
@@ -96,7 +90,7 @@ test "the coach takes 50¢ of what the hints leave, and Show me takes all of it"
     ("waiter oil", 1, 2, 55, 0),
     ("waiter oil", 1, 3, 55, 0),
   )
-  var visit = sedan_after(text)
+  var visit = visit_after(text)
   for _ in 0..steps { visit.take_coaching() }
   for _ in 0..hints { visit.take_hint() }
   expect visit.ring_up()?.coach_cents() == taken and visit.ring_up()?.tip_cents() == tip
