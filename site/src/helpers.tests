@@ -139,6 +139,11 @@ pub fn jobs_wanted(tab: BrowserTab) -> Text {
 
 pub fn standing(tab: BrowserTab) -> Text { tab.texts(css(".standing span")).join(", ") }
 
+// The picture's signs: the line, and in rush hour the clock.
+pub fn signs(tab: BrowserTab) -> List<Text> {
+  tab.texts(css(".line-sign .count, .clock-sign .seconds"))
+}
+
 // A receipt's last line, as in ["Tip, less 1 hint", "$0.80"].
 pub fn tip_line(tab: BrowserTab) -> List<Text> { tab.texts(css(".total span")) }
 

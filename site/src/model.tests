@@ -1,6 +1,6 @@
-// The game as README.md describes it, written plainly, for station.tests to compare the page with.
-// It shares only the word list, the dealing of cars and the proved search with the real code. It
-// looks up each runner-up in a list.
+// The game as README.md describes it, written plainly, for against_model.tests to compare the page
+// with. It shares only the word list, the dealing of cars and the proved search with the real code.
+// It looks up each runner-up in a list.
 import ./cars { Mode }
 import ./dictionary
 import ./helpers
