@@ -1,53 +1,130 @@
-// Generated play, to check what the browser keeps of it.
-import random
+// What the browser keeps of one tab's play, through reloads and links.
 import test_tabs { BrowserTab, css, open_tab }
 import ./cars { Mode }
-import ./dictionary
 import ./helpers {
-  buy, coach_button, coaching, counts, hint_button, jobs_wanted, serve_car, shortest_phrase,
-  show_me_button, standing, totals,
+  buy, coaching, counts, hint, hint_button, jobs_wanted, ring_up, serve_car, standing, tip_line,
+  totals, type_keys, typed,
 }
+import ./playing { Step, draw_steps, is_over, take_step }
 
 with test_tabs
 
-// Each of these can be done at the counter or at a summary. The last two end the shift first.
-type Step = serve_well | serve_badly | hint | coach | go_on | try_again
-
-// Hints and good service come oftener, so that shifts get past their first car.
-fn draw_steps(seed: Int, count: Size) -> List<Step> {
-  choices = Step.all.list() + [:hint, :hint, :serve_well]
-  var rng = random.new(seed)
-  List.filled_by(count, _ => choices[rng.below(choices.size)])
+test "a reload brings back the day's tips, hints and line" {
+  tab = open_tab("/")
+  tab.click(hint_button)
+  ring_up(tab, "waiter boil")
+  tab.reload()
+  expect standing(tab) == "Shift 1, Car 2 of 8, Tips $0.30" and tab.is_visible("2 of 5")
+  expect jobs_wanted(tab) == "TUNE RIMS RINSE"
 }
 
-fn is_over(tab: BrowserTab) -> Bool { tab.count(css(".summary")) == 1 }
-
-fn take_step(tab: BrowserTab, step: Step) {
-  if step is :go_on | :try_again {
-    while not is_over(tab) { take_step(tab, :serve_badly) }
-    tab.click(if step == :go_on { css(".choices .primary") } else { "Try this one again" })
-    return
-  }
-
-  if is_over(tab) { return }
-  jobs = jobs_wanted(tab).lower_ascii()
-  tab.press("escape")
-  match step {
-    :serve_well => serve_car(tab, shortest_for(jobs))
-    :serve_badly => serve_car(tab, "{jobs} wow")
-    :coach => if tab.is_visible(coach_button) {
-      buy(tab, coach_button)
-    } else if tab.is_enabled(show_me_button) {
-      buy(tab, show_me_button)
-    }
-    else => if tab.is_enabled(hint_button) { buy(tab, hint_button) }
-  }
+test "a reload keeps the hints, with their letters and their cost" {
+  tab = open_tab("/")
+  for _ in 0..3 { buy(tab, hint_button) }
+  type_keys(tab, "ow a")
+  tab.reload()
+  expect hint(tab) == "OW A TIL__" and typed(tab) == ""
+  ring_up(tab, "ow a tiler")
+  expect tip_line(tab) == ["Tip, less 3 hints", "$0.40"]
 }
 
-fn shortest_for(jobs: Str) -> Text {
-  [first, second, third] = jobs.split(' ').list() else panic("a car has three jobs")
-  best = shortest_phrase([copy first, copy second, copy third], dictionary.words)
-  (best else panic("no phrase")).join(" ")
+test "the best tips and the shift's number outlast the shift" {
+  tab = open_tab("/")
+  serve_car(tab, "waiter oil")
+  serve_car(tab, "tune rims rinse it")
+  tab.click("Try this one again")
+  serve_car(tab, "oil fair waters")
+  tab.reload()
+  expect totals(tab) == ["1", "0", "$0.10", "$0.85"]
+  tab.click("Next shift")
+  tab.reload()
+  expect standing(tab) == "Shift 2, Car 1 of 8, Tips $0.00"
+}
+
+test "a rush hour isn't resumed, and leaves the day shift alone" {
+  tab = open_tab("/")
+  serve_car(tab, "waiter oil")
+  tab.click("Rush hour")
+  serve_car(tab, "chef gains")
+  tab.reload()
+  expect standing(tab) == "Shift 1, Car 2 of 8, Tips $0.75"
+  tab.click("Rush hour")
+  expect standing(tab) == "Shift 2, Car 1, Tips $0.00, Next in 45s"
+}
+
+test "a rush hour that has shown a hint isn't dealt again" {
+  tab = open_tab(each("/", "/?rush=1"))
+  tab.click("Rush hour")
+  tab.click(hint_button)
+  tab.reload()
+  tab.click("Rush hour")
+  expect standing(tab) == "Shift 2, Car 1, Tips $0.00, Next in 45s"
+}
+
+test "the linked day shift that's kept is the last one played, and not just opened" {
+  tab = open_tab("/?day=3")
+  ring_up(tab, "fan mirror")
+  tab.visit("/?day=2")
+  type_keys(tab, "pain tuner")
+  tab.visit("/?day=3")
+  expect standing(tab) == "Shift 3, Car 2 of 8, Tips $1.00"
+  tab.visit("/?day=2")
+  ring_up(tab, "pain tuner")
+  tab.reload()
+  expect standing(tab) == "Shift 2, Car 2 of 8, Tips $1.00"
+  tab.visit("/?day=3")
+  expect standing(tab) == "Shift 3, Car 1 of 8, Tips $0.00"
+}
+
+test "the summary shows the best tips of its own mode" {
+  tab = open_tab("/")
+  serve_car(tab, "ow a tiler")
+  tab.click("Rush hour")
+  serve_car(tab, "fan chains gas wow")
+  expect totals(tab) == ["1", "0", "$0.10", "$0.10"]
+}
+
+test "saved text that's damaged or made up serves no car" {
+  saved = each(
+    "not json",
+    `{"day_number": -4}`,
+    `{"day_entries": [{"phrase": "woaitelr", "hints": 0}]}`,
+    `{"day_entries": [{"phrase": "waiter", "hints": 2}, {"phrase": "oil", "hints": 0}]}`,
+    `{"day_entries": [{"phrase": "waiter", "hints": 0}], "day_hints": 2}`,
+  )
+  tab = open_tab("/")
+  tab.store(:local, "logbook", saved)
+  tab.reload()
+  expect standing(tab) == "Shift 1, Car 1 of 8, Tips $0.00" and typed(tab) == ""
+  expect hint(tab) is none
+}
+
+test "a saved car that no longer serves doesn't stop later ones from being saved" {
+  tab = open_tab("/")
+  entries = `[{"phrase": "waiter oil", "hints": 0}, {"phrase": "trimx unset", "hints": 0}]`
+  tab.store(:local, "logbook", "\{\"day_entries\": {entries}}")
+  tab.reload()
+  serve_car(tab, "trim unset")
+  tab.reload()
+  expect standing(tab) == "Shift 1, Car 3 of 8, Tips $1.75"
+}
+
+test "the game goes on when the browser has no room to save it" {
+  tab = open_tab("/")
+  tab.set_storage_full(true)
+  serve_car(tab, "waiter oil")
+  expect standing(tab) == "Shift 1, Car 2 of 8, Tips $0.75"
+  serve_car(tab, "tune rims rinse it")
+  expect totals(tab) == ["2", "0", "$0.85", "$0.85"]
+  tab.click("Try this one again")
+  serve_car(tab, "oil fair waters")
+  tab.click("Next shift")
+  serve_car(tab, "pain tuner")
+  expect standing(tab) == "Shift 2, Car 2 of 8, Tips $1.00"
+  tab.set_storage_full(false)
+  tab.click(hint_button)
+  tab.reload()
+  expect standing(tab) == "Shift 2, Car 2 of 8, Tips $1.00"
 }
 
 // The day shift that the plain address opens, and the number of the rush hour that it offers.
@@ -81,58 +158,6 @@ test "a day shift looks and pays the same whether or not it's reloaded" {
     reloaded.reload()
     expect reloaded.screen() == steady.screen()
   }
-}
-
-test "two tabs that take turns at a day shift play it as one tab would" {
-  set_time_limit(120s)
-  (address, seed) = (each("/", "/?day=3"), each(0..3))
-  (tabs, alone) = ([open_tab(address), open_tab(address)], open_tab(address, browser: "one tab"))
-  var rng = random.new(seed)
-  for step in draw_steps(seed, 8) {
-    // That would take just one of the tabs off the linked shift.
-    if step == :go_on and address != "/" { continue }
-    take_step(tabs[rng.below(2)], step)
-    take_step(alone, step)
-    for tab in tabs { expect tab.screen() == alone.screen() }
-  }
-}
-
-// A tab that's frozen, or waiting behind the Back button, isn't told of other tabs' saves.
-test "a tab that missed some saves undoes none of them, and catches up" {
-  set_time_limit(120s)
-  (before, missed, late) = each<(List<Step>, List<Step>, Step)>(
-    ([], [:serve_well, :serve_well], :serve_badly),
-    ([], [:serve_well], :hint),
-    ([], [:hint, :hint], :hint),
-    ([], [:coach, :coach], :coach),
-    ([], [:serve_well], :coach),
-    ([], [:coach, :serve_well], :hint),
-    ([], [:go_on], :serve_well),
-    ([:serve_well], [:try_again], :serve_well),
-    ([:serve_badly], [:go_on, :serve_well], :go_on),
-    ([:serve_badly], [:go_on, :serve_well], :try_again),
-    ([:serve_badly], [:try_again, :serve_well], :go_on),
-    ([:serve_badly], [:try_again, :serve_well], :try_again),
-  )
-  (behind, ahead) = (open_tab("/"), open_tab("/", browser: "ahead"))
-  for step in before { take_step(behind, step) }
-  for step in before + missed { take_step(ahead, step) }
-  newest = ahead.stored(:local, "logbook")
-  behind.store(:local, "logbook", newest, is_heard: false)
-  take_step(behind, late)
-  expect behind.stored(:local, "logbook") == newest and standing(behind) == standing(ahead)
-}
-
-test "a tab that missed a hint or the coach, and buys the other, keeps both" {
-  (missed, late) = each((Step.hint, Step.coach), (Step.coach, Step.hint))
-  address = each("/", "/?day=3")
-  (behind, ahead) = (open_tab(address), open_tab(address, browser: "ahead"))
-  take_step(ahead, missed)
-  behind.store(:local, "logbook", ahead.stored(:local, "logbook"), is_heard: false)
-  for tab in [behind, ahead] { take_step(tab, late) }
-  expect behind.screen() == ahead.screen()
-  behind.reload()
-  expect behind.screen() == ahead.screen() and coaching(behind).ends_with("On track")
 }
 
 test "a coached car pays the same whether or not it's reloaded after each purchase" {
