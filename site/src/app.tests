@@ -217,18 +217,6 @@ test "Enter reaches the game whenever no working button has the focus" (uses: Us
   }
 }
 
-test "every screen fits a small phone, even with the longest phrase" {
-  set_time_limit(120s)
-  tab = open_tab("/")
-  tab.resize(360, 640)
-  type_keys(tab, "oil fair water wow wow wow wow")
-  for button in ["Ring up", "Close up", "Next shift"] {
-    wait(3s)
-    expect not tab.overflows_horizontally(css("html"))
-    tab.click(button)
-  }
-}
-
 test "no run of clicks, keys and reloads breaks the page" {
   set_time_limit(120s)
   open_tab(each("/", "/?rush=1")).run_random_steps(60)

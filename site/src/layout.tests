@@ -1,3 +1,4 @@
+// The whole page's layout, in windows of many sizes. These tests need Chromium.
 import random
 import test_tabs { BrowserTab, css, open_tab, role, wait }
 import ./helpers {
@@ -6,6 +7,64 @@ import ./helpers {
 }
 
 with test_tabs
+
+// All that a player has to see, at the counter or at a receipt. A part that isn't showing has no
+// box.
+const needed_parts: List<Text> = [
+  ".standing span", ".top-bar button", ".line-count", ".tally", ".slot", ".hint span", ".advice",
+  ".coach span", ".key", ".paper", ".outcome h2", ".outcome p", ".outcome button",
+]
+
+// These are needed too. The second lie inside the first, so they take turns at being checked.
+const frames = ".job, .line-sign"
+const framed = ".patch, .tile, .line-sign .count"
+
+// In a window of this size, all that's needed shows with no scrolling, and nothing covers any of
+// it.
+fn expect_in_view(tab: BrowserTab, width: Int, height: Int) {
+  tab.resize(width, height)
+  for layer in [frames, framed] {
+    parts = tab.bounding_boxes(css("{needed_parts.join(", ")}, {layer}"))
+    for i, part in parts {
+      expect part.x >= 0.0 and part.x + part.width <= F64(width)
+      expect part.y >= 0.0 and part.y + part.height <= F64(height)
+      expect not parts[..i].any(earlier => earlier.overlaps(part))
+    }
+  }
+
+  expect tab.bounding_box(css("html")).height <= F64(height)
+  expect not tab.overflows_horizontally(css("html"))
+
+  // The top bar has to count the line if the picture's sign has gone, or is too small to read.
+  expect has_picture(tab) == (height >= if width <= 680 { 620 } else { 600 })
+  if not has_line_count(tab) {
+    expect tab.bounding_box(css(".line-sign .count")).height >= 10.0
+  }
+
+  // At the counter, every key is there, and the labels of Hint, Coach and Ring up fit on theirs.
+  if tab.count(css(".checkout")) == 1 { return }
+  expect tab.texts(css(".key")).size == 32
+  for place in [1, 2, 4] {
+    expect not tab.overflows_horizontally(css(".keys:last-child .key:nth-child({place})"))
+  }
+}
+
+fn has_picture(tab: BrowserTab) -> Bool { tab.texts(css(".line-sign")).size == 1 }
+
+fn has_line_count(tab: BrowserTab) -> Bool { tab.texts(css(".line-count b")).size == 1 }
+
+const sideways_phones: List<(Int, Int)> = [
+  (568, 320), (667, 375), (740, 360), (844, 330), (844, 390), (932, 430),
+]
+
+// Receipts are tried on just these. README.md promises smaller windows only the counter and keys.
+const usual_phones: List<(Int, Int)> = [(360, 640), (844, 390), (667, 375)]
+
+// This first waits for the letters, the cars and the receipt to stop moving.
+fn expect_in_view_on(tab: BrowserTab, phones: [(Int, Int)]) {
+  wait(3s)
+  for (width, height) in phones { expect_in_view(tab, width, height) }
+}
 
 // No order has a longer hint than the last car of day shift 1.
 fn open_longest_hint() -> BrowserTab {
@@ -54,34 +113,18 @@ test "a car can be served on a phone that's held sideways" {
   expect tip_line(tab) == ["Tip, less 1 hint", "$0.55"]
 }
 
-fn expect_all_in_view_sideways(tab: BrowserTab) {
-  wait(1s)
-  for (width, height) in [(568, 320), (667, 375), (740, 360), (844, 330), (844, 390), (932, 430)] {
-    tab.resize(width, height)
-    needed = ".tile, .tally, .slot, .hint span, .advice, .coach span, .key, .line-count"
-    parts = tab.bounding_boxes(css("{needed}, .patch, .standing span, .top-bar button"))
-    for i, part in parts {
-      expect part.x >= 0.0 and part.x + part.width <= F64(width)
-      expect part.y >= 0.0 and part.y + part.height <= F64(height)
-      expect not parts[..i].any(earlier => earlier.overlaps(part))
-    }
-
-    expect tab.texts(css(".key")).size == 32 and tab.texts(css(".line-count b")).size == 1
-  }
-}
-
 test "all that's needed to play is in view and uncovered on any phone that's held sideways" {
   set_time_limit(120s)
   tab = open_longest_hint()
-  expect_all_in_view_sideways(tab)
+  expect_in_view_on(tab, sideways_phones)
   type_keys(tab, "coolant struts seats waiter")
-  expect_all_in_view_sideways(tab)
+  expect_in_view_on(tab, sideways_phones)
   tab.click(coach_button)
-  expect_all_in_view_sideways(tab)
+  expect_in_view_on(tab, sideways_phones)
   tab.visit("/?rush=999999")
-  expect_all_in_view_sideways(tab)
+  expect_in_view_on(tab, sideways_phones)
   type_keys(tab, "waitresse")
-  expect_all_in_view_sideways(tab)
+  expect_in_view_on(tab, sideways_phones)
 }
 
 test "held sideways, the top bar counts the line as the sign would" {
@@ -94,45 +137,21 @@ test "held sideways, the top bar counts the line as the sign would" {
   expect tab.texts(css(".line-count.full b")) == ["JAMMED"]
 }
 
-// Everything on the counter or the receipt, and above it, has to show with no scrolling.
-fn expect_all_fits_a_phone(tab: BrowserTab) {
-  wait(3s)
-  for (width, height) in [(360, 640), (844, 390), (667, 375)] {
-    tab.resize(width, height)
-    line = if width < height { ".line-sign" } else { ".line-count" }
-    counter = ".job, .tally, .slot, .hint span, .advice, .coach span, .key"
-    receipt = ".paper, .outcome h2, .outcome p, .outcome button"
-    parts = tab.bounding_boxes(css("{line}, {counter}, {receipt}, .standing span, .top-bar button"))
-    for i, part in parts {
-      expect part.x >= 0.0 and part.x + part.width <= F64(width)
-      expect part.y >= 0.0 and part.y + part.height <= F64(height)
-      expect not parts[..i].any(earlier => earlier.overlaps(part))
-    }
-
-    expect tab.bounding_box(css("html")).height <= F64(height)
-    expect tab.texts(css(line)).size == 1 and not tab.overflows_horizontally(css("html"))
-    if tab.count(css(".keyboard")) == 0 { continue }
-    for place in [1, 2, 4] {
-      expect not tab.overflows_horizontally(css(".keys:last-child .key:nth-child({place})"))
-    }
-  }
-}
-
 test "the coach, Show me and their receipt fit a phone, upright or sideways" {
   set_time_limit(120s)
   tab = open_tab("/")
   tab.click(hint_button)
-  expect_all_fits_a_phone(tab)
+  expect_in_view_on(tab, usual_phones)
   tab.click(coach_button)
   type_keys(tab, "ow at file")
   expect coaching(tab) == "9 from here, Back up to OW A"
-  expect_all_fits_a_phone(tab)
+  expect_in_view_on(tab, usual_phones)
   tab.click(show_me_button)
   expect coaching(tab) == "9 from here, Press R"
-  expect_all_fits_a_phone(tab)
+  expect_in_view_on(tab, usual_phones)
   ring_up(tab, "r")
   expect tab.is_visible("On track through OW A: OW A TILER")
-  expect_all_fits_a_phone(tab)
+  expect_in_view_on(tab, usual_phones)
 }
 
 test "the coach's longest messages and the longest receipt fit a phone too" {
@@ -141,11 +160,11 @@ test "the coach's longest messages and the longest receipt fit a phone too" {
   tab.click(coach_button)
   type_keys(tab, "cool seat runts wow wow wow wr")
   expect coaching(tab) == "No finish from here, Back up to COOL SEAT RUNTS"
-  expect_all_fits_a_phone(tab)
+  expect_in_view_on(tab, usual_phones)
   tab.press("escape")
   ring_up(tab, "cool seat runts " + each("a", "it", "wow wow wow we"))
   expect tab.is_visible("On track through COOL SEAT RUNTS: COOL SEAT RUNTS")
-  expect_all_fits_a_phone(tab)
+  expect_in_view_on(tab, usual_phones)
 }
 
 test "a receipt that shows the runner-up fits a phone" {
@@ -156,7 +175,7 @@ test "a receipt that shows the runner-up fits a phone" {
   for phrase in perfect_day[1..place] { serve_car(tab, phrase) }
   ring_up(tab, perfect_day[place])
   expect tab.count(css(".weave[aria-label='{runner_up}']")) == 1
-  expect_all_fits_a_phone(tab)
+  expect_in_view_on(tab, usual_phones)
 }
 
 test "buying the coach leaves the bottom row of keys where it was" {
@@ -169,39 +188,17 @@ test "buying the coach leaves the bottom row of keys where it was" {
   expect tab.bounding_box("Ring up") == before
 }
 
-fn expect_whole_game_in_view(tab: BrowserTab, width: Int, height: Int) {
-  tab.resize(width, height)
-  counter = ".tile, .patch, .tally, .slot, .hint span, .advice, .coach span, .key"
-  line = ".line-sign .count, .line-count"
-  parts = tab.bounding_boxes(css("{counter}, {line}, .standing span, .top-bar button"))
-  for i, part in parts {
-    expect part.x >= 0.0 and part.x + part.width <= F64(width)
-    expect part.y >= 0.0 and part.y + part.height <= F64(height)
-    expect not parts[..i].any(earlier => earlier.overlaps(part))
-  }
-
-  expect tab.texts(css(".key")).size == 32
-
-  // The top bar has to count the line if the picture's sign has gone, or is too small to read.
-  if tab.texts(css(".line-count")).is_empty() {
-    expect tab.bounding_box(css(".line-sign .count")).height >= 10.0
-  }
-
-  expect tab.bounding_box(css("html")).height <= F64(height)
-  expect not tab.overflows_horizontally(css("html"))
-}
-
 test "the whole game is in view on a small upright phone, and in a laptop's short window" {
   set_time_limit(120s)
   (width, height) = each((375, 553), (320, 568), (360, 640), (1280, 600))
   tab = open_tab("/")
-  expect_whole_game_in_view(tab, width, height)
+  expect_in_view(tab, width, height)
   tab.click("Rush hour")
   for _ in 0..3 { buy(tab, hint_button) }
   tab.click(coach_button)
   type_keys(tab, "chef gains wow wow wow wow wow")
   wait(1s)
-  expect_whole_game_in_view(tab, width, height)
+  expect_in_view(tab, width, height)
   expect tab.texts(css(".standing [role=timer]")) == ["Next in 44s"]
 }
 
@@ -234,8 +231,20 @@ test "the whole game is in view in any window of at least 320 by 501" {
   var rng = random.new(Int(crowding))
   for (width, spread) in [(320, 60), (380, 301), (681, 900)] {
     for height in 501..800 by 50 {
-      expect_whole_game_in_view(tab, width, height)
-      expect_whole_game_in_view(tab, width + rng.below(spread), height + rng.below(50))
+      expect_in_view(tab, width, height)
+      expect_in_view(tab, width + rng.below(spread), height + rng.below(50))
     }
+  }
+}
+
+test "every screen fits a small phone, even with the longest phrase" {
+  set_time_limit(120s)
+  tab = open_tab("/")
+  tab.resize(360, 640)
+  type_keys(tab, "oil fair water wow wow wow wow")
+  for button in ["Ring up", "Close up", "Next shift"] {
+    wait(3s)
+    expect not tab.overflows_horizontally(css("html"))
+    tab.click(button)
   }
 }
