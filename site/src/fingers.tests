@@ -1,7 +1,7 @@
 // Typing on a touch screen.
 import random
 import test_tabs { BrowserTab, css, open_tab, role, wait }
-import ./helpers { coach_button, open_phone, ring_up, typed }
+import ./helpers { coach_button, hint, hint_button, open_phone, ring_up, typed }
 
 with test_tabs
 
@@ -45,6 +45,18 @@ test "Ring up follows a letter that's still down, and its receipt stays on the s
   expect tab.count(css(".weave[aria-label='oil air water']")) == 1
   expect tab.texts(css(".entry span"))[2..]
     == ["Yours", "11 letters", "Shortest", "8 letters", "Tip", "$0.25"]
+}
+
+test "a tap on Hint that overlaps another finger buys nothing" {
+  set_time_limit(120s)
+  tab = open_phone(390, 844)
+  touch(tab, "O", 1)
+  touch(tab, hint_button, 2)
+  for finger in [1, 2] { tab.finger_up(finger: finger) }
+  wait(1s)
+  expect typed(tab) == "O" and hint(tab) is none
+  tab.tap(hint_button)
+  expect hint(tab) == "O_ A T____"
 }
 
 // Every kind of typing key is here, some twice running, and each press changes what the page shows.

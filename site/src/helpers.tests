@@ -152,5 +152,8 @@ pub fn tip(tab: BrowserTab) -> Text { tip_line(tab)[1] }
 // A summary's cars served, perfect cars, tips and best.
 pub fn totals(tab: BrowserTab) -> List<Text> { tab.texts(css(".summary dd")) }
 
+// The summary's note on why its shift doesn't count.
+pub fn note(tab: BrowserTab) -> Text { tab.texts(css(".uncounted")).join("|") }
+
 // Whether the summary is free of the note that its shift doesn't count.
 pub fn counts(tab: BrowserTab) -> Bool { not tab.has_text(css(".summary"), "doesn't count") }

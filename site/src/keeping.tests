@@ -1,9 +1,9 @@
 // What the browser keeps of one tab's play, through reloads and links.
-import test_tabs { BrowserTab, css, open_tab }
+import test_tabs { BrowserTab, css, open_tab, wait }
 import ./cars { Mode }
 import ./helpers {
-  buy, coaching, counts, hint, hint_button, jobs_wanted, ring_up, serve_car, standing, tip_line,
-  totals, type_keys, typed,
+  buy, coaching, counts, hint, hint_button, jobs_wanted, open_rush_hour, ring_up, serve_car,
+  standing, tip_line, totals, type_keys, typed,
 }
 import ./playing { Step, draw_steps, is_over, take_step }
 
@@ -59,6 +59,20 @@ test "a rush hour that has shown a hint isn't dealt again" {
   tab.reload()
   tab.click("Rush hour")
   expect standing(tab) == "Shift 2, Car 1, Tips $0.00, Next in 45s"
+}
+
+test "a rush hour that showed no answer counts afresh after a repeat and a reload" {
+  set_time_limit(120s)
+  tab = open_rush_hour()
+  type_keys(tab, "a")
+  wait(181s)
+  tab.click("Try this one again")
+  tab.reload()
+  tab.click("Rush hour")
+  expect standing(tab).starts_with("Shift 1,")
+  serve_car(tab, "chef gains")
+  serve_car(tab, "oil bolts seats wow")
+  expect totals(tab)[2..] == ["$1.10", "$1.10"] and counts(tab)
 }
 
 test "the linked day shift that's kept is the last one played, and not just opened" {

@@ -127,6 +127,24 @@ test "all that's needed to play is in view and uncovered on any phone that's hel
   expect_in_view_on(tab, sideways_phones)
 }
 
+test "the picture goes, and the top bar counts the line, at just these sizes" {
+  set_time_limit(120s)
+  tab = open_tab("/")
+  for (width, height, picture, line_count) in [
+    (1280, 600, true, false),
+    (1280, 599, false, true),
+    (681, 619, true, false),
+    (680, 619, false, true),
+    (360, 619, false, true),
+    (360, 620, true, true),
+    (360, 662, true, true),
+    (360, 663, true, false),
+  ] {
+    tab.resize(width, height)
+    expect (has_picture(tab), has_line_count(tab)) == (picture, line_count)
+  }
+}
+
 test "held sideways, the top bar counts the line as the sign would" {
   tab = open_tab("/")
   expect tab.texts(css(".line-count b")).is_empty()

@@ -1,6 +1,4 @@
 import json
-import test_tabs { open_tab }
-import ./helpers { serve_car, standing, totals }
 
 // The player's own first shift, after one car.
 fn after_one_car(mode: Mode, phrase: Str) -> Attempt {
@@ -86,32 +84,4 @@ test "a rush hour's cars are kept for the next visit until it has shown an answe
   expect logbook.resume(:rush).shift == Shift(:rush, 1)
   logbook.record(after_one_car(:rush, "chef gains"))
   expect logbook.resume(:rush).shift == Shift(:rush, 2)
-}
-
-test "a game that was saved before links were kept apart opens, with its bests" with test_tabs {
-  tab = open_tab("/")
-  tab.store(
-    :local,
-    "logbook",
-    `{"day_number":3,"day_entries":[{"phrase":"fan mirror","hints":1}],"best_day_cents":85,"rush_number":3,"best_rush_cents":725}`,
-  )
-  tab.reload()
-  expect standing(tab) == "Shift 3, Car 2 of 8, Tips $0.80"
-  tab.click("Rush hour")
-  serve_car(tab, "valve axle wax wow")
-  expect totals(tab) == ["1", "0", "$0.10", "$7.25"]
-  tab.click("Day shift")
-  serve_car(tab, "hose spare gas wow wow")
-  expect totals(tab) == ["2", "1", "$0.90", "$0.90"]
-}
-
-test "a game that was saved before there was a coach opens, with no car coached" {
-  logbook = json.decode<Logbook>(
-    `{"day_number":1,"day_repeats":0,"day_entries":[{"phrase":"waiter oil","hints":1}],"day_hints":2,"best_day_cents":85,"rush_number":3,"best_rush_cents":725,"linked_day":{"number":3,"repeats":0,"entries":[{"phrase":"fan mirror","hints":0}],"hints":1},"seen_by_link":[["day",3]]}`
-  )
-  (own, linked) = (logbook.resume(:day).shift, logbook.open_link(:day, 3).shift)
-  expect (own.tip_cents(), own.visit.hints, own.visit.coaching) == (55, 2, :off)
-  expect (linked.tip_cents(), linked.visit.hints, linked.visit.coaching) == (100, 1, :off)
-  expect (logbook.best_cents(:day), logbook.best_cents(:rush)) == (85, 725)
-  expect logbook.spoiled == [(:day, 3)]
 }

@@ -1,6 +1,6 @@
 import test_tabs { css, open_tab }
 import ./helpers {
-  buy, counts, hint_button, jobs_wanted, perfect_day, ring_up, serve_car, standing, totals,
+  buy, counts, hint_button, jobs_wanted, note, perfect_day, ring_up, serve_car, standing, totals,
 }
 
 with test_tabs
@@ -85,4 +85,18 @@ test "a linked shift pays tips but leaves the best alone" {
   tab = open_tab("/?rush=3")
   serve_car(tab, "valve axle wax wow")
   expect totals(tab) == ["1", "0", "$0.10", "$0.00"] and not counts(tab)
+}
+
+test "a link's summary says why it doesn't count, and so does my own shift's with that number" {
+  tab = open_tab("/?day=2")
+  serve_car(tab, "tune air paint wow wow")
+  expect note(tab) == "This shift doesn't count toward your best, since it came from a link."
+  tab.click("Back to my shift")
+  serve_car(tab, "oil fair waters")
+  tab.click("Next shift")
+  serve_car(tab, "pain tuner")
+  serve_car(tab, "oil spare soda wow wow")
+  expect totals(tab)[2..] == ["$1.10", "$0.10"]
+  expect note(tab)
+    == "This shift doesn't count toward your best, since it wasn't your first try at it."
 }

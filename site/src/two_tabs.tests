@@ -1,10 +1,10 @@
 // Two tabs in one browser, which share a logbook.
 import json
 import random
-import test_tabs { BrowserTab, css, open_tab }
+import test_tabs { BrowserTab, css, open_tab, wait }
 import ./helpers {
-  buy, coach_button, coaching, counts, hint, hint_button, jobs_wanted, open_rush_hour, perfect_rush,
-  ring_up, serve_car, standing, tip, tip_line, totals, type_keys, typed,
+  buy, coach_button, coaching, counts, hint, hint_button, jobs_wanted, note, open_rush_hour,
+  perfect_rush, ring_up, serve_car, standing, tip, tip_line, totals, type_keys, typed,
 }
 import ./logbook { Attempt, Logbook }
 import ./playing { Step, draw_steps, take_step }
@@ -59,6 +59,14 @@ test "a receipt stays up until another tab changes that shift, and the keys stil
   serve_car(second, "trim unset")
   serve_car(first, "wig brakes")
   expect standing(second) == "Shift 1, Car 4 of 8, Tips $3.00"
+}
+
+test "each tab times its own buttons" {
+  (first, second) = (open_tab("/"), open_tab("/"))
+  first.click(hint_button)
+  wait(200ms)
+  second.click(hint_button)
+  for tab in [first, second] { expect hint(tab) == "OW A TI___" }
 }
 
 test "two tabs on different links each keep their own shift" {
@@ -203,7 +211,19 @@ test "my rush hour stops counting once another tab has shown its answers" {
   serve_car(mine, "boil seats")
   serve_car(mine, "oil spare soda wow wow")
   expect totals(mine)[2..] == ["$2.10", "$1.00"] and not counts(mine)
-  expect mine.has_text(css(".uncounted"), "since another try at it has shown answers.")
+  expect note(mine).contains("since another try at it has shown answers.")
+}
+
+test "an open summary stops counting once another tab shows an answer, and the best stays" {
+  mine = open_rush_hour()
+  serve_car(mine, "chef gains")
+  serve_car(mine, "oil bolts seats wow")
+  expect totals(mine)[2..] == ["$1.10", "$1.10"] and counts(mine)
+  open_tab("/?rush=1").click(hint_button)
+  expect note(mine)
+    == "This shift doesn't count toward your best, since another try at it has shown answers. "
+      + "What you'd earned by then is kept."
+  expect totals(mine)[2..] == ["$1.10", "$1.10"]
 }
 
 test "typing on a link to my rush hour changes nothing, and nor does my own hint" {
