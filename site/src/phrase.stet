@@ -131,14 +131,6 @@ pub fn Phrase.press(edit self, key: Key) -> Refusal? {
     }
   }
 
-  // Nothing that could become a phrase of listed words is refused, until the counter is full.
-  claim if key is :letter(letter) and (old @typed()).size < most_letters {
-    (result is none)
-      == any word in dictionary.words { word.bytes.starts_with((old @current).bytes + [letter]) }
-  }
-
-  claim if key == :space and dictionary.words.has(old @current) { result is none }
-
   match key {
     :letter(letter) => return @add_letter(letter)
     :space => return @end_word()

@@ -249,7 +249,9 @@ pub fn Shift.has_paid(self) -> Bool { @visit.car.place < @receipts.size }
 
 // A hint or the coach gives away part of a shortest phrase, and a receipt all of it.
 pub fn Shift.has_shown_an_answer(self) -> Bool {
-  claim if @visit.coaching != :off { result }
+  // It has just when this car has had help or been rung up, or isn't the first.
+  claim result
+    == (@visit.hints > 0 or @visit.coaching != :off or @has_paid() or @visit.car.place > 0)
 
   @visit.hints > 0 or @visit.coaching != :off or not @receipts.is_empty()
 }
