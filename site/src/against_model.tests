@@ -22,7 +22,7 @@ type Step =
   | coach
   | enter
   | type_job(Attendant)
-  | type_benchmark
+  | type_shortest
   | serve
   | pause(seconds: u8)
   | switch_mode
@@ -66,8 +66,8 @@ fn take_step(tab: BrowserTab, edit game: Game, edit other: Game, step: Step) {
       game.enter()
     }
     :type_job(who) => type_both(tab, edit game, " {game.jobs[Int(who)]}")
-    :type_benchmark => type_both(tab, edit game, " {game.best.join(" ")}")
-    :serve => for part in [Step.escape, :type_benchmark, :enter] {
+    :type_shortest => type_both(tab, edit game, " {game.best.join(" ")}")
+    :serve => for part in [Step.escape, :type_shortest, :enter] {
       take_step(tab, edit game, edit other, part)
     }
     :pause(seconds) => {

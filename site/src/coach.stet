@@ -2,12 +2,10 @@
 import ./dictionary
 import ./jobs { continues, length_of, letter_count, serves }
 import ./phrase { Key, Letter, Phrase, most_letters }
-import ./shift
+import ./shift { Move }
 import ./visit { Visit }
 
 part proofs/coach
-
-pub type Move = press(Key) | ring_up
 
 // What the coach shows: the best finish's length, the on-track part, and Show me's key.
 pub data Guidance { from_here: Int?, on_track: Phrase, move: Move? }
@@ -22,7 +20,7 @@ pub spec fn is_finish(finish: [Text], start: Phrase, visit: Visit) -> Bool {
 // Whether this start has a finish that's no more than `spare` letters over the shortest phrase.
 pub spec fn can_finish_within(spare: Int, start: Phrase, visit: Visit) -> Bool {
   any finish: List<Text> {
-    is_finish(finish, start, visit) and length_of(finish) <= length_of(visit.benchmark) + spare
+    is_finish(finish, start, visit) and length_of(finish) <= length_of(visit.first_shortest) + spare
   }
 }
 
@@ -79,7 +77,7 @@ fn is_on_track(start: Phrase, visit: Visit) -> Bool {
 }
 
 fn ties(finish: List<Text>?, visit: Visit) -> Bool {
-  finish is some(words) and letter_count(words) <= letter_count(visit.benchmark)
+  finish is some(words) and letter_count(words) <= letter_count(visit.first_shortest)
 }
 
 pub fn on_track_part(visit: Visit) -> Phrase {
@@ -110,7 +108,7 @@ pub fn next_move(visit: Visit) -> Move {
   }
 
   // Any other key is accepted and brings Ring up nearer, so following them can't go on forever.
-  claim if result is :press(key) and length_of(visit.benchmark) <= 24 {
+  claim if result is :press(key) and length_of(visit.first_shortest) <= 24 {
     typed.accepts(key) and every after: Phrase {
       if after.follows(typed, key) { 0 <= distance(after, visit) < distance(typed, visit) }
     }
@@ -118,7 +116,7 @@ pub fn next_move(visit: Visit) -> Move {
 
   proof backing_up_gets_nearer(visit)
   finish = best_finish(visit.phrase, visit) else return :press(:backspace)
-  if letter_count(finish) > letter_count(visit.benchmark) + 1 { return :press(:backspace) }
+  if letter_count(finish) > letter_count(visit.first_shortest) + 1 { return :press(:backspace) }
   proof spelling_gets_nearer(finish, visit)
   at = visit.phrase.finished.size
   word = finish.get(at) else return :ring_up

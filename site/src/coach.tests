@@ -33,10 +33,10 @@ test "a finish may have 24 letters, and no more" {
   expect best_finish(over.phrase, over) is none
 }
 
-test "a phrase can be on track without being the start of the benchmark" {
+test "a phrase can be on track without being the start of the first shortest one" {
   visit = visit_after("rim tunes be", place: 1)
   part = on_track_part(visit)
-  expect visit.benchmark == ["trim", "unset"] and spelled(part) == "rim tun"
+  expect visit.first_shortest == ["trim", "unset"] and spelled(part) == "rim tun"
   expect best_finish(part, visit) == ["rim", "tuns", "be"]
 }
 
@@ -78,9 +78,9 @@ test "following Show me from any phrase serves any car, at most one letter over"
   fresh = Visit(cars.Car { ..cars.car_at(:day, 1, 0), order })
   var rng = random.new(place)
   for round in 0..6 {
-    // Some of the benchmark, and then drawn words, of which the last may be cut short.
+    // Some of the shortest phrase, and then drawn words, of which the last may be cut short.
     words = List.filled_by(round, _ => copy dictionary.words[rng.below(dictionary.words.size)])
-    start = fresh.benchmark.join(" ").first_bytes(rng.below(12))
+    start = fresh.first_shortest.join(" ").first_bytes(rng.below(12))
     var visit = copy fresh
     for key in keys_for(start + words.join(" ")) { _ = visit.press(key) }
     _ = follow(edit visit)

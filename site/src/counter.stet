@@ -66,7 +66,7 @@ view JobCard(attendant: Attendant, visit: Visit) {
 // The phrase so far, and then an empty slot for each letter that the line will still wait for.
 view Tray(visit: Visit) {
   live stitches = crew.weave(visit.car.order, visit.phrase.words())
-  live shortest = jobs.letter_count(visit.benchmark)
+  live shortest = jobs.letter_count(visit.first_shortest)
   live is_between_words = visit.phrase.current.is_empty()
   live on_track = station.guidance?.on_track.letters().size else @stitches.size
 

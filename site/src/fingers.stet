@@ -1,7 +1,7 @@
 // Fingers on the typing keys. These don't go by clicks, since a browser sends none for touches that
 // overlap, and may send none for a long one, or for the tap that follows an overlap.
 import browser
-import ./coach { Move }
+import ./shift { Move }
 import ./station
 
 const double_tap_ms = 500.0

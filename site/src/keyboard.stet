@@ -1,10 +1,10 @@
 // The keys on the screen. They're how a phone types, and for everyone they show which letters are
 // wanted and which would be refused.
 import icons { Icon }
-import ./coach { Move }
 import ./crew { Attendant }
 import ./fingers
 import ./phrase { Letter }
+import ./shift { Move }
 import ./station
 import ./visit { cents_for_coach, cents_per_hint }
 import ./wording

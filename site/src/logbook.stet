@@ -1,4 +1,4 @@
-// What's kept between visits to the page. A day shift is kept as the phrases that were rung up, and
+// What's kept between loads of the page. A day shift is kept as the phrases that were rung up, and
 // is brought back by typing them again, so nothing that's saved can get around the rules.
 import json { Json }
 import ./cars { Mode, ShiftNumber }
@@ -202,7 +202,7 @@ pub fn Logbook.record(edit self, attempt: Attempt) -> ignorable Attempt {
   shown = (shift.mode, shift.number)
   if not counts and not @spoiled.has(shown) { @spoiled.push(shown) }
 
-  // A rush hour isn't resumed, so the next visit gets new cars.
+  // A rush hour isn't resumed, so the next load of the page gets new cars.
   if not attempt.is_linked { @leave_rush(shift.number) }
   Attempt { ..attempt, came_first: attempt.came_first or counts }
 }

@@ -12,7 +12,7 @@ test "each mode has its own best" {
   expect (logbook.best_cents(:day), logbook.best_cents(:rush)) == (75, 100)
 }
 
-// How a car is served: with its benchmark, after some spare letters, hints and coaching.
+// How a car is served: with its shortest phrase, after some spare letters, hints and coaching.
 data Service { spare: u8 where it <= 3, hints: HintCount, coaching: Coaching = :off }
 type Services = List<Service> where it.size <= 8
 
@@ -22,7 +22,7 @@ fn play(number: ShiftNumber, services: [Service]) -> Shift {
     if shift.stage == :over { break }
     for _ in 0..service.hints { shift.take_hint() }
     for _ in 0..Int(service.coaching) { shift.take_coaching() }
-    text = "a ".repeat(service.spare) + shift.visit.benchmark.join(" ")
+    text = "a ".repeat(service.spare) + shift.visit.first_shortest.join(" ")
     for key in phrase.keys_for(text) { expect shift.press(key) is none }
     expect shift.ring_up()
     shift.move_on()
@@ -61,7 +61,7 @@ test "a shift that's behind catches up to just what a reload would bring back" {
   var shift = play(12, services[..served]), ahead = play(12, services)
   ahead.take_hint()
   if hints == 1 { shift.take_hint() }
-  for key in phrase.keys_for("a a " + shift.visit.benchmark.join(" ")) { _ = shift.press(key) }
+  for key in phrase.keys_for("a a " + shift.visit.first_shortest.join(" ")) { _ = shift.press(key) }
   if is_paying { expect shift.ring_up() }
   log = Attempt { shift: ahead }.log()
   expect log.catch_up(Attempt { shift }) == log.resume(is_linked: false)
@@ -78,7 +78,7 @@ test "a whole day comes back finished, and an entry too many adds no car" {
   expect logbook.resume(:day).shift == shift
 }
 
-test "a rush hour's cars are kept for the next visit until it has shown an answer" {
+test "a rush hour's cars are dealt again after a reload until it has shown an answer" {
   var logbook = Logbook {}
   logbook.record(Attempt { shift: Shift(:rush, 1) })
   expect logbook.resume(:rush).shift == Shift(:rush, 1)

@@ -14,8 +14,8 @@ pub fn keys_for(text: Str) -> List<Key> {
   text.bytes.map(byte => if Letter.of(byte) is some(letter) { :letter(letter) } else { :space })
 }
 
-// Why a key did nothing.
-pub type Refusal = dead_end(attempt: Text) | not_a_word(attempt: Text) | too_long
+// Why a key did nothing, with the letters that begin no word, or aren't one.
+pub type Refusal = dead_end(refused: Text) | not_a_word(refused: Text) | too_long
 
 pub type Phrase { pub readonly finished: List<Text> = [], pub readonly current: Text = "" }
   claim every word in @finished { dictionary.words.has(word) }
@@ -145,10 +145,10 @@ fn Phrase.add_letter(edit self, letter: Letter) -> Refusal? {
   claim if result is none { @typed() == old @typed() + [letter] } else { identical(self, old self) }
 
   if @is_full() { return :too_long }
-  var attempt = copy @current
-  attempt.push(letter)
-  if not begins_word(attempt) { return :dead_end(attempt) }
-  @current = attempt
+  var longer = copy @current
+  longer.push(letter)
+  if not begins_word(longer) { return :dead_end(longer) }
+  @current = longer
   none
 }
 

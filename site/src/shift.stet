@@ -12,6 +12,9 @@ const opening_line = 2
 // While a car is paying, its receipt is showing and the next car hasn't pulled in.
 pub type Stage = serving | paying | over
 
+// What a typing key does, on the screen or the keyboard.
+pub type Move = press(Key) | ring_up
+
 pub type Shift {
   pub readonly mode: Mode,
   pub readonly number: ShiftNumber,
@@ -57,7 +60,7 @@ pub fn cars_drawn_by(spare_letters: Int) -> Int { max(spare_letters - 1, 0) }
 
 // The same rule in full, for the claims that ringing up brings just the cars that were warned of.
 pub spec fn cars_owed(visit: Visit) -> Int {
-  spare = length_of(visit.phrase.typed_words()) - length_of(visit.benchmark)
+  spare = length_of(visit.phrase.typed_words()) - length_of(visit.first_shortest)
   if spare <= 1 { 0 } else { spare - 1 }
 }
 

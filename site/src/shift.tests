@@ -78,7 +78,7 @@ test "a rush hour has no last car, and its cars come faster down to one in 15 se
   var shift = Shift(:rush, 1), gaps = List<Int>()
   for _ in 0..18 {
     gaps.push(shift.arrival_gap())
-    serve(edit shift, shift.visit.benchmark.join(" "))
+    serve(edit shift, shift.visit.first_shortest.join(" "))
   }
 
   expect shift.stage == :serving and gaps[..3] == [45, 43, 41] and gaps[14..] == [17, 15, 15, 15]

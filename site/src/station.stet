@@ -9,7 +9,7 @@ import ./logbook { Attempt, Logbook }
 import ./phrase { Key }
 import ./purchases { Offer, Purchases }
 import ./share
-import ./shift { Shift }
+import ./shift { Move, Shift }
 import ./sound
 import ./wording
 
@@ -47,7 +47,7 @@ fn opening_attempt() -> Attempt {
   @logbook.value.open_link(mode, number)
 }
 
-pub fn make(move: coach.Move) {
+pub fn make(move: Move) {
   if move is :press(key) { press(key) } else { ring_up() }
 }
 

@@ -19,13 +19,14 @@ pub Coaching is Json
 pub type Visit {
   pub readonly car: Car,
   pub readonly plans: Plans,
-  pub readonly benchmark: List<Text>,
+  // Of the shortest phrases, the one that ranks first. The hints uncover it.
+  pub readonly first_shortest: List<Text>,
   pub readonly phrase: Phrase = Phrase(),
   pub readonly hints: HintCount = 0,
   pub readonly coaching: Coaching = :off,
 }
   claim @plans.are_for(@car.order, dictionary.words)
-  claim is_shortest(@benchmark, @car.order, dictionary.words)
+  claim is_shortest(@first_shortest, @car.order, dictionary.words)
 
 // Only Visit.ring_up makes one of these. Its benchmark is the phrase that it shows under Shortest.
 pub type Receipt {
@@ -53,9 +54,9 @@ pub fn Visit.new(car: Car) -> Visit {
   claim result.coaching == :off
 
   plans = Plans(car.order, dictionary.words)
-  benchmark = plans.shortest_phrase(car.order, dictionary.words)
+  first_shortest = plans.shortest_phrase(car.order, dictionary.words)
     else panic("every job is a word, so typing the jobs out would serve this car")
-  Visit { car, plans, benchmark }
+  Visit { car, plans, first_shortest }
 }
 
 pub fn Visit.press(edit self, key: Key) -> Refusal? {
@@ -67,9 +68,9 @@ pub fn Visit.press(edit self, key: Key) -> Refusal? {
 
 // A hint is only on offer while it would show something new.
 pub fn Visit.has_hint_left(self) -> Bool {
-  claim result == (@hints < 3 and any word in @benchmark { word.size > @hints })
+  claim result == (@hints < 3 and any word in @first_shortest { word.size > @hints })
 
-  @hints < most_hints and @benchmark.any(word => word.size > @hints)
+  @hints < most_hints and @first_shortest.any(word => word.size > @hints)
 }
 
 pub fn Visit.take_hint(edit self) {
@@ -86,10 +87,10 @@ pub fn Visit.take_coaching(edit self) {
   @coaching = if @coaching == :off { :coach } else { :show_me }
 }
 
-// Each hint uncovers one more letter of every word in the benchmark, as in "o_ a t____".
+// Each hint uncovers one more letter of every word in the shortest phrase, as in "o_ a t____".
 pub fn Visit.hint(self) -> Text? {
   if @hints == 0 { return none }
-  @benchmark.map(word => word.first_bytes(@hints).pad_end(word.size, fill: '_')).join(" ")
+  @first_shortest.map(word => word.first_bytes(@hints).pad_end(word.size, fill: '_')).join(" ")
 }
 
 pub fn Visit.are_jobs_done(self) -> Bool {
@@ -105,12 +106,12 @@ pub fn Visit.can_leave(self) -> Bool {
   @are_jobs_done() and @phrase.ends_in_a_word()
 }
 
-// This is negative while the phrase is still shorter than the benchmark.
+// This is negative while the phrase still has fewer letters than the shortest.
 pub fn Visit.spare_letters(self) -> Int {
-  claim result == length_of(@phrase.typed_words()) - length_of(@benchmark)
+  claim result == length_of(@phrase.typed_words()) - length_of(@first_shortest)
 
   proof jobs.length_counts_letters(@phrase.typed_words())
-  @phrase.letters().size - letter_count(@benchmark)
+  @phrase.letters().size - letter_count(@first_shortest)
 }
 
 // Whether the receipt has this car, the phrase that was typed for it, and the hints and coaching
@@ -118,7 +119,7 @@ pub fn Visit.spare_letters(self) -> Int {
 pub spec fn Receipt.is_for(self, visit: Visit) -> Bool {
   @car == visit.car
     and @phrase == visit.phrase.typed_words()
-    and (@benchmark == visit.benchmark or @phrase == visit.benchmark)
+    and (@benchmark == visit.first_shortest or @phrase == visit.first_shortest)
     and @hints == visit.hints
     and @coaching == visit.coaching
 }
@@ -139,12 +140,12 @@ pub fn Visit.ring_up(self) -> Receipt? {
   }
 }
 
-// A player who has typed the benchmark is shown the runner-up, unless that's longer: whatever a
-// receipt calls shortest has to be.
+// A player who has typed the first shortest phrase is shown the runner-up, unless that's longer:
+// whatever a receipt calls shortest has to be.
 fn Visit.benchmark_to_print(self) -> List<Text> {
-  if @phrase.words() != @benchmark { return @benchmark }
+  if @phrase.words() != @first_shortest { return @first_shortest }
   proof dictionary.no_word_is_empty()
-  @plans.other_shortest(@car.order, dictionary.words, @benchmark) else @benchmark
+  @plans.other_shortest(@car.order, dictionary.words, @first_shortest) else @first_shortest
 }
 
 // How many more letters the player used than the benchmark does.

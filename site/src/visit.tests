@@ -29,15 +29,15 @@ test "each order's first phrase gets any runner-up that's as short, which can be
   set_time_limit(120s)
   order = each([orders.first_order] + orders.quick + orders.regular + orders.tricky)
   fresh = Visit(Car { ..cars.car_at(:day, 1, 0), order })
-  first = fresh.benchmark.join(" ")
+  first = fresh.first_shortest.join(" ")
   receipt = rung_up(fresh, first)
   shown = receipt.benchmark.join(" ")
   expect shown == (runner_up_to(first) else first)
   expect receipt.is_perfect() and receipt.tip_cents() == 100
 
   echo = rung_up(fresh, shown)
-  expect echo.benchmark == fresh.benchmark and echo.is_perfect()
-  expect rung_up(fresh, "{first} a").benchmark == fresh.benchmark
+  expect echo.benchmark == fresh.first_shortest and echo.is_perfect()
+  expect rung_up(fresh, "{first} a").benchmark == fresh.first_shortest
 }
 
 test "the tip falls with each spare letter" {
@@ -62,7 +62,7 @@ test "hints can't make a tip negative" {
   expect visit.ring_up()?.tip_cents() == 0
 }
 
-test "each hint uncovers one more letter of each word, for any car's benchmark" {
+test "each hint uncovers one more letter of each word, for any car's shortest phrase" {
   var visit = Visit(cars.car_at(:day, 1, 7))
   expect visit.hint() is none
   for shown in ["c___ s___ r____", "co__ se__ ru___", "coo_ sea_ run__", "coo_ sea_ run__"] {

@@ -1,10 +1,10 @@
 // How the page puts things into words.
-import ./coach { Guidance, Move }
+import ./coach { Guidance }
 import ./crew { Attendant }
 import ./dictionary
 import ./orders
 import ./phrase { Phrase, Refusal, most_letters }
-import ./shift { Shift, room_in_line }
+import ./shift { Move, Shift, room_in_line }
 import ./visit { Visit }
 
 pub fn capital(letter: u8) -> Text { "{Char(letter)}".upper_ascii() }
@@ -27,20 +27,20 @@ pub fn price(cents: Int) -> Text {
 
 pub fn explain(refusal: Refusal) -> Text {
   match refusal {
-    :dead_end(attempt) => explain_dead_end(attempt)
-    :not_a_word(attempt) => "{attempt.upper_ascii()} isn't in the word list."
+    :dead_end(refused) => explain_dead_end(refused)
+    :not_a_word(refused) => "{refused.upper_ascii()} isn't in the word list."
     :too_long => "A phrase can't be longer than {most_letters} letters."
   }
 }
 
-fn explain_dead_end(attempt: Str) -> Text {
-  problem = if attempt.size > dictionary.longest_word {
+fn explain_dead_end(refused: Str) -> Text {
+  problem = if refused.size > dictionary.longest_word {
     "No word in the list is longer than {dictionary.longest_word} letters."
   } else {
-    "No word in the list begins with {attempt.upper_ascii()}."
+    "No word in the list begins with {refused.upper_ascii()}."
   }
 
-  if dictionary.is_word(attempt.first_bytes(attempt.size - 1)) {
+  if dictionary.is_word(refused.first_bytes(refused.size - 1)) {
     "{problem} Press Space to start another."
   } else {
     problem

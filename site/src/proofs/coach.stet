@@ -1,5 +1,6 @@
 // Why following Show me always ends at Ring up. Backspace shortens the phrase, and the empty one
-// has the benchmark for a finish. Any other key that it names leaves the same finish within reach.
+// can be finished as a shortest phrase. Any other key that it names leaves the same finish within
+// reach.
 part of coach
 
 spec fn gets_nearer(key: Key, visit: Visit) -> Bool {
@@ -11,10 +12,10 @@ spec fn gets_nearer(key: Key, visit: Visit) -> Bool {
 }
 
 proof fn backing_up_gets_nearer(visit: Visit) {
-  claim if length_of(visit.benchmark) <= 24 and not can_finish_within(1, visit.phrase, visit) {
+  claim if length_of(visit.first_shortest) <= 24 and not can_finish_within(1, visit.phrase, visit) {
     gets_nearer(:backspace, visit)
   } by {
-    prove if visit.phrase.is_empty() { is_finish(visit.benchmark, visit.phrase, visit) }
+    prove if visit.phrase.is_empty() { is_finish(visit.first_shortest, visit.phrase, visit) }
     prove not visit.phrase.is_empty()
   }
 }
@@ -22,7 +23,8 @@ proof fn backing_up_gets_nearer(visit: Visit) {
 proof fn spelling_gets_nearer(finish: List<Text>, visit: Visit) {
   spec (typed, at) = (visit.phrase, visit.phrase.finished.size)
 
-  require is_finish(finish, typed, visit) and length_of(finish) <= length_of(visit.benchmark) + 1
+  require is_finish(finish, typed, visit)
+    and length_of(finish) <= length_of(visit.first_shortest) + 1
 
   claim if at == finish.size { finish == typed.typed_words() }
   claim if at + 1 == finish.size and finish[at].size <= typed.current.size {
@@ -49,7 +51,8 @@ proof fn spelling_gets_nearer(finish: List<Text>, visit: Visit) {
 proof fn space_gets_nearer(finish: List<Text>, visit: Visit) {
   spec (typed, at) = (visit.phrase, visit.phrase.finished.size)
 
-  require is_finish(finish, typed, visit) and length_of(finish) <= length_of(visit.benchmark) + 1
+  require is_finish(finish, typed, visit)
+    and length_of(finish) <= length_of(visit.first_shortest) + 1
   require at < finish.size and finish[at].size <= typed.current.size
 
   claim gets_nearer(:space, visit)
@@ -66,7 +69,8 @@ proof fn space_gets_nearer(finish: List<Text>, visit: Visit) {
 proof fn letter_gets_nearer(finish: List<Text>, letter: Letter, visit: Visit) {
   spec (typed, at) = (visit.phrase, visit.phrase.finished.size)
 
-  require is_finish(finish, typed, visit) and length_of(finish) <= length_of(visit.benchmark) + 1
+  require is_finish(finish, typed, visit)
+    and length_of(finish) <= length_of(visit.first_shortest) + 1
   require at < finish.size and finish[at].bytes.get(typed.current.size) == letter
 
   claim gets_nearer(:letter(letter), visit)
