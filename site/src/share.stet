@@ -1,28 +1,10 @@
 // A result to send to a friend, with a link that deals them the same cars.
 import browser
 import icons { Icon }
-import router
 import widgets/toasts
-import ./cars { Mode, ShiftNumber }
+import ./address
 import ./shift { Shift }
 import ./wording
-
-// The shift that the page's address names, as in "?day=12" or "?rush=3".
-pub fn linked_shift() -> (Mode, ShiftNumber)? {
-  for mode in Mode.all {
-    number = router.query(mode.name)?.to_int() else continue
-    return (mode, try ShiftNumber.of(number))
-  }
-
-  none
-}
-
-pub fn link_to(shift: Shift) -> Href {
-  match shift.mode {
-    :day => "?day={shift.number}"
-    :rush => "?rush={shift.number}"
-  }
-}
 
 pub view ShareButton(shift: Shift, ...button) {
   <button ... on.click={await copy_result(shift)}>
@@ -32,7 +14,7 @@ pub view ShareButton(shift: Shift, ...button) {
 
 fn copy_result(shift: Shift) {
   page = "{window.location.origin}{window.location.pathname}"
-  if await Clipboard.write("{result_of(shift)}\n{page}{link_to(shift)}") {
+  if await Clipboard.write("{result_of(shift)}\n{page}{address.link_to(shift)}") {
     toasts.show("Copied your result, with a link to the same cars.", kind: :success)
   } else {
     toasts.show("This browser wouldn't copy your result.", kind: :error)

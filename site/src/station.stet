@@ -2,13 +2,13 @@
 import router
 import storage
 import tab
+import ./address
 import ./cars { Mode, ShiftNumber }
 import ./coach
 import ./crew
 import ./logbook { Attempt, Logbook }
 import ./phrase { Key }
 import ./purchases { Offer, Purchases }
-import ./share
 import ./shift { Move, Shift }
 import ./sound
 import ./wording
@@ -43,7 +43,7 @@ var part_second = 0s
 var ticking_since: MonotonicTime? = none
 
 fn opening_attempt() -> Attempt {
-  (mode, number) = share.linked_shift() else return @logbook.value.resume(:day)
+  (mode, number) = address.linked_shift() else return @logbook.value.resume(:day)
   @logbook.value.open_link(mode, number)
 }
 
@@ -150,10 +150,10 @@ fn follow_logbook() {
 // behind.
 fn update_address() {
   if @is_linked {
-    router.replace(share.link_to(@shift))
+    router.replace(address.link_to(@shift))
   } else if @set_aside is some(other) and other.is_linked and other.shift.mode == :day {
-    router.replace(share.link_to(other.shift))
-  } else if share.linked_shift() is not none {
+    router.replace(address.link_to(other.shift))
+  } else if address.linked_shift() is not none {
     router.replace("?")
   }
 }
