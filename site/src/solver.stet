@@ -73,7 +73,7 @@ pub fn Plans.shortest_from(
   }
 
   plans = @by_state.value
-  state = state_after(order, 0, finished.flat_map(word => word.bytes.list()))
+  state = state_after_words(order, finished)
   rest = if current.is_empty() {
     plans[state]
   } else {
@@ -81,7 +81,7 @@ pub fn Plans.shortest_from(
   }
 
   proof best_ending_makes_shortest(order, list, plans, finished, current, section, rest)
-  finished.list() + (try rest).words
+  followed_by(finished, rest)
 }
 
 // Given one shortest phrase, returns another, or none if there's no other. Among those, it prefers
@@ -111,7 +111,8 @@ pub fn Plans.other_shortest(self, order: Order, list: [Text], known: [Text]) -> 
   best
 }
 
-// The shortest phrase that begins with these finished words and then any word but `unwanted`.
+// The shortest phrase that begins with these finished words and then any word but `unwanted`. This
+// isn't a case of `shortest_from`, which is proved to beat every word that could come next.
 fn Plans.shortest_avoiding(
   self,
   order: Order,
@@ -131,22 +132,17 @@ fn Plans.shortest_avoiding(
   }
 
   plans = @by_state.value
-  state = state_after(order, 0, finished.flat_map(word => word.bytes.list()))
+  state = state_after_words(order, finished)
   others = list.filter(word => word != unwanted)
   rest = best_plan_starting("", order, state, others, plans)
   proof best_detour_makes_shortest(order, list, plans, finished, unwanted, others, rest)
-  finished.list() + (try rest).words
+  followed_by(finished, rest)
 }
 
-fn state_after(order: Order, state: Int, letters: [u8]) -> Int {
-  claim result == after(order, state, letters)
+fn followed_by(finished: [Text], rest: Plan?) -> List<Text>? { finished.list() + (try rest).words }
 
-  jobs.advance_through(order[0], state / 100, letters) * 100
-    + jobs.advance_through(order[1], state / 10 % 10, letters) * 10
-    + jobs.advance_through(order[2], state % 10, letters)
-}
-
-// Tries each word that begins this way as the first one, even if it helps nobody.
+// Tries each word that begins this way as the first one, even if it helps nobody. This runs for one
+// state and any part of the list, so it follows each word's letters as it comes to them.
 fn best_plan_starting(start: Str, order: Order, state: Int, list: [Text], plans: [Plan?]) -> Plan? {
   proved require is_possible(order, state) and plans.size == state_count
   claim leads_best(start, order, state, list, plans, result)
@@ -158,9 +154,7 @@ fn best_plan_starting(start: Str, order: Order, state: Int, list: [Text], plans:
 
     if not word.starts_with(start) { continue }
     rest = plans[state_after(order, state, word)] else continue
-    letters = word.size + rest.letters
-    if best is some(plan) and not is_better(letters, rest.words.size + 1, plan) { continue }
-    best = Plan { words: [copy word] + rest.words, letters }
+    if beats(word, rest, best) { best = rest.preceded_by(word) }
   }
 
   best
@@ -184,15 +178,6 @@ fn plan_every_state(order: Order, list: [Text]) -> List<Plan?> {
   plans
 }
 
-fn finished_state(order: Order) -> Int { order[0].size * 100 + order[1].size * 10 + order[2].size }
-
-fn is_possible(order: Order, state: Int) -> Bool {
-  state >= 0
-    and state / 100 <= order[0].size
-    and state / 10 % 10 <= order[1].size
-    and state % 10 <= order[2].size
-}
-
 fn moves_for(job: [u8], list: [Text]) -> Moves {
   claim are_moves_for(job, list, result)
 
@@ -200,7 +185,8 @@ fn moves_for(job: [u8], list: [Text]) -> Moves {
 }
 
 // Tries every word as the first one. A word that helps nobody leads back to this state, which has
-// no plan yet, so it's passed over.
+// no plan yet, so it's passed over. A new car needs this for every state, and `best_plan_starting`
+// would be too slow for that, so this looks up where each word leads in `moves`.
 fn best_plan(order: Order, state: Int, list: [Text], moves: [Moves; 3], plans: [Plan?]) -> Plan? {
   proved require is_possible(order, state) and plans.size == state_count
   proved require every who in 0..3 { are_moves_for(order[who], list, moves[who]) }
@@ -208,23 +194,54 @@ fn best_plan(order: Order, state: Int, list: [Text], moves: [Moves; 3], plans: [
   claim is_sound(order, state, list, result)
   claim beats_every_start(order, state, list, plans, result)
 
-  first = moves[0][state / 100]
-  second = moves[1][state / 10 % 10]
-  third = moves[2][state % 10]
+  done = unpack(state)
+  (first, second, third) = (moves[0][done[0]], moves[1][done[1]], moves[2][done[2]])
   var best: Plan? = none
   for i, word in list {
     // None of the words so far starts a shorter plan than the best one.
     invariant beats_every_start(order, state, list[..i], plans, best)
 
-    rest = plans[first[i] * 100 + second[i] * 10 + third[i]] else continue
-    letters = word.size + rest.letters
-    if best is some(plan) and not is_better(letters, rest.words.size + 1, plan) { continue }
-    best = Plan { words: [copy word] + rest.words, letters }
+    rest = plans[pack(first[i], second[i], third[i])] else continue
+    if beats(word, rest, best) { best = rest.preceded_by(word) }
   }
 
   best
 }
 
-fn is_better(letters: Int, word_count: Int, plan: Plan) -> Bool {
-  letters < plan.letters or (letters == plan.letters and word_count < plan.words.size)
+// Whether this word and then the rest has fewer letters than the best plan so far, or as many in
+// fewer words.
+fn beats(word: Str, rest: Plan, best: Plan?) -> Bool {
+  plan = best else return true
+  letters = word.size + rest.letters
+  letters < plan.letters or (letters == plan.letters and rest.words.size + 1 < plan.words.size)
+}
+
+fn Plan.preceded_by(self, word: Str) -> Plan {
+  Plan { words: [copy word] + @words, letters: word.size + @letters }
+}
+
+// Only these two know where a state's digits are. proofs/solver says it again, as a check on them.
+fn pack(first: Int, second: Int, third: Int) -> Int { first * 100 + second * 10 + third }
+fn unpack(state: Int) -> [Int; 3] { [state / 100, state / 10 % 10, state % 10] }
+
+fn finished_state(order: Order) -> Int { pack(order[0].size, order[1].size, order[2].size) }
+
+fn is_possible(order: Order, state: Int) -> Bool {
+  [first, second, third] = unpack(state)
+  state >= 0 and first <= order[0].size and second <= order[1].size and third <= order[2].size
+}
+
+fn state_after(order: Order, state: Int, letters: [u8]) -> Int {
+  claim result == after(order, state, letters)
+
+  [first, second, third] = unpack(state)
+  pack(
+    jobs.advance_through(order[0], first, letters),
+    jobs.advance_through(order[1], second, letters),
+    jobs.advance_through(order[2], third, letters),
+  )
+}
+
+fn state_after_words(order: Order, words: [Text]) -> Int {
+  state_after(order, 0, words.flat_map(word => word.bytes.list()))
 }
