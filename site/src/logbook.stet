@@ -1,25 +1,11 @@
-// What's kept between loads of the page. A day shift is kept as the phrases that were rung up, and
-// is brought back by typing them again, so nothing that's saved can get around the rules.
+// What the browser keeps between loads of the page, and which tries may change it.
 import json { Json }
+import ./attempt { Attempt }
 import ./cars { Mode, ShiftNumber }
-import ./phrase
+import ./day_log { DayLog, Entry, is_all_in }
+import ./replay
 import ./shift { Shift }
 import ./visit { Coaching, HintCount }
-
-pub data Entry { phrase: Text, hints: HintCount, coaching: Coaching = :off }
-pub Entry is Json
-
-// How far one try at a day shift has got. The hints and the coaching are for the car after the last
-// entry.
-pub data DayLog {
-  number: ShiftNumber,
-  repeats: Size = 0,
-  entries: List<Entry> = [],
-  hints: HintCount = 0,
-  coaching: Coaching = :off,
-}
-
-pub DayLog is Json
 
 pub data Logbook {
   day_number: ShiftNumber = 1,
@@ -39,56 +25,9 @@ pub data Logbook {
 
 pub Logbook is Json { spoiled as "seen_by_link" }
 
-// One try at a shift, which is the player's own unless it came from a link to some other.
-pub data Attempt {
-  shift: Shift,
-  is_linked: Bool = false,
-  repeats: Size = 0,
-  // Whether this is a rush hour that was the first to show its answers. The logbook can't say,
-  // since its number moves on at that moment.
-  came_first: Bool = false,
-}
-
-fn Attempt.log(self) -> DayLog {
-  entries = @shift.receipts.map(paid => {
-    Entry { phrase: paid.phrase.join(" "), hints: paid.hints, coaching: paid.coaching }
-  })
-
-  hints = if @shift.has_paid() { 0 } else { @shift.visit.hints }
-  coaching = if @shift.has_paid() { Coaching.off } else { @shift.visit.coaching }
-  DayLog { number: @shift.number, repeats: @repeats, entries, hints, coaching }
-}
-
-// Whether this is the same try as the other, with every car, hint and step of coaching that the
-// other has.
-fn DayLog.covers(self, other: DayLog) -> Bool {
-  (@number, @repeats) == (other.number, other.repeats)
-    and @entries.starts_with(other.entries)
-    and (@entries.get(other.entries.size)?.hints else @hints) >= other.hints
-    and Int(@entries.get(other.entries.size)?.coaching else @coaching) >= Int(other.coaching)
-}
-
-// This is the same idea as `covers`, said separately as a check on it.
-spec fn is_all_in(before: DayLog, after: DayLog) -> Bool {
-  after.number == before.number
-    and after.repeats == before.repeats
-    and after.entries.size >= before.entries.size
-    and (every place, entry in before.entries { after.entries[place] == entry })
-    and if after.entries.size == before.entries.size {
-      after.hints >= before.hints and keeps(before.coaching, after.coaching)
-    } else {
-      after.entries[before.entries.size].hints >= before.hints
-        and keeps(before.coaching, after.entries[before.entries.size].coaching)
-    }
-}
-
-spec fn keeps(before: Coaching, after: Coaching) -> Bool {
-  before == :off or after == before or after == :show_me
-}
-
 // Whether nothing that a reload would bring back of `before` is missing from `after`.
 spec fn loses_nothing(before: DayLog, after: DayLog) -> Bool {
-  is_all_in(before, after) or is_all_in(before.resume(is_linked: false).log(), after)
+  is_all_in(before, after) or is_all_in(replay.resume(before, is_linked: false).log(), after)
 }
 
 fn Logbook.own_day(self) -> DayLog {
@@ -288,13 +227,12 @@ pub fn Logbook.newer_than(self, attempt: Attempt) -> Attempt? {
   if log.covers(saved) { return none }
 
   // An entry that no longer serves its car isn't progress, and mustn't hold up every later save.
-  var newer = saved.catch_up(attempt) else saved.resume(attempt.is_linked)
+  var newer = replay.catch_up(saved, attempt) else replay.resume(saved, attempt.is_linked)
   if log.covers(newer.log()) { return none }
 
   (was, now) = (attempt.shift.visit, newer.shift.visit.car)
   if (saved.number, saved.repeats) == (log.number, log.repeats) and now == was.car {
-    for key in was.phrase.keys() { _ = newer.shift.press(key) }
-    take_help_up_to(edit newer.shift, was.hints, was.coaching)
+    replay.carry_over(was, edit newer.shift)
   }
 
   newer
@@ -324,7 +262,7 @@ pub fn Logbook.resume(self, mode: Mode) -> Attempt {
   claim not result.came_first
 
   match mode {
-    :day => @own_day().resume(is_linked: false)
+    :day => replay.resume(@own_day(), is_linked: false)
     :rush => Attempt { shift: Shift(:rush, @rush_number) }
   }
 }
@@ -334,57 +272,9 @@ pub fn Logbook.open_link(self, mode: Mode, number: ShiftNumber) -> Attempt {
   claim not result.came_first
 
   if number == @own_number(mode) { return @resume(mode) }
-  if mode == :day and @linked_log(number) is some(log) { return log.resume(is_linked: true) }
-  Attempt { shift: Shift(mode, number), is_linked: true }
-}
-
-fn DayLog.resume(self, is_linked: Bool) -> Attempt {
-  claim result.shift.number == @number and result.repeats == @repeats
-  claim result.is_linked == is_linked and not result.came_first
-
-  Attempt { shift: @play_on(Shift(:day, @number)), is_linked, repeats: @repeats }
-}
-
-// Each car takes a search to deal, so a tab that's only behind plays just the ones that it lacks.
-fn DayLog.catch_up(self, behind: Attempt) -> Attempt? {
-  if not @covers(behind.log()) { return none }
-  caught_up = Attempt { ..behind, shift: @play_on(behind.shift) }
-  if caught_up.log() == self { caught_up } else { none }
-}
-
-// Takes the shift from a point that this log passed through to where it has got.
-fn DayLog.play_on(self, take from: Shift) -> Shift {
-  claim result.number == (old from).number
-
-  from.move_on()
-  _ = from.press(:clear)
-  missing = @entries[from.receipts.size..]
-  var shift = replay(from, missing)
-  if shift.receipts.size == @entries.size { take_help_up_to(edit shift, @hints, @coaching) }
-  shift
-}
-
-fn take_help_up_to(edit shift: Shift, hints: HintCount, coaching: Coaching) {
-  claim shift.number == (old shift).number
-
-  taken = copy shift.visit.hints
-  steps_taken = Int(shift.visit.coaching)
-  for _ in taken..hints { shift.take_hint() }
-  for _ in steps_taken..Int(coaching) { shift.take_coaching() }
-}
-
-// Stops at the first entry that doesn't serve its car, as may happen if the word list has changed.
-fn replay(take shift: Shift, entries: [Entry]) -> Shift {
-  claim result.number == (old shift).number
-
-  for entry in entries {
-    if not phrase.keys_for(entry.phrase).all(key => shift.press(key) is none) { break }
-    if not shift.visit.can_leave() { break }
-    take_help_up_to(edit shift, entry.hints, entry.coaching)
-    if not shift.ring_up() { break }
-    shift.move_on()
+  if mode == :day and @linked_log(number) is some(log) {
+    return replay.resume(log, is_linked: true)
   }
 
-  _ = shift.press(:clear)
-  shift
+  Attempt { shift: Shift(mode, number), is_linked: true }
 }

@@ -1,6 +1,6 @@
 // Help can't be given back, so a double click mustn't buy it twice.
+import ./attempt { Attempt }
 import ./cars { Mode }
-import ./logbook { Attempt }
 
 const wait_ms = 500.0
 

@@ -3,10 +3,11 @@ import router
 import storage
 import tab
 import ./address
+import ./attempt { Attempt }
 import ./cars { Mode, ShiftNumber }
 import ./coach
 import ./crew
-import ./logbook { Attempt, Logbook }
+import ./logbook { Logbook }
 import ./phrase { Key }
 import ./purchases { Offer, Purchases }
 import ./shift { Move, Shift }

@@ -2,11 +2,12 @@
 import json
 import random
 import test_tabs { BrowserTab, css, open_tab, wait }
+import ./attempt { Attempt }
 import ./helpers {
   buy, coach_button, coaching, counts, hint, hint_button, jobs_wanted, note, open_rush_hour,
   perfect_rush, ring_up, serve_car, standing, tip, tip_line, totals, type_keys, typed,
 }
-import ./logbook { Attempt, Logbook }
+import ./logbook { Logbook }
 import ./playing { Step, draw_steps, take_step }
 import ./shift { Shift }
 import ./visit { Coaching, HintCount }
