@@ -1,5 +1,6 @@
 // One try at a shift, and how it came about.
-import ./day_log { DayLog, Entry }
+import ./day_log { DayLog }
+import ./save_format { Entry }
 import ./shift { Shift }
 import ./visit { Coaching }
 

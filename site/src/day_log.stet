@@ -1,10 +1,8 @@
 // What's noted of a day shift: the phrases that were rung up, and the help that was bought.
 import json { Json }
 import ./cars { ShiftNumber }
+import ./save_format { Entry }
 import ./visit { Coaching, HintCount }
-
-pub data Entry { phrase: Text, hints: HintCount, coaching: Coaching = :off }
-pub Entry is Json
 
 // How far one try at a day shift has got. The hints and the coaching are for the car after the last
 // entry.

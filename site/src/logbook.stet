@@ -1,18 +1,13 @@
 // What the browser keeps between loads of the page, and which tries may change it.
-import json { Json }
 import ./attempt { Attempt }
 import ./cars { Mode, ShiftNumber }
-import ./day_log { DayLog, Entry, is_all_in }
+import ./day_log { DayLog, is_all_in }
 import ./replay
+import ./save_format { SavedLogbook }
 import ./shift { Shift }
-import ./visit { Coaching, HintCount }
 
 pub data Logbook {
-  day_number: ShiftNumber = 1,
-  day_repeats: Size = 0,
-  day_entries: List<Entry> = [],
-  day_hints: HintCount = 0,
-  day_coaching: Coaching = :off,
+  own_day: DayLog = DayLog { number: 1 },
   best_day_cents: Size = 0,
   rush_number: ShiftNumber = 1,
   best_rush_cents: Size = 0,
@@ -23,34 +18,18 @@ pub data Logbook {
   spoiled: List<(Mode, ShiftNumber)> = [],
 }
 
-pub Logbook is Json { spoiled as "seen_by_link" }
+pub Logbook is StandIn {
+  fn stand_in(self) -> SavedLogbook { save_format.to_saved(self) }
+  fn from_stand_in(take saved: SavedLogbook) -> Logbook? { save_format.from_saved(saved) }
+}
 
 // Whether nothing that a reload would bring back of `before` is missing from `after`.
 spec fn loses_nothing(before: DayLog, after: DayLog) -> Bool {
   is_all_in(before, after) or is_all_in(replay.resume(before, is_linked: false).log(), after)
 }
 
-fn Logbook.own_day(self) -> DayLog {
-  DayLog {
-    number: @day_number,
-    repeats: @day_repeats,
-    entries: @day_entries,
-    hints: @day_hints,
-    coaching: @day_coaching,
-  }
-}
-
-fn Logbook.keep_day(edit self, take log: DayLog, is_linked: Bool) {
-  if is_linked {
-    @linked_day = log
-    return
-  }
-
-  @day_number = log.number
-  @day_repeats = log.repeats
-  @day_entries = log.entries
-  @day_hints = log.hints
-  @day_coaching = log.coaching
+fn Logbook.keep_day(edit self, attempt: Attempt) {
+  if attempt.is_linked { @linked_day = attempt.log() } else { @own_day = attempt.log() }
 }
 
 // A rush hour that another tab has already left behind doesn't move the number.
@@ -76,7 +55,7 @@ pub fn Logbook.record(edit self, attempt: Attempt) -> ignorable Attempt {
 
   // However far behind a tab is, it undoes no car, refunds no hint or coach and sets no number
   // back.
-  claim loses_nothing(old @own_day(), @own_day()) and @day_number == old @day_number
+  claim loses_nothing(old @own_day, @own_day) and @own_day.number == old @own_day.number
   claim @rush_number == old @rush_number or @rush_number == cars.number_after(old @rush_number)
 
   // A poor shift never replaces a best one, and a repeated or linked one never does.
@@ -91,17 +70,17 @@ pub fn Logbook.record(edit self, attempt: Attempt) -> ignorable Attempt {
     @best_day_cents == max(old @best_day_cents, earned)
       and @best_rush_cents == old @best_rush_cents
       and @rush_number == old @rush_number
-      and (if attempt.is_linked { @linked_day } else { some(@own_day()) }) == attempt.log()
+      and (if attempt.is_linked { @linked_day } else { some(@own_day) }) == attempt.log()
   } else {
     @best_rush_cents == max(old @best_rush_cents, earned)
       and @best_day_cents == old @best_day_cents
-      and @own_day() == old @own_day()
+      and @own_day == old @own_day
       and @linked_day == old @linked_day
   }
 
   // A linked shift never changes the player's own day shift, or either shift number.
   claim if attempt.is_linked {
-    @own_day() == old @own_day() and @rush_number == old @rush_number
+    @own_day == old @own_day and @rush_number == old @rush_number
   }
 
   // Once a rush hour or a link has shown an answer, a fresh try at the same cars doesn't count.
@@ -130,7 +109,7 @@ pub fn Logbook.record(edit self, attempt: Attempt) -> ignorable Attempt {
   cents = if counts { shift.tip_cents() } else { 0 }
   match shift.mode {
     :day => {
-      @keep_day(attempt.log(), attempt.is_linked)
+      @keep_day(attempt)
       @best_day_cents = max(@best_day_cents, cents)
     }
     :rush => @best_rush_cents = max(@best_rush_cents, cents)
@@ -171,9 +150,7 @@ spec fn Logbook.has_bests_of(self, other: Logbook) -> Bool {
 // A new start replaces the player's day shift only from that shift's own summary, and so only once
 // every saved car has been seen there.
 spec fn Logbook.may_close_day(self, finished: Attempt) -> Bool {
-  finished.shift.mode == :day
-    and not finished.is_linked
-    and loses_nothing(@own_day(), finished.log())
+  finished.shift.mode == :day and not finished.is_linked and loses_nothing(@own_day, finished.log())
 }
 
 // Returns the player's own shift: the next one, unless this was linked or another tab has moved on.
@@ -181,15 +158,16 @@ pub fn Logbook.start_next(edit self, finished: Attempt) -> Attempt {
   require finished.shift.stage == :over
   claim @has_bests_of(old self) and not result.is_linked
   claim @revives_nothing_from(old self) and not result.came_first
-  claim @own_day() == old @own_day()
-    or ((old self).may_close_day(finished) and @day_number == cars.number_after(old @day_number))
+  claim @own_day == old @own_day
+    or ((old self).may_close_day(finished)
+      and @own_day.number == cars.number_after(old @own_day.number))
   claim @rush_number == old @rush_number
     or (not finished.is_linked and @rush_number == cars.number_after(old @rush_number))
 
   (mode, number) = (finished.shift.mode, finished.shift.number)
   if not finished.is_linked and @newer_than(finished) is none {
     match mode {
-      :day => @keep_day(DayLog { number: cars.number_after(number) }, is_linked: false)
+      :day => @own_day = DayLog { number: cars.number_after(number) }
       :rush => @leave_rush(number)
     }
   }
@@ -201,14 +179,14 @@ pub fn Logbook.start_next(edit self, finished: Attempt) -> Attempt {
 pub fn Logbook.start_again(edit self, finished: Attempt) -> Attempt {
   require finished.shift.stage == :over
   claim @has_bests_of(old self) and @revives_nothing_from(old self)
-  claim @day_number == old @day_number and @rush_number == old @rush_number
-  claim @own_day() == old @own_day() or ((old self).may_close_day(finished) and @day_repeats > 0)
+  claim @own_day.number == old @own_day.number and @rush_number == old @rush_number
+  claim @own_day == old @own_day or ((old self).may_close_day(finished) and @own_day.repeats > 0)
   claim if (old self).newer_than(finished) is none { not @counts(result) }
 
   if @newer_than(finished) is some(newer) { return newer }
   shift = Shift(finished.shift.mode, finished.shift.number)
   again = Attempt { shift, is_linked: finished.is_linked, repeats: finished.repeats + 1 }
-  if again.shift.mode == :day { @keep_day(again.log(), again.is_linked) }
+  if again.shift.mode == :day { @keep_day(again) }
   again
 }
 
@@ -218,11 +196,11 @@ pub fn Logbook.newer_than(self, attempt: Attempt) -> Attempt? {
   // A rush hour plays on, and so does a day shift of the player's own that lacks nothing saved.
   claim if attempt.shift.mode == :rush { result is none }
   claim if attempt.shift.mode == :day and not attempt.is_linked {
-    if is_all_in(@own_day(), attempt.log()) { result is none }
+    if is_all_in(@own_day, attempt.log()) { result is none }
   }
 
   if attempt.shift.mode == :rush { return none }
-  saved = if attempt.is_linked { try @linked_log(attempt.shift.number) } else { @own_day() }
+  saved = if attempt.is_linked { try @linked_log(attempt.shift.number) } else { @own_day }
   log = attempt.log()
   if log.covers(saved) { return none }
 
@@ -252,7 +230,7 @@ pub fn Logbook.best_cents(self, mode: Mode) -> Int {
 
 fn Logbook.own_number(self, mode: Mode) -> ShiftNumber {
   match mode {
-    :day => @day_number
+    :day => @own_day.number
     :rush => @rush_number
   }
 }
@@ -262,7 +240,7 @@ pub fn Logbook.resume(self, mode: Mode) -> Attempt {
   claim not result.came_first
 
   match mode {
-    :day => replay.resume(@own_day(), is_linked: false)
+    :day => replay.resume(@own_day, is_linked: false)
     :rush => Attempt { shift: Shift(:rush, @rush_number) }
   }
 }

@@ -1,8 +1,9 @@
 // Brings a day shift back from its log by typing each phrase again, so nothing that's saved can get
 // around the rules.
 import ./attempt { Attempt }
-import ./day_log { DayLog, Entry }
+import ./day_log { DayLog }
 import ./phrase
+import ./save_format { Entry }
 import ./shift { Shift }
 import ./visit { Coaching, HintCount, Visit }
 

@@ -22,7 +22,7 @@ fn play(number: ShiftNumber, services: [Service]) -> Shift {
 }
 
 fn saved_and_resumed(shift: Shift) -> Shift {
-  var logbook = Logbook { day_number: shift.number }
+  var logbook = Logbook { own_day: DayLog { number: shift.number } }
   logbook.record(Attempt { shift })
   json.decode<Logbook>(json.encode(logbook)).resume(:day).shift
 }
@@ -62,8 +62,8 @@ test "a whole day comes back finished, and an entry too many adds no car" {
   shift = play(12, List.filled_by(8, place => Service { spare: 1, hints: HintCount(place % 4) }))
   expect shift.stage == :over and saved_and_resumed(shift) == shift
 
-  var logbook = Logbook { day_number: 12 }
+  var logbook = Logbook { own_day: DayLog { number: 12 } }
   logbook.record(Attempt { shift })
-  logbook.day_entries.push(copy logbook.day_entries[7])
+  logbook.own_day.entries.push(copy logbook.own_day.entries[7])
   expect logbook.resume(:day).shift == shift
 }

@@ -1,8 +1,6 @@
 // The exact text that this page saves, and what earlier pages saved.
-import json
 import test_tabs { open_tab, wait }
 import ./helpers { buy, coach_button, coaching, hint, hint_button, serve_car, standing, totals }
-import ./logbook { Logbook }
 
 // This has a value in every field.
 const saved_text = `{"day_number":1,"day_repeats":1,"day_entries":[{"phrase":"waiter oil","hints":1,"coaching":"off"}],"day_hints":2,"day_coaching":"coach","best_day_cents":10,"rush_number":2,"best_rush_cents":100,"linked_day":{"number":3,"repeats":0,"entries":[{"phrase":"fan mirror","hints":0,"coaching":"coach"}],"hints":1,"coaching":"off"},"seen_by_link":[["day",3]]}`

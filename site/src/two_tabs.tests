@@ -167,11 +167,11 @@ test "of two tabs at one car, neither loses a hint or a step of coaching to the 
   logbook.record(first_car_with(saved.0, saved.1))
   behind = first_car_with(late.0, late.1)
   logbook.record(behind)
-  expect logbook.day_hints >= saved.0 and Int(logbook.day_coaching) >= Int(saved.1)
+  expect logbook.own_day.hints >= saved.0 and Int(logbook.own_day.coaching) >= Int(saved.1)
 
   logbook.record(logbook.newer_than(behind) else behind)
-  expect logbook.day_hints == max(saved.0, late.0)
-  expect Int(logbook.day_coaching) == max(Int(saved.1), Int(late.1))
+  expect logbook.own_day.hints == max(saved.0, late.0)
+  expect Int(logbook.own_day.coaching) == max(Int(saved.1), Int(late.1))
 }
 
 // Several tries at one rush hour, and which of their cars raise the best.
