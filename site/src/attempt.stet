@@ -14,6 +14,12 @@ pub data Attempt {
   came_first: Bool = false,
 }
 
+// Whether this has shown answers that another try at the same cars could use. Every tab plays the
+// same try at the player's own day shift, so that one has no other to give them to.
+pub fn Attempt.gives_answers_away(self) -> Bool {
+  @shift.has_shown_an_answer() and (@is_linked or @shift.mode == :rush)
+}
+
 pub fn Attempt.log(self) -> DayLog {
   entries = @shift.receipts.map(paid => {
     Entry { phrase: paid.phrase.join(" "), hints: paid.hints, coaching: paid.coaching }

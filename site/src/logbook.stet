@@ -6,6 +6,8 @@ import ./replay
 import ./save_format { SavedLogbook }
 import ./shift { Shift }
 
+part proofs/logbook
+
 pub data Logbook {
   own_day: DayLog = DayLog { number: 1 },
   best_day_cents: Size = 0,
@@ -21,20 +23,6 @@ pub data Logbook {
 pub Logbook is StandIn {
   fn stand_in(self) -> SavedLogbook { save_format.to_saved(self) }
   fn from_stand_in(take saved: SavedLogbook) -> Logbook? { save_format.from_saved(saved) }
-}
-
-// Whether nothing that a reload would bring back of `before` is missing from `after`.
-spec fn loses_nothing(before: DayLog, after: DayLog) -> Bool {
-  is_all_in(before, after) or is_all_in(replay.resume(before, is_linked: false).log(), after)
-}
-
-fn Logbook.keep_day(edit self, attempt: Attempt) {
-  if attempt.is_linked { @linked_day = attempt.log() } else { @own_day = attempt.log() }
-}
-
-// A rush hour that another tab has already left behind doesn't move the number.
-fn Logbook.leave_rush(edit self, number: ShiftNumber) {
-  if @rush_number == number { @rush_number = cars.number_after(number) }
 }
 
 // Whether this is the first try at one of the player's own shifts, and no other has shown its
@@ -104,53 +92,36 @@ pub fn Logbook.record(edit self, attempt: Attempt) -> ignorable Attempt {
   claim @counts(result) == (old self).counts(attempt)
 
   if @newer_than(attempt) is not none { return attempt }
-  shift = attempt.shift
-  counts = @counts(attempt)
-  cents = if counts { shift.tip_cents() } else { 0 }
+  if @counts(attempt) { @raise_best(attempt.shift) }
+  if attempt.shift.mode == :day { @keep_day(attempt) }
+  if attempt.gives_answers_away() { @shut_out_other_tries(attempt) } else { attempt }
+}
+
+fn Logbook.raise_best(edit self, shift: Shift) {
   match shift.mode {
-    :day => {
-      @keep_day(attempt)
-      @best_day_cents = max(@best_day_cents, cents)
-    }
-    :rush => @best_rush_cents = max(@best_rush_cents, cents)
+    :day => @best_day_cents = max(@best_day_cents, shift.tip_cents())
+    :rush => @best_rush_cents = max(@best_rush_cents, shift.tip_cents())
   }
+}
 
-  if not shift.has_shown_an_answer() { return attempt }
-  if shift.mode == :day and not attempt.is_linked { return attempt }
-  shown = (shift.mode, shift.number)
-  if not counts and not @spoiled.has(shown) { @spoiled.push(shown) }
+fn Logbook.keep_day(edit self, attempt: Attempt) {
+  if attempt.is_linked { @linked_day = attempt.log() } else { @own_day = attempt.log() }
+}
 
-  // A rush hour isn't resumed, so the next load of the page gets new cars.
-  if not attempt.is_linked { @leave_rush(shift.number) }
+// Stops every other try at this shift from counting, and returns this one to play on with. The
+// player's own rush hour does that by moving the number on, so a reload also deals new cars. Any
+// try that doesn't count spoils the shift, which stops the one that came first too.
+fn Logbook.shut_out_other_tries(edit self, attempt: Attempt) -> Attempt {
+  (mode, number) = (attempt.shift.mode, attempt.shift.number)
+  counts = @counts(attempt)
+  if not counts and not @spoiled.has((mode, number)) { @spoiled.push((mode, number)) }
+  if not attempt.is_linked { @leave_rush(number) }
   Attempt { ..attempt, came_first: attempt.came_first or counts }
 }
 
-// Every tab plays the same try at the player's own day shift, so that has no others to spoil.
-spec fn shows_answers_to(attempt: Attempt, other: Attempt) -> Bool {
-  (attempt.is_linked or attempt.shift.mode == :rush)
-    and attempt.shift.has_shown_an_answer()
-    and other.shift.mode == attempt.shift.mode
-    and other.shift.number == attempt.shift.number
-}
-
-// Whether each try that had stopped counting still has, unless the player's own number has only now
-// come round to its shift.
-spec fn Logbook.revives_nothing_from(self, before: Logbook) -> Bool {
-  every other: Attempt {
-    if @counts(other) and not before.counts(other) {
-      not other.came_first and other.shift.number != before.own_number(other.shift.mode)
-    }
-  }
-}
-
-spec fn Logbook.has_bests_of(self, other: Logbook) -> Bool {
-  @best_day_cents == other.best_day_cents and @best_rush_cents == other.best_rush_cents
-}
-
-// A new start replaces the player's day shift only from that shift's own summary, and so only once
-// every saved car has been seen there.
-spec fn Logbook.may_close_day(self, finished: Attempt) -> Bool {
-  finished.shift.mode == :day and not finished.is_linked and loses_nothing(@own_day, finished.log())
+// A rush hour that another tab has already left behind doesn't move the number.
+fn Logbook.leave_rush(edit self, number: ShiftNumber) {
+  if @rush_number == number { @rush_number = cars.number_after(number) }
 }
 
 // Returns the player's own shift: the next one, unless this was linked or another tab has moved on.
