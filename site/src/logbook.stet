@@ -25,21 +25,34 @@ pub Logbook is StandIn {
   fn from_stand_in(take saved: SavedLogbook) -> Logbook? { save_format.from_saved(saved) }
 }
 
-// Whether this is the first try at one of the player's own shifts, and no other has shown its
-// answers, as far as this browser knows.
-pub fn Logbook.counts(self, attempt: Attempt) -> Bool {
-  claim if attempt.is_linked or attempt.repeats > 0 { not result }
+// Why a try doesn't count toward the best.
+pub type Uncounted = linked | not_first_try | answers_shown_since
 
+// Returns none if this is the first try at one of the player's own shifts, and no other has shown
+// its answers, as far as this browser knows.
+pub fn Logbook.why_uncounted(self, attempt: Attempt) -> Uncounted? {
   (mode, number) = (attempt.shift.mode, attempt.shift.number)
-  is_first = attempt.repeats == 0 and (attempt.came_first or number == @own_number(mode))
-  is_first and not attempt.is_linked and not @spoiled.has((mode, number))
+  is_spoiled = @spoiled.has((mode, number))
+  match attempt.kind {
+    :linked => :linked
+    _ if attempt.repeats > 0 => :not_first_try
+    :own => if is_spoiled or number != @own_number(mode) { :not_first_try } else { none }
+    :first_to_show => if is_spoiled { :answers_shown_since } else { none }
+  }
+}
+
+fn Logbook.counts(self, attempt: Attempt) -> Bool {
+  claim if attempt.is_linked() or attempt.repeats > 0 { not result }
+
+  @why_uncounted(attempt) is none
 }
 
 // Returns the attempt to play on with. Saves nothing if another tab has taken it further.
 pub fn Logbook.record(edit self, attempt: Attempt) -> ignorable Attempt {
   spec is_behind = (old self).newer_than(attempt) is not none
   spec played = attempt.shift
-  claim identical(result, Attempt { ..attempt, came_first: result.came_first })
+  claim identical(result, attempt)
+    or (attempt.kind == :own and identical(result, Attempt { ..attempt, kind: :first_to_show }))
 
   // However far behind a tab is, it undoes no car, refunds no hint or coach and sets no number
   // back.
@@ -48,7 +61,7 @@ pub fn Logbook.record(edit self, attempt: Attempt) -> ignorable Attempt {
 
   // A poor shift never replaces a best one, and a repeated or linked one never does.
   claim @best_day_cents >= old @best_day_cents and @best_rush_cents >= old @best_rush_cents
-  claim if attempt.is_linked or attempt.repeats > 0 { @has_bests_of(old self) }
+  claim if attempt.is_linked() or attempt.repeats > 0 { @has_bests_of(old self) }
 
   // A first try counts toward its own mode's best, and leaves the other mode's records alone.
   spec earned = if (old self).counts(attempt) { played.tip_cents() } else { 0 }
@@ -58,7 +71,7 @@ pub fn Logbook.record(edit self, attempt: Attempt) -> ignorable Attempt {
     @best_day_cents == max(old @best_day_cents, earned)
       and @best_rush_cents == old @best_rush_cents
       and @rush_number == old @rush_number
-      and (if attempt.is_linked { @linked_day } else { some(@own_day) }) == attempt.log()
+      and (if attempt.is_linked() { @linked_day } else { some(@own_day) }) == attempt.log()
   } else {
     @best_rush_cents == max(old @best_rush_cents, earned)
       and @best_day_cents == old @best_day_cents
@@ -67,24 +80,24 @@ pub fn Logbook.record(edit self, attempt: Attempt) -> ignorable Attempt {
   }
 
   // A linked shift never changes the player's own day shift, or either shift number.
-  claim if attempt.is_linked {
+  claim if attempt.is_linked() {
     @own_day == old @own_day and @rush_number == old @rush_number
   }
 
   // Once a rush hour or a link has shown an answer, a fresh try at the same cars doesn't count.
   claim if not is_behind and played.has_shown_an_answer() {
-    if attempt.is_linked or played.mode == :rush { not @counts(Attempt { shift: played }) }
+    if attempt.is_linked() or played.mode == :rush { not @counts(Attempt { shift: played }) }
   }
 
   // Nor does any other that's under way. At most this one is left, if it came first.
   claim every other: Attempt {
     if not is_behind and shows_answers_to(attempt, other) and @counts(other) {
-      other.came_first and result.came_first
+      other.kind == :first_to_show and result.kind == :first_to_show
     }
   }
 
   // Only one try comes first, since the number moves on as it does.
-  claim if result.came_first and not attempt.came_first {
+  claim if result.kind == :first_to_show and attempt.kind != :first_to_show {
     played.number == old @rush_number and @rush_number != played.number
   }
 
@@ -105,7 +118,7 @@ fn Logbook.raise_best(edit self, shift: Shift) {
 }
 
 fn Logbook.keep_day(edit self, attempt: Attempt) {
-  if attempt.is_linked { @linked_day = attempt.log() } else { @own_day = attempt.log() }
+  if attempt.is_linked() { @linked_day = attempt.log() } else { @own_day = attempt.log() }
 }
 
 // Stops every other try at this shift from counting, and returns this one to play on with. The
@@ -115,8 +128,8 @@ fn Logbook.shut_out_other_tries(edit self, attempt: Attempt) -> Attempt {
   (mode, number) = (attempt.shift.mode, attempt.shift.number)
   counts = @counts(attempt)
   if not counts and not @spoiled.has((mode, number)) { @spoiled.push((mode, number)) }
-  if not attempt.is_linked { @leave_rush(number) }
-  Attempt { ..attempt, came_first: attempt.came_first or counts }
+  if not attempt.is_linked() { @leave_rush(number) }
+  if counts { Attempt { ..attempt, kind: :first_to_show } } else { attempt }
 }
 
 // A rush hour that another tab has already left behind doesn't move the number.
@@ -127,16 +140,15 @@ fn Logbook.leave_rush(edit self, number: ShiftNumber) {
 // Returns the player's own shift: the next one, unless this was linked or another tab has moved on.
 pub fn Logbook.start_next(edit self, finished: Attempt) -> Attempt {
   require finished.shift.stage == :over
-  claim @has_bests_of(old self) and not result.is_linked
-  claim @revives_nothing_from(old self) and not result.came_first
+  claim @has_bests_of(old self) and @revives_nothing_from(old self) and result.kind == :own
   claim @own_day == old @own_day
     or ((old self).may_close_day(finished)
       and @own_day.number == cars.number_after(old @own_day.number))
   claim @rush_number == old @rush_number
-    or (not finished.is_linked and @rush_number == cars.number_after(old @rush_number))
+    or (not finished.is_linked() and @rush_number == cars.number_after(old @rush_number))
 
   (mode, number) = (finished.shift.mode, finished.shift.number)
-  if not finished.is_linked and @newer_than(finished) is none {
+  if not finished.is_linked() and @newer_than(finished) is none {
     match mode {
       :day => @own_day = DayLog { number: cars.number_after(number) }
       :rush => @leave_rush(number)
@@ -156,7 +168,7 @@ pub fn Logbook.start_again(edit self, finished: Attempt) -> Attempt {
 
   if @newer_than(finished) is some(newer) { return newer }
   shift = Shift(finished.shift.mode, finished.shift.number)
-  again = Attempt { shift, is_linked: finished.is_linked, repeats: finished.repeats + 1 }
+  again = Attempt(shift, finished.is_linked(), repeats: finished.repeats + 1)
   if again.shift.mode == :day { @keep_day(again) }
   again
 }
@@ -166,17 +178,17 @@ pub fn Logbook.start_again(edit self, finished: Attempt) -> Attempt {
 pub fn Logbook.newer_than(self, attempt: Attempt) -> Attempt? {
   // A rush hour plays on, and so does a day shift of the player's own that lacks nothing saved.
   claim if attempt.shift.mode == :rush { result is none }
-  claim if attempt.shift.mode == :day and not attempt.is_linked {
+  claim if attempt.shift.mode == :day and not attempt.is_linked() {
     if is_all_in(@own_day, attempt.log()) { result is none }
   }
 
   if attempt.shift.mode == :rush { return none }
-  saved = if attempt.is_linked { try @linked_log(attempt.shift.number) } else { @own_day }
+  saved = if attempt.is_linked() { try @linked_log(attempt.shift.number) } else { @own_day }
   log = attempt.log()
   if log.covers(saved) { return none }
 
   // An entry that no longer serves its car isn't progress, and mustn't hold up every later save.
-  var newer = replay.catch_up(saved, attempt) else replay.resume(saved, attempt.is_linked)
+  var newer = replay.catch_up(saved, attempt) else replay.resume(saved, attempt.is_linked())
   if log.covers(newer.log()) { return none }
 
   (was, now) = (attempt.shift.visit, newer.shift.visit.car)
@@ -208,7 +220,7 @@ fn Logbook.own_number(self, mode: Mode) -> ShiftNumber {
 
 // The player's own shift.
 pub fn Logbook.resume(self, mode: Mode) -> Attempt {
-  claim not result.came_first
+  claim result.kind == :own
 
   match mode {
     :day => replay.resume(@own_day, is_linked: false)
@@ -217,13 +229,13 @@ pub fn Logbook.resume(self, mode: Mode) -> Attempt {
 }
 
 pub fn Logbook.open_link(self, mode: Mode, number: ShiftNumber) -> Attempt {
-  claim result.shift.number == number and result.is_linked == (number != @own_number(mode))
-  claim not result.came_first
+  claim result.shift.number == number
+  claim result.kind == if number == @own_number(mode) { :own } else { :linked }
 
   if number == @own_number(mode) { return @resume(mode) }
   if mode == :day and @linked_log(number) is some(log) {
     return replay.resume(log, is_linked: true)
   }
 
-  Attempt { shift: Shift(mode, number), is_linked: true }
+  Attempt { shift: Shift(mode, number), kind: :linked }
 }

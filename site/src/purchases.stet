@@ -22,7 +22,7 @@ pub fn Offer.new(button: Button, attempt: Attempt) -> Offer {
     button,
     mode: attempt.shift.mode,
     number: attempt.shift.number,
-    is_linked: attempt.is_linked,
+    is_linked: attempt.is_linked(),
     repeats: attempt.repeats,
     place: attempt.shift.visit.car.place,
   }

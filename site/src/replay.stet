@@ -9,9 +9,9 @@ import ./visit { Coaching, HintCount, Visit }
 
 pub fn resume(log: DayLog, is_linked: Bool) -> Attempt {
   claim result.shift.number == log.number and result.repeats == log.repeats
-  claim result.is_linked == is_linked and not result.came_first
+  claim result.kind == if is_linked { :linked } else { :own }
 
-  Attempt { shift: play_on(log, Shift(:day, log.number)), is_linked, repeats: log.repeats }
+  Attempt(play_on(log, Shift(:day, log.number)), is_linked, repeats: log.repeats)
 }
 
 // Each car takes a search to deal, so a tab that's only behind plays just the ones that it lacks.

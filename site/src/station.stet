@@ -18,9 +18,8 @@ live logbook = storage.slot("logbook", Logbook {}, on.outside_change: follow_log
 
 var attempt = opening_attempt()
 pub live shift = @attempt.shift
-pub live is_linked = @attempt.is_linked
-pub live came_first = @attempt.came_first
-pub live counts_toward_best = @logbook.value.counts(@attempt)
+pub live is_linked = @attempt.is_linked()
+pub live why_uncounted = @logbook.value.why_uncounted(@attempt)
 pub live best_cents = @logbook.value.best_cents(@shift.mode)
 
 // The guidance follows just the visit, so that a tick of the clock doesn't work it out again.
@@ -152,7 +151,7 @@ fn follow_logbook() {
 fn update_address() {
   if @is_linked {
     router.replace(address.link_to(@shift))
-  } else if @set_aside is some(other) and other.is_linked and other.shift.mode == :day {
+  } else if @set_aside is some(other) and other.is_linked() and other.shift.mode == :day {
     router.replace(address.link_to(other.shift))
   } else if address.linked_shift() is not none {
     router.replace("?")

@@ -1,6 +1,7 @@
 // The end of a shift: how it went, and all of its receipts.
 import fields
 import extra/data_table
+import ./logbook { Uncounted }
 import ./share { ShareButton }
 import ./shift { Shift }
 import ./station
@@ -32,17 +33,8 @@ pub view Summary(shift: Shift) {
         <div><dt>"Your best"</dt><dd>{wording.dollars(station.best_cents)}</dd></div>
       </dl>
     </header>
-    if not station.counts_toward_best {
-      <p class="uncounted">
-        "This shift doesn't count toward your best, since "
-        if station.is_linked {
-          "it came from a link."
-        } else if station.came_first {
-          "another try at it has shown answers. What you'd earned by then is kept."
-        } else {
-          "it wasn't your first try at it."
-        }
-      </p>
+    if station.why_uncounted is some(why) {
+      <p class="uncounted">"This shift doesn't count toward your best, since {reason(why)}"</p>
     }
     <div class="choices">
       <button class="primary" on.click={station.start_next_shift()}>
@@ -53,6 +45,12 @@ pub view Summary(shift: Shift) {
     </div>
     <Ledger receipts={shift.receipts}/>
   </section>
+}
+
+table reason(why: Uncounted) -> Str {
+  :linked              => "it came from a link."
+  :not_first_try       => "it wasn't your first try at it."
+  :answers_shown_since => "another try at it has shown answers. What you'd earned by then is kept."
 }
 
 pub data Row {

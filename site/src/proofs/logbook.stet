@@ -12,7 +12,7 @@ spec fn Logbook.has_bests_of(self, other: Logbook) -> Bool {
 
 // This says `gives_answers_away` again, as a check on it, of another try at the same shift.
 spec fn shows_answers_to(attempt: Attempt, other: Attempt) -> Bool {
-  (attempt.is_linked or attempt.shift.mode == :rush)
+  (attempt.is_linked() or attempt.shift.mode == :rush)
     and attempt.shift.has_shown_an_answer()
     and other.shift.mode == attempt.shift.mode
     and other.shift.number == attempt.shift.number
@@ -23,7 +23,7 @@ spec fn shows_answers_to(attempt: Attempt, other: Attempt) -> Bool {
 spec fn Logbook.revives_nothing_from(self, before: Logbook) -> Bool {
   every other: Attempt {
     if @counts(other) and not before.counts(other) {
-      not other.came_first and other.shift.number != before.own_number(other.shift.mode)
+      other.kind != :first_to_show and other.shift.number != before.own_number(other.shift.mode)
     }
   }
 }
@@ -31,5 +31,7 @@ spec fn Logbook.revives_nothing_from(self, before: Logbook) -> Bool {
 // A new start replaces the player's day shift only from that shift's own summary, and so only once
 // every saved car has been seen there.
 spec fn Logbook.may_close_day(self, finished: Attempt) -> Bool {
-  finished.shift.mode == :day and not finished.is_linked and loses_nothing(@own_day, finished.log())
+  finished.shift.mode == :day
+    and not finished.is_linked()
+    and loses_nothing(@own_day, finished.log())
 }
