@@ -34,7 +34,7 @@ pub view Summary(shift: Shift) {
       </dl>
     </header>
     if station.why_uncounted is some(why) {
-      <p class="uncounted">"This shift doesn't count toward your best, since {reason(why)}"</p>
+      <p class="uncounted">"This shift doesn't count toward your best, since " {reason(why)}</p>
     }
     <div class="choices">
       <button class="primary" on.click={station.start_next_shift()}>
