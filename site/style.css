@@ -1,8 +1,10 @@
 @import "stet/look";
+@import "./layout.css";
 
 @palette { color: #d93a2f; gray: cool }
 
-/* Each view's own rules are in a sheet beside its code. */
+/* Each view's own rules are in a sheet beside its code. layout.css names the layouts that their
+   media queries pick out. */
 :root {
   --asphalt: #222e3c;
   --panel: #2c3b4c;
@@ -53,20 +55,19 @@ button.primary {
 button.primary:hover { filter: brightness(1.1); }
 button:focus-visible { outline: 2px solid var(--cream); outline-offset: 2px; }
 
-.desk { display: grid; gap: 10px; max-width: 940px; margin: 0 auto; padding: 18px 16px 14px; }
+.desk {
+  display: grid;
+  gap: var(--desk-gap);
+  max-width: 940px;
+  margin: 0 auto;
+  padding: var(--desk-top) 16px var(--desk-bottom);
+}
+
 .desk > * { min-width: 0; }
 
-@media (max-height: 599px) {
-  .desk { padding-bottom: 4px; }
-}
-
-@media (max-width: 680px) {
-  .desk { gap: 4px; padding: 6px 6px 4px; }
-}
-
-/* A phone that's held sideways. The views' own sheets repeat this query. */
-@media (max-height: 500px) and (orientation: landscape) {
-  .desk { gap: 4px; padding: 5px 6px 6px; }
+/* Any phone, and sideways. */
+@media (max-width: 680px), (max-height: 500px) and (orientation: landscape) {
+  .desk { padding-inline: 6px; }
 }
 
 /* High-contrast mode drops backgrounds and shadows, so each view's sheet redraws what those showed. */

@@ -33,6 +33,7 @@ h2 { margin: 0; color: var(--cream); font: italic 700 30px/1.15 var(--font-headi
   to { clip-path: inset(0); }
 }
 
+/* Any phone. */
 @media (max-width: 680px) {
   .checkout { flex-direction: column; }
   .paper { flex: none; width: min(100% - 16px, 400px); padding: 4px 14px 12px; font-size: 12px; }
@@ -42,13 +43,15 @@ h2 { margin: 0; color: var(--cream); font: italic 700 30px/1.15 var(--font-headi
   .outcome p { margin: 2px 8px 10px; font-size: 14px; }
 }
 
-/* On a short screen, the lines close up to make room for the lesson and the coach's price. */
+/* On all but a tall phone, and sideways, the lines close up to make room for the lesson and the
+   coach's price. */
 @media (max-width: 680px) and (max-height: 740px), (max-height: 500px) and (orientation: landscape) {
   .checkout { row-gap: 6px; }
   .entry, .lesson { padding: 2px 0; line-height: 1.25; }
   .phrase { padding-bottom: 3px; }
 }
 
+/* Sideways. */
 @media (max-height: 500px) and (orientation: landscape) {
   .checkout { flex-direction: row; gap: 24px; }
   .paper { flex: 0 1 330px; padding: 2px 14px 10px; font-size: 12px; }

@@ -1,3 +1,4 @@
+/* If this gets taller or shorter, change --counter-height in layout.css. */
 .counter { display: grid; gap: 12px; }
 
 .jobs {
@@ -118,7 +119,15 @@
 .advice.ready { color: var(--green); font-weight: 600; }
 .advice.complaint, .advice.warning { color: var(--alarm); font-weight: 600; }
 
-.coach { display: flex; justify-content: center; gap: 6px; margin: 4px 0 0; font: 700 15px/22px var(--font-sans); }
+/* The text gets what its margin and borders leave of the coach's row. */
+.coach {
+  display: flex;
+  justify-content: center;
+  gap: 6px;
+  margin: 4px 0 0;
+  font: 700 15px/calc(var(--coach-row) - 4px - 2 * 2px) var(--font-sans);
+}
+
 .coach span { padding: 0 12px; border: 2px solid var(--cream); border-radius: 7px; background: #17694a; text-align: center; }
 .from-here { flex: none; }
 .coach .detour { border-color: var(--amber); background: var(--amber); color: var(--ink); }
@@ -127,11 +136,13 @@
 @keyframes pop { from { scale: 1.25; } }
 @keyframes blink { 50% { opacity: 0; } }
 
-/* With no picture to give the coach its row, that's kept free, so that the keys stay where they were. */
+/* Short laptop. With no picture to give the coach its row, that's kept free, so that the keys stay
+   where they were. */
 @media (min-width: 681px) and (501px <= height <= 599px) {
-  .counter:not(.coached) { padding-bottom: 30px; }
+  .counter:not(.coached) { padding-bottom: var(--coach-row); }
 }
 
+/* Any phone. */
 @media (max-width: 680px) {
   .counter { gap: 8px; }
   .jobs { grid-template-columns: 1fr; gap: 5px; }
@@ -156,11 +167,13 @@
   .coached .tile { line-height: 26px; }
 }
 
+/* Small phone and short phone. */
 @media (max-width: 680px) and (max-height: 662px), (max-width: 359px) {
   .counter { gap: 6px; }
   .advice { min-height: 36px; font-size: 13px; line-height: 18px; }
 }
 
+/* Sideways. */
 @media (max-height: 500px) and (orientation: landscape) {
   .counter { gap: 4px; }
   .jobs { grid-template-columns: repeat(3, minmax(0, 1fr)); gap: 5px; }
@@ -179,7 +192,7 @@
   .slots + .tally { order: 1; }
   .tally b { display: block; font-size: 18px; }
   .advice { min-height: 18px; margin: 0; font-size: 13px; line-height: 18px; }
-  .coach { margin: 0 0 2px; font-size: 13px; line-height: 16px; }
+  .coach { margin: 0 0 2px; font-size: 13px; line-height: calc(var(--coach-row) - 2px - 2 * 2px); }
   .coach span { padding: 0 10px; }
 }
 

@@ -1,5 +1,5 @@
 /* Two fingers on the keys are typing, and not pinching. */
-.keyboard { display: grid; gap: 5px; width: min(100%, 600px); margin: 0 auto; touch-action: pan-x pan-y; }
+.keyboard { display: grid; gap: var(--key-row-gap); width: min(100%, 600px); margin: 0 auto; touch-action: pan-x pan-y; }
 
 .keys { display: flex; justify-content: center; gap: 5px; }
 
@@ -7,7 +7,7 @@
   position: relative;
   flex: 0 0 calc(10% - 4.5px);
   min-width: 0;
-  height: 40px;
+  height: var(--key-height);
   min-height: 0;
   padding: 0;
   border: 0;
@@ -37,23 +37,19 @@
 
 .enter { display: flex; }
 
-/* In a laptop's short window, the picture needs the room more than the keys do. */
-@media (max-height: 740px) and (min-width: 681px) {
-  .key { height: 29px; }
-}
-
+/* Any phone. The keys only have to shrink on a short one. */
 @media (max-width: 680px) {
   .enter { display: none; }
-  .key { height: clamp(28px, (100dvh - 388px) / 4, 42px); }
+  .key { height: clamp(28px, var(--room-for-keys) / 4, var(--key-height)); }
   .key.action { flex: 0 0 24%; font-size: 13px; line-height: 15px; }
   .key small { display: block; }
 }
 
-/* Held sideways, the four rows share the height that the top bar and the counter leave. */
+/* Sideways. With no picture, it's the keys that give the coach its row. */
 @media (max-height: 500px) and (orientation: landscape) {
-  .keyboard { gap: 4px; width: min(100%, 720px); }
-  .key { height: clamp(26px, (100dvh - 188px) / 4, 48px); }
-  .coached .key { height: clamp(26px, (100dvh - 210px) / 4, 48px); }
+  .keyboard { width: min(100%, 720px); }
+  .key { height: clamp(26px, var(--room-for-keys) / 4, var(--key-height)); }
+  .coached .key { height: clamp(26px, (var(--room-for-keys) - var(--coach-row)) / 4, var(--key-height)); }
   .key.action { font-size: 14px; }
   .key small { display: inline; }
 }

@@ -1,4 +1,4 @@
-// The whole page's layout, in windows of many sizes. These tests need Chromium.
+// The whole page's layout, in windows of many sizes. site/layout.css lists the layouts.
 import random
 import test_tabs { BrowserTab, css, open_tab, role, wait }
 import ./helpers {

@@ -11,14 +11,12 @@
   --cactus: #3f8f6b;
   --pane: #c4e6e6;
   --glow: 0;
-  --rest-of-page: 485px;
-  --second-bar-row: 0px;
   --coach-room: 0px;
   overflow: hidden;
 }
 
 /* The picture gives the coach its row, so that the keys stay where they were. */
-.scene.coached { --coach-room: 30px; }
+.scene.coached { --coach-room: var(--coach-row); }
 
 .scene.dusk {
   --sky-high: #2b2a5e;
@@ -38,7 +36,7 @@
 svg {
   display: block;
   width: 100%;
-  height: min(100dvh - var(--rest-of-page) - var(--second-bar-row) - var(--coach-room), 30vw, 520px);
+  height: min(var(--room-for-picture) - var(--coach-room), 30vw, 520px);
   overflow: visible;
 }
 
@@ -52,18 +50,11 @@ svg {
 .arriving { animation: arrive 1.3s ease-out; }
 @keyframes arrive { from { translate: 1800px; opacity: 0; } 20% { opacity: 1; } }
 
-@media (max-height: 740px) {
-  .scene { --rest-of-page: 441px; }
-}
-
-@media (max-width: 1040px) {
-  .scene { --second-bar-row: 17px; }
-}
-
-/* A phone shows just the pump and the front of the line. */
+/* Any phone shows just the pump and the front of the line. The drawing is 1400 by 380, and its
+   x of 655 goes in the middle. */
 @media (max-width: 680px) {
   svg {
-    --height: min(100dvh - 558px, 52vw);
+    --height: min(var(--room-for-picture), 52vw);
     width: calc(var(--height) * 1400 / 380);
     max-width: none;
     height: var(--height);
@@ -71,7 +62,7 @@ svg {
   }
 }
 
-/* These windows need all their height for the counter and the keys. The top bar counts the line. */
+/* Short laptop, short phone and sideways need all their height for the counter and the keys. */
 @media (max-height: 599px), (max-width: 680px) and (max-height: 619px) {
   .scene { display: none; }
 }

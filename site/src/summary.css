@@ -19,6 +19,7 @@ dd { margin: 0; font-size: 24px; font-weight: 800; line-height: 1.2; }
 .ledger { --row-background: var(--asphalt); font-size: 14px; }
 .coached { padding: 0 8px; border-radius: 50px; background: var(--cream); color: var(--ink); font-size: 12px; }
 
+/* Any phone. */
 @media (max-width: 680px) {
   .summary { padding: 8px; }
   header, .uncounted, .choices { justify-content: center; text-align: center; }

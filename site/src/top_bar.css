@@ -1,3 +1,4 @@
+/* If this gets taller or shorter, change --top-bar-height in layout.css. */
 .top-bar {
   display: flex;
   flex-wrap: wrap;
@@ -31,6 +32,7 @@ h1 { margin: 0; color: var(--cream); font: italic 700 20px var(--font-heading); 
 .line-count { display: none; margin: 0; padding: 1px 10px; border-radius: 8px; background: var(--panel); font-size: 14px; }
 .line-count.full { background: var(--red); color: white; }
 
+/* Short laptop. */
 @media (max-height: 599px) {
   .line-count { display: block; }
 }
@@ -39,6 +41,7 @@ h1 { margin: 0; color: var(--cream); font: italic 700 20px var(--font-heading); 
 .tools button { color: var(--cream); font-size: 14px; }
 .tools button:not(:hover) { background: none; }
 
+/* The figures go on a second row. */
 @media (max-width: 1040px) {
   .tools { margin-left: auto; }
   .top-bar { gap: 0 6px; padding: 4px 8px; }
@@ -52,7 +55,7 @@ h1 { margin: 0; color: var(--cream); font: italic 700 20px var(--font-heading); 
   .standing { gap: 8px; }
 }
 
-/* On a small phone, upright or sideways, each figure goes under its label. */
+/* Small phone, short phone and sideways. Each figure goes under its label. */
 @media (max-width: 680px) and (max-height: 662px), (max-width: 359px), (max-height: 500px) and (orientation: landscape) {
   .modes :global([role="tab"]), .tools button { padding: 0 8px; font-size: 13px; }
   .standing { flex: 1 1 70%; justify-content: space-evenly; gap: 8px; }
@@ -61,11 +64,13 @@ h1 { margin: 0; color: var(--cream); font: italic 700 20px var(--font-heading); 
   .line-count { display: block; order: 1; }
 }
 
+/* Small phone and short phone. */
 @media (max-width: 680px) and (501px <= height <= 662px), (max-width: 359px) {
   .top-bar { padding-block: 2px 1px; }
   .tools button { height: 36px; min-height: 0; }
 }
 
+/* Sideways. */
 @media (max-height: 500px) and (orientation: landscape) {
   h1 { position: absolute; clip-path: inset(50%); }
   .top-bar { flex-wrap: nowrap; gap: 8px; min-height: 40px; padding: 0 6px; white-space: nowrap; }
