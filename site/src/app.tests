@@ -1,8 +1,22 @@
 // The real keyboard and the focus, on every screen.
 import test_tabs { BrowserTab, css, open_tab, wait }
-import ./helpers { advice, hint_button, progress, ring_up, serve_car, type_keys, typed }
+import ./helpers {
+  advice, hint_button, progress, ring_up, serve_car, standing, tip, type_keys, typed,
+}
 
 with test_tabs
+
+test "the first car is served as README.md shows" {
+  tab = open_tab("/")
+  type_keys(tab, "waiter")
+  expect progress(tab) == "/AIR/WATER"
+  type_keys(tab, " oil")
+  expect progress(tab) == "OIL/AIR/WATER" and typed(tab).size == 9
+  tab.press("enter")
+  expect tip(tab) == "$0.75" and tab.count(css(".weave[aria-label='ow a tiler']")) == 1
+  tab.press("enter")
+  expect standing(tab) == "Shift 1, Car 2 of 8, Tips $0.75"
+}
 
 test "Backspace takes back a letter's progress, and Escape takes back all of it" {
   tab = open_tab("/")
