@@ -42,7 +42,7 @@ pub fn Logbook.why_uncounted(self, attempt: Attempt) -> Uncounted? {
 }
 
 fn Logbook.counts(self, attempt: Attempt) -> Bool {
-  claim if attempt.is_linked() or attempt.repeats > 0 { not result }
+  claim if attempt.kind == :linked or attempt.repeats > 0 { not result }
 
   @why_uncounted(attempt) is none
 }
@@ -61,7 +61,7 @@ pub fn Logbook.record(edit self, attempt: Attempt) -> ignorable Attempt {
 
   // A poor shift never replaces a best one, and a repeated or linked one never does.
   claim @best_day_cents >= old @best_day_cents and @best_rush_cents >= old @best_rush_cents
-  claim if attempt.is_linked() or attempt.repeats > 0 { @has_bests_of(old self) }
+  claim if attempt.kind == :linked or attempt.repeats > 0 { @has_bests_of(old self) }
 
   // A first try counts toward its own mode's best, and leaves the other mode's records alone.
   spec earned = if (old self).counts(attempt) { played.tip_cents() } else { 0 }
@@ -71,7 +71,7 @@ pub fn Logbook.record(edit self, attempt: Attempt) -> ignorable Attempt {
     @best_day_cents == max(old @best_day_cents, earned)
       and @best_rush_cents == old @best_rush_cents
       and @rush_number == old @rush_number
-      and (if attempt.is_linked() { @linked_day } else { some(@own_day) }) == attempt.log()
+      and (if attempt.kind == :linked { @linked_day } else { some(@own_day) }) == attempt.log()
   } else {
     @best_rush_cents == max(old @best_rush_cents, earned)
       and @best_day_cents == old @best_day_cents
@@ -80,13 +80,13 @@ pub fn Logbook.record(edit self, attempt: Attempt) -> ignorable Attempt {
   }
 
   // A linked shift never changes the player's own day shift, or either shift number.
-  claim if attempt.is_linked() {
+  claim if attempt.kind == :linked {
     @own_day == old @own_day and @rush_number == old @rush_number
   }
 
   // Once a rush hour or a link has shown an answer, a fresh try at the same cars doesn't count.
   claim if not is_behind and played.has_shown_an_answer() {
-    if attempt.is_linked() or played.mode == :rush { not @counts(Attempt { shift: played }) }
+    if attempt.kind == :linked or played.mode == :rush { not @counts(Attempt { shift: played }) }
   }
 
   // Nor does any other that's under way. At most this one is left, if it came first.
@@ -145,7 +145,7 @@ pub fn Logbook.start_next(edit self, finished: Attempt) -> Attempt {
     or ((old self).may_close_day(finished)
       and @own_day.number == cars.number_after(old @own_day.number))
   claim @rush_number == old @rush_number
-    or (not finished.is_linked() and @rush_number == cars.number_after(old @rush_number))
+    or (finished.kind != :linked and @rush_number == cars.number_after(old @rush_number))
 
   (mode, number) = (finished.shift.mode, finished.shift.number)
   if not finished.is_linked() and @newer_than(finished) is none {
@@ -178,7 +178,7 @@ pub fn Logbook.start_again(edit self, finished: Attempt) -> Attempt {
 pub fn Logbook.newer_than(self, attempt: Attempt) -> Attempt? {
   // A rush hour plays on, and so does a day shift of the player's own that lacks nothing saved.
   claim if attempt.shift.mode == :rush { result is none }
-  claim if attempt.shift.mode == :day and not attempt.is_linked() {
+  claim if attempt.shift.mode == :day and attempt.kind != :linked {
     if is_all_in(@own_day, attempt.log()) { result is none }
   }
 

@@ -12,7 +12,7 @@ spec fn Logbook.has_bests_of(self, other: Logbook) -> Bool {
 
 // This says `gives_answers_away` again, as a check on it, of another try at the same shift.
 spec fn shows_answers_to(attempt: Attempt, other: Attempt) -> Bool {
-  (attempt.is_linked() or attempt.shift.mode == :rush)
+  (attempt.kind == :linked or attempt.shift.mode == :rush)
     and attempt.shift.has_shown_an_answer()
     and other.shift.mode == attempt.shift.mode
     and other.shift.number == attempt.shift.number
@@ -32,6 +32,6 @@ spec fn Logbook.revives_nothing_from(self, before: Logbook) -> Bool {
 // every saved car has been seen there.
 spec fn Logbook.may_close_day(self, finished: Attempt) -> Bool {
   finished.shift.mode == :day
-    and not finished.is_linked()
+    and finished.kind != :linked
     and loses_nothing(@own_day, finished.log())
 }
